@@ -1,0 +1,56 @@
+// One patch of the comet's surface, and the rule for when it erupts.
+
+// Masses are whole numbers of one small unit, so that nothing is lost to rounding.
+pub const full_patch = 1_000_000
+pub type Layer = Int where 0 <= it <= full_patch
+
+// Light and warmth share a scale, on which the noon sun at the Earth's distance is `earth_light`.
+pub const earth_light = 10_000
+pub const brightest = 40 * earth_light
+pub type Light = Int where 0 <= it <= brightest
+pub const thaw_point = 1800
+
+// A patch closes this fraction of the gap between its warmth and its light in each tick.
+const warming_divisor = 5
+
+// Pressure builds under a quiet patch, so its eruption begins with a burst. Those bursts are the
+// stripes in the dust tail.
+const most_pressure = 600
+type Pressure = Int where 0 <= it <= most_pressure
+
+pub data Patch { ice: Layer = 0, dust: Layer = 0, warmth: Light = 0, pressure: Pressure = 0 }
+
+// What leaves the comet. Ice leaves as gas, and carries dust with it.
+pub data Plume { gas: Size = 0, dust: Size = 0 }
+
+pub fn Patch.mass(self) -> Int { @ice + @dust }
+
+pub fn Plume.mass(self) -> Int { @gas + @dust }
+
+// Leaves the patch in this light for one tick, and returns what it sheds.
+pub fn Patch.bask(edit self, light: Light) -> Plume {
+  // It erupts exactly when it's lit, is warm enough and still has ice.
+  claim (result.mass() > 0) == (light > 0 and @warmth >= thaw_point and old @ice > 0)
+  claim @ice == old @ice - result.gas and @dust == old @dust - result.dust
+
+  // Dust never leaves without gas to lift it, and warmth comes from nowhere but the light.
+  claim if result.dust > 0 { result.gas > 0 }
+  claim min(old @warmth, light) <= @warmth <= max(old @warmth, light)
+
+  @warmth += (light - @warmth) / warming_divisor
+  if light == 0 or @warmth < thaw_point or @ice == 0 {
+    @pressure = min(@pressure + 10, most_pressure)
+    return Plume {}
+  }
+
+  gas = (@vigor() * @ice / @mass()).clamp(1, @ice)
+  dust = @dust * gas / @ice
+  @ice -= gas
+  @dust -= dust
+  @pressure = @pressure * 7 / 8
+  Plume { gas, dust }
+}
+
+// The mass that the patch would shed in a tick. It levels off near the star, so that one close pass
+// doesn't strip the comet.
+fn Patch.vigor(self) -> Int { (50 + @pressure) * 5 * @warmth / (@warmth + earth_light) }
