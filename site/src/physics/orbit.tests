@@ -1,0 +1,42 @@
+import shading { direction, vec2 }
+
+test "a throw that's within the limits is left as it is" {
+  (at, velocity) = (vec2(1.5, 0.5), vec2(-0.006, 0.009))
+  expect (Orbit.thrown(at, velocity).after(0).velocity - velocity).length() < 0.000001
+}
+
+test "a comet that's dropped still misses the star" {
+  orbit = Orbit.thrown(vec2(2, 0), vec2(0, 0))
+  expect orbit.after(orbit.period / 2).at.length().is_near(nearest, 0.001)
+}
+
+test "a small orbit is still right at the end of its lap" {
+  orbit = Orbit.thrown(vec2(0.425, 0), vec2(0, 0))
+  for step in 100..200 {
+    expect orbit.after(orbit.period * F32(step) / 200).at.length() > 0.299
+  }
+}
+
+test "the comet doesn't jump on its way out from a close pass" {
+  orbit = Orbit.thrown(direction(250) * 2.0172548, vec2(-0.0025, 0.0395))
+  for day in 0..800 {
+    expect (orbit.after(F32(day) + 1).at - orbit.after(F32(day)).at).length() < 0.04
+  }
+}
+
+test "any throw keeps the comet between the limits, and brings it back" (
+  far: u8,
+  bearing: u8,
+  across: i8,
+  down: i8,
+) {
+  at = direction(F32(bearing)) * (nearest + (farthest - nearest) * F32(far) / 255)
+  orbit = Orbit.thrown(at, vec2(F32(across), F32(down)) / 2000)
+  for step in 0..200 {
+    expect nearest - 0.002
+      < orbit.after(orbit.period * F32(step) / 200).at.length()
+      < farthest + 0.002
+  }
+
+  expect (orbit.after(orbit.period * 0.99999).at - at).length() < 0.002
+}
