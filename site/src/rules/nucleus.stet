@@ -77,9 +77,7 @@ pub fn Nucleus.bask(edit self, lights: [Light]) -> Plume {
   for id in 0..patch_count {
     invariant @mass() + total.mass() == old @mass()
 
-    plume = @patches[id].bask(lights[id])
-    total.gas += plume.gas
-    total.dust += plume.dust
+    total.add(@patches[id].bask(lights[id]))
   }
 
   total

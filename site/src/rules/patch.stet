@@ -27,6 +27,11 @@ pub fn Patch.mass(self) -> Int { @ice + @dust }
 
 pub fn Plume.mass(self) -> Int { @gas + @dust }
 
+pub fn Plume.add(edit self, other: Plume) {
+  @gas += other.gas
+  @dust += other.dust
+}
+
 // Leaves the patch in this light for one tick, and returns what it sheds.
 pub fn Patch.bask(edit self, light: Light) -> Plume {
   // It erupts exactly when it's lit, is warm enough and still has ice.

@@ -1,0 +1,31 @@
+import shading { Vec2 }
+import ../physics/kepler { Body }
+import ./patch { Plume, earth_light }
+import ./trail { puff_lifetime }
+
+const nowhere = Source { comet: Body { at: Vec2.zero(), velocity: Vec2.zero() }, jet: Vec2.zero() }
+
+fn shine(edit comet: Comet, light: Light, ticks: Int) {
+  for _ in 0..ticks { comet.tick(List.filled(patch_count, light), nowhere) }
+}
+
+test "a flash of light leaves puffs that bear the time of the flash" {
+  var comet = Comet.new()
+  comet.paint(3, :dust)
+  shine(edit comet, 0, ticks: 100)
+  shine(edit comet, earth_light, ticks: 2)
+  shine(edit comet, 0, ticks: puff_lifetime - 50)
+
+  dusty = comet.trail.puffs.filter(puff => puff.plume.dust > 0)
+  expect dusty.map(puff => puff.released_at) == [101, 102]
+}
+
+test "mass still counts as shed after it has faded from the sky" {
+  var comet = Comet.new()
+  comet.paint(3, :ice)
+  shine(edit comet, earth_light, ticks: 50)
+  shine(edit comet, 0, ticks: puff_lifetime)
+
+  expect comet.trail.puffs.all(puff => puff.plume == Plume {})
+  expect comet.trail.total.mass() == starting_mass - comet.nucleus.mass() > 0
+}

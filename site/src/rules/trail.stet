@@ -1,0 +1,48 @@
+// The record of what the comet has shed, with one puff for each tick. Both tails are drawn from it.
+import shading { Vec2 }
+import ../physics/kepler { Body }
+import ./patch { Plume }
+
+// A puff stays in the sky for this many ticks, by when it has spread too thin to see.
+pub const puff_lifetime = 1200
+
+// Where a puff came from: the comet as it then was, and the way that its jets pointed.
+pub data Source { comet: Body, jet: Vec2 }
+
+pub data Puff { released_at: Int, plume: Plume, source: Source }
+
+// `now` counts ticks, and `puffs` runs from the oldest to the newest. `total` is everything that
+// has ever been shed, and `faded` is the mass of the puffs that have gone.
+pub type Trail {
+  pub readonly now: Size = 0,
+  pub readonly puffs: List<Puff> = [],
+  pub readonly total: Plume = Plume {},
+  faded: Size = 0,
+}
+  claim @total.mass() == @faded + @puffs.sum(puff => puff.plume.mass())
+  claim @puffs.size == min(@now, puff_lifetime)
+  // Each puff bears the tick in which it was added, however long ago that was.
+  claim every k in 0..@puffs.size { @puffs[k].released_at == @now - (@puffs.size - 1 - k) }
+
+pub fn Trail.new() -> Trail {
+  claim result.total.mass() == 0 and result.now == 0
+
+  Trail {}
+}
+
+pub spec fn Trail.newest(self) -> Puff { @puffs[@puffs.size - 1] }
+
+// Moves the clock on by one tick, and records what was shed in it.
+pub fn Trail.add(edit self, plume: Plume, source: Source) {
+  spec expired = if old @puffs.size == puff_lifetime { 1 } else { 0 }
+
+  claim @now == old @now + 1
+  claim @total.gas == old @total.gas + plume.gas and @total.dust == old @total.dust + plume.dust
+  claim identical(@newest(), Puff { released_at: @now, plume, source })
+  claim every k in 0..@puffs.size - 1 { identical(@puffs[k], (old @puffs)[k + expired]) }
+
+  if @puffs.size == puff_lifetime { @faded += @puffs.remove(0).plume.mass() }
+  @now += 1
+  @total.add(plume)
+  @puffs.push(Puff { released_at: @now, plume, source })
+}
