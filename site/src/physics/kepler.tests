@@ -1,6 +1,5 @@
 import math { tau }
 import shading { direction, vec2 }
-import vectors
 
 // The slow and plain way to the same answer, in thousands of small steps.
 fn stepped(body: Body, days: F32, pull: F32) -> Body {
