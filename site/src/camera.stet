@@ -1,0 +1,33 @@
+// Which part of the sky the window shows. It glides to keep both the star and the comet in sight.
+import shading { Camera2d, Vec2, exp, mix, vec2 }
+
+// `window` is in CSS pixels, and `span` is how much of the sky fits across its shorter side.
+pub type Camera { pub window: Vec2 = vec2(960, 600), center: Vec2, span: F32 }
+
+pub fn Camera.on(comet: Vec2) -> Camera {
+  Camera { center: framed_center(comet), span: framed_span(comet) }
+}
+
+// The tails lie beyond the comet, so that side gets more room.
+fn framed_center(comet: Vec2) -> Vec2 { comet * 0.72 }
+
+fn framed_span(comet: Vec2) -> F32 { 1.4 + comet.length() * 1.25 }
+
+pub fn Camera.follow(edit self, comet: Vec2, seconds: F32) {
+  ease = 1 - exp(seconds * -1.2)
+  @center = @center.mix(framed_center(comet), ease)
+  @span = mix(@span, framed_span(comet), ease)
+}
+
+// The width of one CSS pixel in the sky.
+pub fn Camera.pixel(self) -> F32 { @span / max(min(@window.x, @window.y), 1) }
+
+pub fn Camera.area(self) -> Camera2d {
+  Camera2d { top_left: @to_sky(Vec2.zero()), size: @window * @pixel() }
+}
+
+pub fn Camera.to_sky(self, in_window: Vec2) -> Vec2 {
+  @center + (in_window - @window / 2) * @pixel()
+}
+
+pub fn Camera.to_window(self, in_sky: Vec2) -> Vec2 { (in_sky - @center) / @pixel() + @window / 2 }

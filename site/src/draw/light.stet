@@ -1,0 +1,20 @@
+// The colors that the sky and the close-up share, and the way that light becomes a picture.
+import shading { Rgb, Vec2, exp, random, rgb }
+
+pub const starlight = rgb(1, 0.8, 0.55)
+pub const gas_blue = rgb(0.05, 0.32, 1)
+pub const coma_green = rgb(0.25, 1, 0.75)
+pub const dust_gold = rgb(1, 0.62, 0.24)
+
+// Lets bright colors fade gently to white, as they do on film.
+pub fn developed(light: Rgb) -> Rgb {
+  overflow = (light.r + light.g + light.b) * 0.03
+  light.map(amount => 1 - exp(-amount - overflow))
+}
+
+// A random number from 0 to 1 for the unit square that a place is in.
+pub fn cell_random(at: Vec2, salt: Int) -> F32 {
+  (column, row) =
+    (at.x.floor().to_int_clamped(-9999, 9999), at.y.floor().to_int_clamped(-9999, 9999))
+  random((column * 20_011 + row) *% 8 +% salt)
+}
