@@ -48,6 +48,8 @@ view Page() {
       role="img"
       aria-label="A comet in orbit around a star"
       on.mount={@sky_canvas = element}
+      on.pointermove={session.move_over_sky(event)}
+      on.pointerleave={session.leave_sky()}
     ></canvas>
     if @has_gpu == false {
       <p role="alert">"This page needs a browser that has WebGPU."</p>

@@ -2,6 +2,9 @@
 // World of their own, which begins as the page's does.
 import shading { Vec2 }
 import test_tabs { BrowserTab, TestColor, css, open_blank_tab, open_tab, wait }
+import ./physics/dust
+import ./physics/time { days_in }
+import ./rules/trail { Puff }
 import ./world { World }
 
 with test_tabs
@@ -48,13 +51,64 @@ test "the sky has a star, a comet with a green head, and the comet's orbit" {
   expect corona.r > corona.b + 40
   expect brightness(sky_color(tab, world, vec2(1.2, 0.3))) < 90
 
-  head = sky_color(tab, world, world.comet_at() * 1.018)
+  head = sky_color(tab, world, world.comet_at() * 0.975)
   expect head.g > 120 and head.g > head.r
 
   orbit = world.flight.orbit else panic("the first comet is in orbit")
   on_path = orbit.after(orbit.period * 0.8).at
   expect brightness(sky_color(tab, world, on_path))
     > brightness(sky_color(tab, world, on_path * 1.05)) + 40
+}
+
+// Where the middle of the fan has the dust of this puff.
+fn dust_of(world: World, puff: Puff) -> Vec2 {
+  dust.drift(puff, 0.4, days_in(world.now().ticks_since(puff.released_at)))
+}
+
+// The puffs of one turn of the comet, which have had a few seconds to spread out.
+fn one_turn(world: World) -> List<Puff> {
+  puffs = world.flight.comet.trail.puffs
+  puffs[puffs.size - 480..puffs.size - 360]
+}
+
+test "the dust is a golden fan, with a stripe for each burst" {
+  set_time_limit(3m)
+  (tab, world) = (open_sky(), world_after(0.05))
+  puffs = one_turn(world).sorted_by(puff => puff.plume.dust)
+  lull = sky_color(tab, world, dust_of(world, puffs[0]))
+  burst = sky_color(tab, world, dust_of(world, puffs[puffs.size - 1]))
+  expect burst.r > burst.g > burst.b > 50
+  expect burst.r > lull.r + 30
+}
+
+fn is_blue(color: TestColor) -> Bool { color.b > 110 and color.b > color.r + 50 }
+
+// A place that's this far from the comet straight away from the star, and then this far sideways.
+fn downwind(world: World, along: F32, aside: F32 = 0) -> Vec2 {
+  world.comet_at() + vec2(along, aside).rotate(world.comet_at().normalize_or_zero())
+}
+
+fn point_at_sky(tab: BrowserTab, world: World, at: Vec2) {
+  place = world.camera.to_window(at)
+  tab.point_at(css("canvas.sky"), F64(place.x), F64(place.y))
+}
+
+test "the gas is a blue tail that points away from the star, and a sweep of the pointer kinks it" {
+  set_time_limit(3m)
+  (tab, world) = (open_sky(), world_after(0.05))
+  for along in [0.3, 0.6, 0.9] {
+    expect is_blue(sky_color(tab, world, downwind(world, F32(along))))
+  }
+
+  expect not is_blue(sky_color(tab, world, downwind(world, 0.9, aside: 0.2)))
+
+  point_at_sky(tab, world, downwind(world, 0.5, aside: -0.3))
+  point_at_sky(tab, world, downwind(world, 0.5, aside: 0.4))
+  wait(500ms)
+  take_picture(tab)
+  later = world_after(0.58)
+  expect is_blue(sky_color(tab, later, downwind(later, 0.85, aside: 0.2)))
+  expect not is_blue(sky_color(tab, later, downwind(later, 0.85, aside: -0.02)))
 }
 
 test "a browser with no GPU is told what's missing" {

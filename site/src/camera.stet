@@ -9,9 +9,9 @@ pub fn Camera.on(comet: Vec2) -> Camera {
 }
 
 // The tails lie beyond the comet, so that side gets more room.
-fn framed_center(comet: Vec2) -> Vec2 { comet * 0.72 }
+fn framed_center(comet: Vec2) -> Vec2 { comet * 0.85 }
 
-fn framed_span(comet: Vec2) -> F32 { 1.4 + comet.length() * 1.25 }
+fn framed_span(comet: Vec2) -> F32 { 1.3 + comet.length() * 1.7 }
 
 pub fn Camera.follow(edit self, comet: Vec2, seconds: F32) {
   ease = 1 - exp(seconds * -1.2)

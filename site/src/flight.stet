@@ -5,13 +5,11 @@ import shading { Vec2, direction, fract, sqrt, vec2 }
 import ./physics/kepler { Body }
 import ./physics/orbit { Orbit }
 import ./physics/shape { Ground, Shape }
+import ./physics/time { days_in, ticks_per_second }
 import ./rules/comet { Comet }
 import ./rules/nucleus { Brush, patch_count }
 import ./rules/patch { Light, brightest, earth_light, thaw_point }
 import ./rules/trail { Source }
-
-pub const ticks_per_second = 60
-pub const ticks_per_day = 5
 
 // Beyond this distance, not even the noon sun can thaw a patch.
 pub const frost_line: F32 = sqrt(F32(earth_light) / F32(thaw_point))
@@ -37,8 +35,6 @@ pub fn Flight.new(seed: Int, at: Vec2) -> Flight {
   shape = Shape.new(seed)
   Flight { shape, sites: shape.sites(), start: at }
 }
-
-pub fn days_in(ticks: F32) -> F32 { ticks / F32(ticks_per_day) }
 
 // `ahead` is a fraction of a tick, which lets a picture fall between two ticks.
 pub fn Flight.body(self, ahead: F32 = 0) -> Body {

@@ -1,3 +1,5 @@
+import ./physics/time { ticks_per_day }
+
 fn fly(edit flight: Flight, ticks: Int) {
   for _ in 0..ticks { flight.tick() }
 }

@@ -5,7 +5,7 @@ import shading { Quad, Rgb, Vec2, exp, smoothstep, sqrt, white }
 import ../world { World }
 import ./light { coma_green }
 
-const coma_radius: F32 = 0.16
+const coma_radius: F32 = 0.26
 
 // `vigor` is about 1 for a comet that's erupting well.
 data Head { at: Vec2, vigor: F32, pixel: F32 }
@@ -32,7 +32,7 @@ fn Head.light_at(self, at: Vec2) -> Rgb {
 
   // The wind flattens the coma on the side that faces the star.
   swept = offset.length() - offset.dot(outward) * 0.4
-  coma = exp(swept * -62) * smoothstep(coma_radius, coma_radius * 0.4, offset.length())
+  coma = exp(swept * -42) * smoothstep(coma_radius, coma_radius * 0.4, offset.length())
   point = exp(-(offset.length() / (@pixel * 2.2)).powi(2))
-  coma_green * (coma * @vigor * 1.3) + white * (point * (1.2 + @vigor * 2))
+  coma_green * (coma * @vigor * 1.1) + white * (point * (1.2 + @vigor * 2))
 }

@@ -4,9 +4,12 @@ import graphics { Frame }
 import shading { black, transparent }
 import ../world { World }
 import ./backdrop
+import ./fan
 import ./guides
 import ./head
 import ./light { developed }
+import ./motes
+import ./streamers
 
 pub fn draw(canvas: HTMLCanvasElement, world: World) {
   var frame = Frame.new(canvas)
@@ -14,6 +17,8 @@ pub fn draw(canvas: HTMLCanvasElement, world: World) {
 
   // The distant stars slide by far more slowly than the camera moves.
   far_corner = (area.top_left + area.size / 2) * 30 - window / 2
+
+  dust = fan.specks(world)
 
   // Whatever is soft is drawn at half the size, which is four times as quick.
   haze = frame.render_to_texture(
@@ -23,6 +28,7 @@ pub fn draw(canvas: HTMLCanvasElement, world: World) {
     (edit pass) => {
       pass.camera = area
       pass.fill(pixel => backdrop.milky_way(far_corner + pixel.uv * window))
+      if dust is some(specks) { fan.draw_haze(edit pass, specks) }
     },
   )
 
@@ -34,6 +40,9 @@ pub fn draw(canvas: HTMLCanvasElement, world: World) {
         + backdrop.star(pixel.position_2d(), time)
     })
 
+    if dust is some(specks) { fan.draw_glints(edit pass, specks, world) }
+    motes.draw(edit pass, world)
+    streamers.draw(edit pass, world)
     head.draw(edit pass, world)
   })
 

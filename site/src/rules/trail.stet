@@ -4,7 +4,7 @@ import ../physics/kepler { Body }
 import ./patch { Plume }
 
 // A puff stays in the sky for this many ticks, by when it has spread too thin to see.
-pub const puff_lifetime = 1200
+pub const puff_lifetime = 1440
 
 // Where a puff came from: the comet as it then was, and the way that its jets pointed.
 pub data Source { comet: Body, jet: Vec2 }

@@ -1,0 +1,85 @@
+// The dust tail. Each grain stands for a cloud of others like it, so it's drawn as a faint smudge
+// that reaches to the next grades in its puff. Some grains glint as well.
+import gpu
+import graphics { RenderPass }
+import shading { Quad, Rgb, Vec2, random, rgb, saturate, sin, smoothstep, sqrt, vec2 }
+import ../physics/dust { Grain, grade_count }
+import ../physics/time { Instant }
+import ../rules/trail { Puff, puff_lifetime }
+import ../world { World }
+import ./light { soft_dot }
+
+const coarse_color = rgb(1, 0.3, 0.07)
+const fine_color = rgb(1, 0.74, 0.42)
+const share_that_glints: F32 = 0.1
+
+// `light` is all that the grain gives off, which is spread over its smudge. `luck` is a random
+// number from 0 to 1.
+pub data Speck { smudge: Quad, light: Rgb, luck: F32 }
+
+// Works out every grain on the GPU. It's none if there's no dust in the sky.
+pub fn specks(world: World) -> gpu.Buffer<Speck>? {
+  dusty = world.flight.comet.trail.puffs.filter(puff => puff.plume.dust > 0)
+  if dusty.is_empty() { return none }
+
+  (puffs, now) = (gpu.Buffer.of(dusty), world.now())
+  gpu.Buffer.filled_by(dusty.size * grade_count, k => {
+    puff = puffs.items()[k / grade_count]
+    grain = Grain.of(puff, k % grade_count, now)
+    Speck {
+      smudge: smudge_of(puff, grain),
+      light: coarse_color.mix(fine_color, sqrt(grain.lift)) * brightness(puff, grain, now),
+      luck: random(grain.released_at *% grade_count +% grain.grade),
+    }
+  })
+}
+
+fn smudge_of(puff: Puff, grain: Grain) -> Quad {
+  radius = 0.012 + grain.age * 0.0002 * sqrt(grain.lift + 0.1)
+  grade_gap = dust.lift_of(F32(grain.grade) + 1) - dust.lift_of(F32(grain.grade))
+  to_next = dust.drift(puff, grain.lift + grade_gap, grain.age) - grain.at
+  heading = (to_next + vec2(1e-6, 0)).normalize_or_zero()
+  Quad {
+    center: grain.at,
+    across: heading * max(radius, to_next.length() * 2),
+    down: heading.perpendicular() * radius,
+  }
+}
+
+fn brightness(puff: Puff, grain: Grain, now: Instant) -> F32 {
+  fading = smoothstep(1, 0.4, now.ticks_since(grain.released_at) / F32(puff_lifetime))
+  abundance = (0.15 + grain.lift) * smoothstep(1, 0.1, grain.lift)
+
+  // Young dust is so crowded that it would burn the picture out, and old dust so thin that it would
+  // vanish. This evens them out, as a long exposure does.
+  exposure = (0.02 + grain.age / 50) / (0.3 + grain.at.length() * puff.source.comet.at.length() * 2)
+  F32(puff.plume.dust) / 1000 * abundance * fading * exposure
+}
+
+pub fn draw_haze(edit pass: RenderPass, specks: gpu.Buffer<Speck>) {
+  pass.draw_quads(
+    specks,
+    :add,
+    speck => speck.smudge,
+    (pixel, speck) => {
+      area = speck.smudge.across.cross(speck.smudge.down).abs()
+      speck.light.with_alpha(soft_dot(pixel.uv) * 0.00005 / area)
+    },
+  )
+}
+
+pub fn draw_glints(edit pass: RenderPass, specks: gpu.Buffer<Speck>, world: World) {
+  (radius, seconds) = (world.camera.pixel() * 1.4, world.time())
+  pass.draw_quads(
+    specks,
+    :add,
+    speck => Quad.square(
+      speck.smudge.center + speck.smudge.down * sin(speck.luck * 7000),
+      if speck.luck < share_that_glints { radius } else { 0 },
+    ),
+    (pixel, speck) => {
+      twinkle = saturate(sin(seconds * 2.5 + speck.luck * 9000)).powi(4)
+      speck.light.with_alpha(soft_dot(pixel.uv) * (0.3 + twinkle * 1.5))
+    },
+  )
+}

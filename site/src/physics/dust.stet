@@ -1,0 +1,39 @@
+// Grains of dust. A grain has no state of its own, since its puff and its size settle its whole
+// path. So the GPU that draws it and the CPU that finds it under a finger use the same function.
+import shading { Vec2, random, sqrt }
+import ../rules/trail { Puff }
+import ./kepler { Body, gravity }
+import ./time { Instant, days_in }
+
+// Each puff has one grain of each grade, from the coarsest to the finest.
+pub const grade_count = 48
+
+// The speed at which the gas would throw the very finest dust, in astronomical units a day.
+const jet_speed: F32 = 0.0004
+
+// `lift` is the share of the star's pull that its light cancels, and `age` is in days.
+pub data Grain { at: Vec2, released_at: Int, grade: Int, lift: F32, age: F32 }
+
+// Light pushes on a grain's area and gravity pulls on its mass, so a finer grain has more lift.
+pub fn lift_of(grade: F32) -> F32 {
+  fineness = grade / F32(grade_count)
+  0.01 + fineness * (0.3 + fineness * 0.65)
+}
+
+pub fn Grain.of(puff: Puff, grade: Int, now: Instant) -> Grain {
+  // Each puff's sizes differ a little, or the grades would show as lines across the fan.
+  lift = lift_of(F32(grade) + random(puff.released_at))
+  age = days_in(now.ticks_since(puff.released_at))
+  Grain { at: drift(puff, lift, age), released_at: puff.released_at, grade, lift, age }
+}
+
+// Where the puff's dust with this lift has got to after so many days.
+pub fn drift(puff: Puff, lift: F32, age: F32) -> Vec2 {
+  comet = puff.source.comet
+  launched = Body {
+    at: comet.at,
+    velocity: comet.velocity + puff.source.jet * (jet_speed * sqrt(lift)),
+  }
+
+  launched.after(age, gravity * (1 - lift)).at
+}
