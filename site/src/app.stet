@@ -3,6 +3,7 @@ import browser
 import gpu
 import graphics
 import shading { vec2 }
+import ./draw/close_up
 import ./draw/sky
 import ./session
 
@@ -11,6 +12,7 @@ const longest_frame_ms = 100.0
 
 var has_gpu: Bool? = none
 var sky_canvas: HTMLCanvasElement? = none
+var close_up_canvas: HTMLCanvasElement? = none
 
 // A browser may take its GPU away, as after a long sleep, and then have none for a while. The world
 // keeps nothing there, so it carries on where it was.
@@ -27,7 +29,7 @@ task find_gpu {
 }
 
 task play {
-  run while @has_gpu == true and @sky_canvas is some(canvas)
+  run while @has_gpu == true and @sky_canvas is some(canvas) and @close_up_canvas is some(porthole)
 
   var last_frame = await Window.next_frame()
   loop {
@@ -38,11 +40,13 @@ task play {
 
     graphics.resize_to_display(canvas)
     sky.draw(canvas, session.world)
+    graphics.resize_to_display(porthole)
+    close_up.draw(porthole, session.world)
   }
 }
 
 view Page() {
-  <main>
+  <main class="dark">
     <canvas
       class="sky"
       role="img"
@@ -51,8 +55,16 @@ view Page() {
       on.pointermove={session.move_over_sky(event)}
       on.pointerleave={session.leave_sky()}
     ></canvas>
+    <div class="telescope">
+      <canvas
+        class="close-up"
+        role="img"
+        aria-label="The comet, close up"
+        on.mount={@close_up_canvas = element}
+      ></canvas>
+    </div>
     if @has_gpu == false {
-      <p role="alert">"This page needs a browser that has WebGPU."</p>
+      <p class="no-gpu" role="alert">"This page needs a browser that has WebGPU."</p>
     }
   </main>
 }

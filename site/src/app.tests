@@ -5,11 +5,14 @@ import test_tabs { BrowserTab, TestColor, css, open_blank_tab, open_tab, wait }
 import ./physics/dust
 import ./physics/time { days_in }
 import ./rules/trail { Puff }
-import ./world { World }
+import ./world { World, close_up_reach }
 
 with test_tabs
 
 const window_size = vec2(960, 600)
+
+// How many seconds the page's world has run when `open_sky` returns.
+const first_picture: F32 = 0.067
 
 fn open_sky() -> BrowserTab {
   tab = open_blank_tab()
@@ -44,8 +47,8 @@ fn sky_color(tab: BrowserTab, world: World, at: Vec2) -> TestColor {
 fn brightness(color: TestColor) -> Int { color.r + color.g + color.b }
 
 test "the sky has a star, a comet with a green head, and the comet's orbit" {
-  set_time_limit(3m)
-  (tab, world) = (open_sky(), world_after(0.05))
+  set_time_limit(5m)
+  (tab, world) = (open_sky(), world_after(first_picture))
   expect brightness(sky_color(tab, world, Vec2.zero())) > 740
   corona = sky_color(tab, world, vec2(0.1, 0))
   expect corona.r > corona.b + 40
@@ -65,15 +68,15 @@ fn dust_of(world: World, puff: Puff) -> Vec2 {
   dust.drift(puff, 0.4, days_in(world.now().ticks_since(puff.released_at)))
 }
 
-// The puffs of one turn of the comet, which have had a few seconds to spread out.
+// The puffs of one turn of the comet, which have had ten seconds to spread out.
 fn one_turn(world: World) -> List<Puff> {
   puffs = world.flight.comet.trail.puffs
-  puffs[puffs.size - 480..puffs.size - 360]
+  puffs[puffs.size - 720..puffs.size - 600]
 }
 
 test "the dust is a golden fan, with a stripe for each burst" {
-  set_time_limit(3m)
-  (tab, world) = (open_sky(), world_after(0.05))
+  set_time_limit(5m)
+  (tab, world) = (open_sky(), world_after(first_picture))
   puffs = one_turn(world).sorted_by(puff => puff.plume.dust)
   lull = sky_color(tab, world, dust_of(world, puffs[0]))
   burst = sky_color(tab, world, dust_of(world, puffs[puffs.size - 1]))
@@ -94,8 +97,8 @@ fn point_at_sky(tab: BrowserTab, world: World, at: Vec2) {
 }
 
 test "the gas is a blue tail that points away from the star, and a sweep of the pointer kinks it" {
-  set_time_limit(3m)
-  (tab, world) = (open_sky(), world_after(0.05))
+  set_time_limit(5m)
+  (tab, world) = (open_sky(), world_after(first_picture))
   for along in [0.3, 0.6, 0.9] {
     expect is_blue(sky_color(tab, world, downwind(world, F32(along))))
   }
@@ -109,6 +112,43 @@ test "the gas is a blue tail that points away from the star, and a sweep of the 
   later = world_after(0.58)
   expect is_blue(sky_color(tab, later, downwind(later, 0.85, aside: 0.2)))
   expect not is_blue(sky_color(tab, later, downwind(later, 0.85, aside: -0.02)))
+}
+
+// A place in the close-up, in pixels from its corner. `at` is measured from the comet's axis.
+fn in_close_up(tab: BrowserTab, at: Vec2) -> (F64, F64) {
+  place = (at / close_up_reach + 1) * F32(tab.bounding_box(css("canvas.close-up")).width / 2.0)
+  (F64(place.x), F64(place.y))
+}
+
+fn close_up_color(tab: BrowserTab, at: Vec2) -> TestColor {
+  (x, y) = in_close_up(tab, at)
+  tab.color_at(css("canvas.close-up"), x, y)
+}
+
+// Where a place on the comet has turned to.
+fn turned(world: World, on_comet: Vec2) -> Vec2 {
+  on_comet.rotate(world.flight.facing(world.ahead)) * world.flight.size()
+}
+
+test "the close-up shows ice, dust and rock, by day and by night, and jets on the day side" {
+  set_time_limit(5m)
+  (tab, world) = (open_sky(), world_after(first_picture))
+  ice = close_up_color(tab, turned(world, vec2(-0.1, -0.45)))
+  expect ice.b > ice.r + 30
+  dusty = close_up_color(tab, turned(world, vec2(-0.72, -0.15)))
+  expect dusty.r > dusty.b + 30
+
+  sunward = world.comet_at().normalize_or_zero() * -1
+  day = close_up_color(tab, turned(world, vec2(-0.3, 0)) + sunward * 0.2)
+  night = close_up_color(tab, turned(world, vec2(-0.2, 0)) - sunward * 0.15)
+  expect (night.r - night.b).abs() < 15 and brightness(day) > brightness(night) + 60 > 120
+
+  flight = world.flight
+  busiest = flight.activity.find(flight.activity.max() else 0) else panic("there are no patches")
+  site = flight.sites[busiest]
+  jet = close_up_color(tab, turned(world, site.at + site.normal.xy().normalize_or_zero() * 0.35))
+  expect brightness(jet) > 300
+  expect brightness(close_up_color(tab, sunward * -1.2)) < 40
 }
 
 test "a browser with no GPU is told what's missing" {

@@ -7,7 +7,7 @@ import ./physics/orbit { Orbit }
 import ./physics/shape { Ground, Shape }
 import ./physics/time { days_in, ticks_per_second }
 import ./rules/comet { Comet }
-import ./rules/nucleus { Brush, patch_count }
+import ./rules/nucleus { Brush, patch_count, starting_mass }
 import ./rules/patch { Light, brightest, earth_light, thaw_point }
 import ./rules/trail { Source }
 
@@ -17,7 +17,7 @@ pub const frost_line: F32 = sqrt(F32(earth_light) / F32(thaw_point))
 const brush_radius: F32 = 0.15
 
 // A comet with no orbit hangs where it is, and waits to be thrown. `spin` is in turns per second.
-// `activity` is how much each patch has been shedding in the last few ticks.
+// `activity` is how much each patch shed in the last tick.
 pub type Flight {
   pub readonly comet: Comet = Comet.new(),
   pub readonly shape: Shape,
@@ -47,6 +47,9 @@ pub fn Flight.facing(self, ahead: F32 = 0) -> Vec2 {
   direction((@turns + ahead * @spin / F32(ticks_per_second)) * tau)
 }
 
+// Its width, as a fraction of what it was at the start.
+pub fn Flight.size(self) -> F32 { (F32(@comet.nucleus.mass()) / F32(starting_mass)).cbrt() }
+
 // The reverse of rotating by `facing`.
 pub fn unturned(in_sky: Vec2, facing: Vec2) -> Vec2 { in_sky.rotate(vec2(facing.x, -facing.y)) }
 
@@ -69,9 +72,7 @@ pub fn Flight.tick(edit self) {
   before = @comet.nucleus.patches.map(patch => patch.mass())
   @comet.tick(@lights(body.at), Source { comet: body, jet: @jet() })
 
-  for id, patch in @comet.nucleus.patches {
-    @activity[id] = @activity[id] * 0.6 + F32(before[id] - patch.mass()) * 0.4
-  }
+  for id, patch in @comet.nucleus.patches { @activity[id] = F32(before[id] - patch.mass()) }
 }
 
 fn Flight.lights(self, at: Vec2) -> List<Light> {

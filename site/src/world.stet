@@ -10,6 +10,9 @@ import ./physics/wind { Wind }
 // The first comet is already rounding the star, so that there are tails to see from the start.
 const head_start = 18 * ticks_per_second
 
+// The close-up shows this far from the comet's axis, in the units of its shape.
+pub const close_up_reach: F32 = 1.45
+
 // `ahead` is how far the clock has run past the last tick, as a fraction of one.
 pub type World {
   pub readonly flight: Flight,

@@ -63,13 +63,16 @@ pub fn draw_haze(edit pass: RenderPass, specks: gpu.Buffer<Speck>) {
     speck => speck.smudge,
     (pixel, speck) => {
       area = speck.smudge.across.cross(speck.smudge.down).abs()
-      speck.light.with_alpha(soft_dot(pixel.uv) * 0.00005 / area)
+      speck.light.with_alpha(soft_dot(pixel.uv) * 0.000036 / area)
     },
   )
 }
 
 pub fn draw_glints(edit pass: RenderPass, specks: gpu.Buffer<Speck>, world: World) {
   (radius, seconds) = (world.camera.pixel() * 1.4, world.time())
+
+  // In a small window the glints crowd together, so each is fainter.
+  strength = min((0.005 / radius).powi(2), 1.5)
   pass.draw_quads(
     specks,
     :add,
@@ -79,7 +82,7 @@ pub fn draw_glints(edit pass: RenderPass, specks: gpu.Buffer<Speck>, world: Worl
     ),
     (pixel, speck) => {
       twinkle = saturate(sin(seconds * 2.5 + speck.luck * 9000)).powi(4)
-      speck.light.with_alpha(soft_dot(pixel.uv) * (0.3 + twinkle * 1.5))
+      speck.light.with_alpha(soft_dot(pixel.uv) * (0.3 + twinkle * 1.5) * strength)
     },
   )
 }

@@ -4,13 +4,13 @@
 // The shape is a few balls that are melted together, seen along the axis that it spins on. Places
 // are measured from that axis, turn with the comet, and are all within about 1 of it.
 import math { tau }
-import shading { Vec2, Vec3, direction, exp, ln, random, saturate, smoothstep, sqrt }
+import shading { Vec2, Vec3, direction, exp, ln, random, saturate, smoothstep, sqrt, vec2 }
 import ../rules/nucleus { patch_count }
 
 const lobe_count = 7
 
 // The larger this is, the sharper the creases where two lobes meet.
-const crease: F32 = 22
+const crease: F32 = 34
 
 // Turning by this much each time spreads points evenly, like the seeds of a sunflower.
 const golden_angle: F32 = 2.399963
@@ -24,14 +24,14 @@ pub data Ground { at: Vec2, bulk: F32, normal: Vec3 }
 
 // Most comets that have been seen up close have a body and a head, so this one does too.
 pub fn Shape.new(seed: Int) -> Shape {
-  var lobes = [Lobe { center: direction(0) * -0.24, radius: 0.6 }; lobe_count]
-  lobes[1] = Lobe { center: direction(random(seed) - 0.5) * 0.52, radius: 0.42 }
+  var lobes = [Lobe { center: vec2(-0.27, 0), radius: 0.6 }; lobe_count]
+  lobes[1] = Lobe { center: direction(random(seed) - 0.5) * 0.56, radius: 0.41 }
   for k in 2..lobe_count {
     parent = lobes[k % 2]
     bearing = (F32(k) + random(seed * 16 + k) * 0.8) * tau / 5
     radius = parent.radius * (0.42 + random(seed * 16 + k + 8) * 0.2)
     lobes[k] = Lobe {
-      center: parent.center + direction(bearing) * (parent.radius * 1.17 - radius),
+      center: parent.center + direction(bearing) * (parent.radius * 1.24 - radius),
       radius,
     }
   }

@@ -1,5 +1,3 @@
-import shading { vec2 }
-
 test "every patch is on the comet, and has both a day and a night" (seed: u16) {
   shape = Shape.new(seed)
   for site in shape.sites() {

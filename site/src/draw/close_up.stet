@@ -1,0 +1,37 @@
+// The view through the telescope: the nucleus turning in the starlight, and its jets.
+import browser
+import gpu
+import graphics { Frame }
+import shading { Camera2d, Rgb, Vec2, black, exp, noise, rgb, smoothstep, transparent, vec2 }
+import ../world { World, close_up_reach }
+import ./jets
+import ./light { developed, starlight }
+import ./terrain { Spot, Terrain }
+
+pub fn draw(canvas: HTMLCanvasElement, world: World) {
+  var frame = Frame.new(canvas)
+  area = Camera2d { top_left: vec2(-1, -1) * close_up_reach, size: vec2(2, 2) * close_up_reach }
+  (terrain, seconds) = (Terrain.of(world, area.size.y / F32(frame.height)), world.time())
+  spots = gpu.Buffer.of(Spot.all(world.flight))
+
+  scene = frame.render_to_texture(frame.width, frame.height, transparent, (edit pass) => {
+    pass.camera = area
+    pass.fill(pixel => surroundings(pixel.position_2d(), terrain, seconds))
+    pass.fill_with_alpha(:alpha, pixel => terrain.color_at(pixel.position_2d(), spots.items()))
+    jets.draw(edit pass, world)
+  })
+
+  frame.render_to_screen(
+    black,
+    (edit pass) => pass.fill(pixel => developed(pixel.sample(scene, pixel.uv).rgb())),
+  )
+}
+
+// A thin haze, which glows on the star's side and shows the shadow that the nucleus casts.
+fn surroundings(at: Vec2, terrain: Terrain, seconds: F32) -> Rgb {
+  (along, aside) = (at.dot(terrain.sunward), at.cross(terrain.sunward))
+  beams = 0.6 + noise(vec2(aside * 9, along * 0.4 + seconds * 0.8)) * 0.7
+  haze = rgb(0.004, 0.007, 0.017) * beams
+    + starlight * (exp((along - close_up_reach) * 4 - aside * aside * 1.5) * 0.25 * beams)
+  rgb(0.001, 0.0015, 0.004) + haze * terrain.daylight_at(at)
+}

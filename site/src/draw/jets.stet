@@ -1,0 +1,75 @@
+// The jets that stand on the erupting patches, in the close-up.
+import gpu
+import graphics { RenderPass }
+import shading { Quad, Rgb, Vec2, exp, fract, noise, random, smoothstep, sqrt, vec2 }
+import ../world { World }
+import ./light { dust_gold, gas_blue, soft_dot }
+
+const sparks_per_jet = 9
+
+// `span` goes from the patch to the tip of the jet.
+data Jet { id: Int, base: Vec2, span: Vec2, light: Rgb }
+
+data Spark { at: Vec2, light: Rgb }
+
+pub fn draw(edit pass: RenderPass, world: World) {
+  (jets, seconds) = (jets_of(world), world.time())
+  if jets.is_empty() { return }
+
+  pass.draw_quads(
+    gpu.Buffer.of(jets),
+    :add,
+    jet => Quad {
+      center: jet.base + jet.span / 2,
+      across: jet.span / 2,
+      down: jet.span.perpendicular() * 0.3,
+    },
+    (pixel, jet) => jet.light.with_alpha(plume(pixel.uv, F32(jet.id), seconds)),
+  )
+  pass.draw_quads(
+    gpu.Buffer.of(jets.flat_map(jet => List.filled_by(sparks_per_jet, k => jet.spark(k, seconds)))),
+    :add,
+    spark => Quad.square(spark.at, 0.014),
+    (pixel, spark) => spark.light.with_alpha(soft_dot(pixel.uv)),
+  )
+}
+
+fn jets_of(world: World) -> List<Jet> {
+  (flight, facing) = (world.flight, world.flight.facing(world.ahead))
+  var jets = List<Jet>()
+  for id, site in flight.sites {
+    strength = sqrt(flight.activity[id] / 500)
+    if strength < 0.05 { continue }
+
+    patch = flight.comet.nucleus.patches[id]
+    color = (gas_blue + Rgb { r: 0.15, g: 0.15, b: 0 }).mix(
+      dust_gold,
+      smoothstep(0, 0.7, F32(patch.dust) / F32(patch.mass() + 1)),
+    )
+    jets.push(Jet {
+      id,
+      base: site.at.rotate(facing) * flight.size(),
+      span: site.normal.xy().normalize_or_zero().rotate(facing) * (0.6 + strength * 0.7),
+      light: color * strength,
+    })
+  }
+
+  jets
+}
+
+// A cone that widens and thins along the quad, with billows that run up it.
+fn plume(uv: Vec2, seed: F32, seconds: F32) -> F32 {
+  off_axis = (uv.y - 0.5) / (0.02 + uv.x * 0.2)
+  billows = noise(vec2(uv.x * 4 - seconds * 7, off_axis * 1.5 + seed * 3))
+  exp(-off_axis * off_axis) * smoothstep(0, 0.04, uv.x) * (1 - uv.x).powi(2) * (0.4 + billows * 2)
+    / (1 + uv.x * 5)
+}
+
+fn Jet.spark(self, k: Int, seconds: F32) -> Spark {
+  seed = (@id * sparks_per_jet + k) * 2
+  progress = fract(random(seed) + seconds * 1.8)
+  Spark {
+    at: @base + (@span + @span.perpendicular() * (random(seed + 1) - 0.5) * 0.5) * progress,
+    light: @light * ((1 - progress) * 2),
+  }
+}
