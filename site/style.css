@@ -14,5 +14,32 @@ html, body { height: 100%; overflow: hidden; background: #06070f }
   aspect-ratio: 1;
   border-radius: 50%;
   box-shadow: 0 0 0 1px #8fb4ff50, 0 0 2rem #000;
+  cursor: crosshair;
   touch-action: none;
 }
+
+.panel {
+  display: grid;
+  gap: 0.55rem;
+  margin-top: 0.75rem;
+  padding: 0.7rem;
+  border: 1px solid #8fb4ff22;
+  border-radius: 0.8rem;
+  background: #0a0d1ac8;
+  backdrop-filter: blur(8px);
+}
+.panel .segmented { display: flex }
+.panel .segmented button { flex: 1; padding-inline: 0.4rem }
+
+.ice { background: #62aef5 }
+.dust { background: #f0ad5c }
+.rock { background: #7d7775 }
+.swatch { width: 0.6rem; height: 0.6rem; border-radius: 50% }
+
+.spin { display: flex; align-items: center; gap: 0.7rem; font-weight: normal; color: var(--muted-foreground) }
+.spin input { flex: 1; min-width: 0 }
+
+.mass-bar { display: flex; height: 0.35rem; overflow: hidden; border-radius: 1rem }
+.mass { display: flex; justify-content: space-between; margin: 0; font-size: 0.8rem; line-height: 1.3 }
+.mass dt { font-weight: normal; color: var(--muted-foreground) }
+.mass dd { margin: 0; font-variant-numeric: tabular-nums }

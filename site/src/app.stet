@@ -6,6 +6,7 @@ import shading { vec2 }
 import ./draw/close_up
 import ./draw/sky
 import ./session
+import ./views/telescope { Telescope }
 
 // A hidden tab gets no frames, so the gap between two is limited.
 const longest_frame_ms = 100.0
@@ -41,7 +42,7 @@ task play {
     graphics.resize_to_display(canvas)
     sky.draw(canvas, session.world)
     graphics.resize_to_display(porthole)
-    close_up.draw(porthole, session.world)
+    close_up.draw(porthole, session.world, session.brush_at)
   }
 }
 
@@ -55,14 +56,7 @@ view Page() {
       on.pointermove={session.move_over_sky(event)}
       on.pointerleave={session.leave_sky()}
     ></canvas>
-    <div class="telescope">
-      <canvas
-        class="close-up"
-        role="img"
-        aria-label="The comet, close up"
-        on.mount={@close_up_canvas = element}
-      ></canvas>
-    </div>
+    <Telescope on.ready={@close_up_canvas = value}/>
     if @has_gpu == false {
       <p class="no-gpu" role="alert">"This page needs a browser that has WebGPU."</p>
     }

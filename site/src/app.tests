@@ -151,6 +151,24 @@ test "the close-up shows ice, dust and rock, by day and by night, and jets on th
   expect brightness(close_up_color(tab, sunward * -1.2)) < 40
 }
 
+test "the brush paints the comet under it, and the figures for its mass add up" {
+  set_time_limit(5m)
+  (tab, world) = (open_sky(), world_after(first_picture))
+  expect tab.texts(css(".mass dt")) == ["Comet", "Gas shed", "Dust shed"]
+  expect tab.texts(css(".mass dd")) == ["97.1%", "1.9%", "1.0%"]
+
+  bare = turned(world, vec2(-0.15, 0.05))
+  expect close_up_color(tab, bare).r < close_up_color(tab, bare).b + 25
+  tab.click("Dust")
+  (x, y) = in_close_up(tab, bare)
+  tab.point_at(css("canvas.close-up"), x, y)
+  tab.pointer_down()
+  tab.pointer_up()
+  take_picture(tab)
+  expect close_up_color(tab, bare).r > close_up_color(tab, bare).b + 30
+  expect tab.texts(css(".mass dd"))[0] == "97.1%"
+}
+
 test "a browser with no GPU is told what's missing" {
   tab = open_tab("/")
   wait(100ms)

@@ -14,8 +14,6 @@ import ./rules/trail { Source }
 // Beyond this distance, not even the noon sun can thaw a patch.
 pub const frost_line: F32 = sqrt(F32(earth_light) / F32(thaw_point))
 
-const brush_radius: F32 = 0.15
-
 // A comet with no orbit hangs where it is, and waits to be thrown. `spin` is in turns per second.
 // `activity` is how much each patch shed in the last tick.
 pub type Flight {
@@ -59,7 +57,7 @@ pub fn Flight.throw(edit self, velocity: Vec2) {
 }
 
 // Paints the patches that are near a place on the comet.
-pub fn Flight.paint(edit self, at: Vec2, brush: Brush, radius: F32 = brush_radius) {
+pub fn Flight.paint(edit self, at: Vec2, brush: Brush, radius: F32) {
   for id, site in @sites {
     if (site.at - at).length() < radius { @comet.paint(id, brush) }
   }

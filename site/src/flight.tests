@@ -35,7 +35,7 @@ test "the patches that erupt are the ones that face the star" (bearing: u8, tick
 
 test "one patch erupts once in each turn" {
   var flight = Flight.new(1, vec2(1, 0))
-  flight.paint(vec2(-0.75, 0), :dust)
+  flight.paint(vec2(-0.75, 0), :dust, radius: 0.15)
   fly(edit flight, 3 * 120)
 
   gas = flight.comet.trail.puffs.map(puff => puff.plume.gas)

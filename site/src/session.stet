@@ -1,8 +1,17 @@
 // The page's one World, and the ways in which the page changes it.
 import shading { Vec2, vec2 }
-import ./world { World }
+import ./rules/nucleus { Brush }
+import ./world { World, close_up_reach }
+
+// Time all but stops under the brush, since the comet spins too fast to paint.
+const painting_pace: F32 = 0.07
 
 pub var world = World.new()
+pub var brush = Brush.ice
+
+// Where the pointer is in the close-up, measured from the comet's axis.
+pub var brush_at: Vec2? = none
+var is_painting = false
 
 // How the pointer has moved over the sky since the last frame.
 data Sweep { from: Vec2, to: Vec2 }
@@ -18,8 +27,11 @@ pub fn advance(seconds: F32, window: Vec2) {
     @sweep = Sweep { from: seen.to, to: seen.to }
   }
 
-  @world.advance(seconds)
+  paint()
+  @world.advance(seconds, pace: if @brush_at is none { 1 } else { painting_pace })
 }
+
+// ## The sky
 
 pub fn move_over_sky(event: PointerEvent) {
   @sweep = Sweep { from: @sweep?.from else place_of(event), to: place_of(event) }
@@ -27,3 +39,30 @@ pub fn move_over_sky(event: PointerEvent) {
 
 // A pointer that comes back somewhere else hasn't swept through the sky on its way there.
 pub fn leave_sky() { @sweep = none }
+
+// ## The close-up
+
+pub fn press_close_up(event: PointerEvent) {
+  @is_painting = true
+  move_over_close_up(event)
+}
+
+pub fn move_over_close_up(event: PointerEvent) {
+  @brush_at = (place_of(event) / F32(max(event.width, 1.0)) * 2 - 1) * close_up_reach
+  paint()
+}
+
+pub fn lift_brush() { @is_painting = false }
+
+pub fn leave_close_up() {
+  @is_painting = false
+  @brush_at = none
+}
+
+fn paint() {
+  if @is_painting and @brush_at is some(at) { @world.paint(at, @brush) }
+}
+
+pub fn choose_brush(choice: Brush) { @brush = choice }
+
+pub fn set_spin(turns_per_second: F32) { @world.set_spin(turns_per_second) }

@@ -2,13 +2,15 @@
 import browser
 import gpu
 import graphics { Frame }
-import shading { Camera2d, Rgb, Vec2, black, exp, noise, rgb, smoothstep, transparent, vec2 }
-import ../world { World, close_up_reach }
+import shading {
+  Camera2d, Rgb, Rgba, Vec2, black, exp, noise, rgb, smoothstep, transparent, vec2, white,
+}
+import ../world { World, brush_radius, close_up_reach }
 import ./jets
 import ./light { developed, starlight }
 import ./terrain { Spot, Terrain }
 
-pub fn draw(canvas: HTMLCanvasElement, world: World) {
+pub fn draw(canvas: HTMLCanvasElement, world: World, brush_at: Vec2?) {
   var frame = Frame.new(canvas)
   area = Camera2d { top_left: vec2(-1, -1) * close_up_reach, size: vec2(2, 2) * close_up_reach }
   (terrain, seconds) = (Terrain.of(world, area.size.y / F32(frame.height)), world.time())
@@ -19,12 +21,19 @@ pub fn draw(canvas: HTMLCanvasElement, world: World) {
     pass.fill(pixel => surroundings(pixel.position_2d(), terrain, seconds))
     pass.fill_with_alpha(:alpha, pixel => terrain.color_at(pixel.position_2d(), spots.items()))
     jets.draw(edit pass, world)
+    if brush_at is some(center) {
+      pass.fill_with_alpha(:add, pixel => brush_outline(pixel.position_2d() - center))
+    }
   })
 
   frame.render_to_screen(
     black,
     (edit pass) => pass.fill(pixel => developed(pixel.sample(scene, pixel.uv).rgb())),
   )
+}
+
+fn brush_outline(offset: Vec2) -> Rgba {
+  white.with_alpha(smoothstep(0.018, 0, (offset.length() - brush_radius).abs()))
 }
 
 // A thin haze, which glows on the star's side and shows the shadow that the nucleus casts.

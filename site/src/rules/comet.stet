@@ -33,3 +33,25 @@ pub fn Comet.tick(edit self, lights: [Light], source: Source) {
 
   @trail.add(@nucleus.bask(lights), source)
 }
+
+// Where the starting mass is now, in thousandths.
+pub data Shares { comet: Int, gas: Int, dust: Int }
+
+// The running totals are rounded, and not the parts, so that the figures on the page add up too.
+pub fn Comet.shares(self) -> Shares {
+  claim result.comet + result.gas + result.dust == 1000
+  claim is_share_of(result.comet, @nucleus.mass())
+  claim is_share_of(result.gas, @trail.total.gas) and is_share_of(result.dust, @trail.total.dust)
+
+  left = @nucleus.mass()
+  comet = thousandths(left)
+  with_gas = thousandths(left + @trail.total.gas)
+  with_dust = thousandths(left + @trail.total.mass())
+  Shares { comet, gas: with_gas - comet, dust: with_dust - with_gas }
+}
+
+fn thousandths(mass: Int) -> Int { mass * 1000 / starting_mass }
+
+spec fn is_share_of(share: Int, mass: Int) -> Bool {
+  (share - 1) * starting_mass < mass * 1000 < (share + 1) * starting_mass
+}
