@@ -43,3 +43,8 @@ html, body { height: 100%; overflow: hidden; background: #06070f }
 .mass { display: flex; justify-content: space-between; margin: 0; font-size: 0.8rem; line-height: 1.3 }
 .mass dt { font-weight: normal; color: var(--muted-foreground) }
 .mass dd { margin: 0; font-variant-numeric: tabular-nums }
+
+.sky.can-catch { cursor: grab }
+
+.toolbar { position: fixed; right: 1.25rem; bottom: 1.25rem }
+.panel.buttons { display: flex; align-items: center; gap: 0.3rem; padding: 0.45rem }

@@ -3,10 +3,12 @@ import browser
 import gpu
 import graphics
 import shading { vec2 }
+import widgets/tooltips
 import ./draw/close_up
 import ./draw/sky
 import ./session
 import ./views/telescope { Telescope }
+import ./views/toolbar { Toolbar }
 
 // A hidden tab gets no frames, so the gap between two is limited.
 const longest_frame_ms = 100.0
@@ -50,13 +52,19 @@ view Page() {
   <main class="dark">
     <canvas
       class="sky"
+      class.can-catch={session.can_catch}
       role="img"
       aria-label="A comet in orbit around a star"
       on.mount={@sky_canvas = element}
+      on.pointerdown={session.press_sky(event)}
       on.pointermove={session.move_over_sky(event)}
+      on.pointerup={session.lift_from_sky()}
+      on.pointercancel={session.cancel_press()}
       on.pointerleave={session.leave_sky()}
     ></canvas>
     <Telescope on.ready={@close_up_canvas = value}/>
+    <Toolbar/>
+    <tooltips.Tooltips/>
     if @has_gpu == false {
       <p class="no-gpu" role="alert">"This page needs a browser that has WebGPU."</p>
     }

@@ -155,7 +155,7 @@ test "the brush paints the comet under it, and the figures for its mass add up" 
   set_time_limit(5m)
   (tab, world) = (open_sky(), world_after(first_picture))
   expect tab.texts(css(".mass dt")) == ["Comet", "Gas shed", "Dust shed"]
-  expect tab.texts(css(".mass dd")) == ["97.1%", "1.9%", "1.0%"]
+  expect tab.texts(css(".mass dd")) == ["97.0%", "1.9%", "1.1%"]
 
   bare = turned(world, vec2(-0.15, 0.05))
   expect close_up_color(tab, bare).r < close_up_color(tab, bare).b + 25
@@ -166,7 +166,34 @@ test "the brush paints the comet under it, and the figures for its mass add up" 
   tab.pointer_up()
   take_picture(tab)
   expect close_up_color(tab, bare).r > close_up_color(tab, bare).b + 30
-  expect tab.texts(css(".mass dd"))[0] == "97.1%"
+  expect tab.texts(css(".mass dd"))[0] == "97.0%"
+}
+
+test "a new comet waits, shows the orbit that's being aimed, and follows it once it's let go" {
+  set_time_limit(5m)
+  tab = open_sky()
+  var world = world_after(first_picture)
+  tab.click("New comet")
+  world.start_over()
+  expect tab.texts(css(".mass dd")) == ["100.0%", "0.0%", "0.0%"]
+
+  // The camera needs a few seconds to settle on it.
+  tab.set_frame_rate(10)
+  wait(6s)
+  for _ in 0..60 { world.advance(0.1) }
+  comet = world.comet_at()
+  tip = comet + vec2(0, 90) * world.camera.pixel()
+  point_at_sky(tab, world, comet)
+  tab.pointer_down()
+  point_at_sky(tab, world, tip)
+  tab.set_frame_rate(60)
+  wait(100ms)
+  take_picture(tab)
+  expect brightness(sky_color(tab, world, comet.mix(tip, 0.5))) > 300
+  expect tab.is_visible("Throw it for me")
+
+  tab.pointer_up()
+  expect tab.is_visible("New comet")
 }
 
 test "a browser with no GPU is told what's missing" {

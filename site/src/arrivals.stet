@@ -1,6 +1,7 @@
 // The comets that turn up in the sky.
-import shading { vec2 }
-import ./flight { Flight }
+import shading { Vec2, direction, random, sqrt, vec2 }
+import ./flight { Flight, frost_line }
+import ./physics/kepler { gravity }
 
 // The first comet has three dusty spots, so it leaves three stripes in each turn.
 pub fn opening() -> Flight {
@@ -13,4 +14,16 @@ pub fn opening() -> Flight {
   flight.paint(vec2(-0.1, -0.5), :ice, radius: 0.28)
   flight.throw(vec2(-0.0148, -0.0038))
   flight
+}
+
+// A bare comet, which waits to be painted just outside the frost line.
+pub fn bare(seed: Int) -> Flight {
+  Flight.new(seed, direction(random(seed) - 0.5) * (frost_line * 1.03))
+}
+
+// A throw from here that passes fairly close to the star, one way round or the other.
+pub fn good_throw(at: Vec2, seed: Int) -> Vec2 {
+  way_round: F32 = if random(seed *% 3) < 0.5 { -1 } else { 1 }
+  swing = (0.55 + random(seed *% 3 +% 1) * 0.15) * way_round
+  vec2(-0.25, swing).rotate(at.normalize_or_zero()) * sqrt(gravity / at.length())
 }

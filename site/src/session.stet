@@ -5,9 +5,12 @@ import ./world { World, close_up_reach }
 
 // Time all but stops under the brush, since the comet spins too fast to paint.
 const painting_pace: F32 = 0.07
+const fast_pace: F32 = 3
 
 pub var world = World.new()
 pub var brush = Brush.ice
+pub var is_paused = false
+pub var is_fast = false
 
 // Where the pointer is in the close-up, measured from the comet's axis.
 pub var brush_at: Vec2? = none
@@ -23,17 +26,44 @@ fn place_of(event: PointerEvent) -> Vec2 { vec2(F32(event.x), F32(event.y)) }
 pub fn advance(seconds: F32, window: Vec2) {
   @world.resize(window)
   if @sweep is some(seen) {
-    @world.stir(seen.from, seen.to, seconds)
+    if @world.aim is none and not @is_paused { @world.stir(seen.from, seen.to, seconds) }
     @sweep = Sweep { from: seen.to, to: seen.to }
   }
 
   paint()
-  @world.advance(seconds, pace: if @brush_at is none { 1 } else { painting_pace })
+  @world.advance(seconds, pace())
 }
+
+fn pace() -> F32 {
+  if @is_paused { return 0 }
+  if @brush_at is not none { return painting_pace }
+  if @is_fast { fast_pace } else { 1 }
+}
+
+// ## The buttons
+
+pub fn toggle_pause() { @is_paused = not @is_paused }
+
+pub fn toggle_fast() { @is_fast = not @is_fast }
+
+pub fn start_over() { @world.start_over() }
+
+pub fn throw_anywhere() { @world.throw_anywhere() }
 
 // ## The sky
 
+pub live can_catch = @sweep is some(seen) and @world.is_on_comet(seen.to)
+
+pub fn press_sky(event: PointerEvent) {
+  if @world.is_on_comet(place_of(event)) { @world.catch_comet(place_of(event)) }
+}
+
+pub fn lift_from_sky() { @world.let_go() }
+
+pub fn cancel_press() { @world.cancel_throw() }
+
 pub fn move_over_sky(event: PointerEvent) {
+  @world.take_aim(place_of(event))
   @sweep = Sweep { from: @sweep?.from else place_of(event), to: place_of(event) }
 }
 

@@ -1,8 +1,9 @@
 // Everything in the sky, and the clock that moves it.
 import shading { Vec2, exp, mix }
+import ./aim { Aim, catch_radius }
 import ./arrivals
 import ./camera { Camera }
-import ./flight { Flight, unturned }
+import ./flight { Flight, frost_line, unturned }
 import ./physics/gas { GasTail }
 import ./physics/time { Instant, ticks_per_second }
 import ./physics/wind { Wind }
@@ -10,6 +11,9 @@ import ./rules/nucleus { Brush }
 
 // The first comet is already rounding the star, so that there are tails to see from the start.
 const head_start = 18 * ticks_per_second
+
+// The clock hurries by this much while the comet is outside the frost line.
+const frozen_pace: F32 = 2.5
 
 // The close-up shows this far from the comet's axis, in the units of its shape.
 pub const close_up_reach: F32 = 1.45
@@ -23,7 +27,9 @@ pub type World {
   pub readonly wind: Wind = Wind.new(),
   pub readonly camera: Camera,
   pub readonly ahead: F32 = 0,
+  pub readonly aim: Aim? = none,
   pace: F32 = 1,
+  seed: Int = 0,
 }
 
 pub fn World.new() -> World {
@@ -64,9 +70,46 @@ pub fn World.paint(edit self, at: Vec2, brush: Brush) {
 
 pub fn World.set_spin(edit self, turns_per_second: F32) { @flight.spin = turns_per_second }
 
+// Replaces the comet with a bare one, which waits to be painted and thrown.
+pub fn World.start_over(edit self) {
+  @seed += 1
+  @flight = arrivals.bare(@seed)
+  @gas = GasTail.new()
+  @aim = none
+}
+
+pub fn World.is_on_comet(self, pointer: Vec2) -> Bool {
+  (@camera.to_window(@comet_at()) - pointer).length() < catch_radius
+}
+
+// Time stops from now until the comet is let go.
+pub fn World.catch_comet(edit self, pointer: Vec2) {
+  @aim = Aim { comet: @flight.body().at, grip: pointer, pointer }
+}
+
+pub fn World.take_aim(edit self, pointer: Vec2) {
+  if edit @aim is some(held) { held.pointer = pointer }
+}
+
+pub fn World.let_go(edit self) {
+  if @aim.take()?.velocity() is some(velocity) { @flight.throw(velocity) }
+}
+
+pub fn World.cancel_throw(edit self) { @aim = none }
+
+pub fn World.throw_anywhere(edit self) { @flight.throw(arrivals.good_throw(@comet_at(), @seed)) }
+
+// Whether the comet is in flight where it's too cold for anything to happen.
+pub fn World.is_frozen(self) -> Bool {
+  @flight.orbit is not none and @comet_at().length() > frost_line
+}
+
 // Real time passes, and the clock eases toward this pace. A pace of 0 stops it at once.
 pub fn World.advance(edit self, seconds: F32, pace: F32 = 1) {
-  @pace = if pace == 0 { 0 } else { mix(pace, @pace, exp(seconds * -14)) }
+  if @aim is not none { return }
+
+  wanted = if @is_frozen() { pace * frozen_pace } else { pace }
+  @pace = if wanted == 0 { 0 } else { mix(wanted, @pace, exp(seconds * -14)) }
   @ahead += seconds * @pace * F32(ticks_per_second)
   while @ahead >= 1 {
     @tick()

@@ -1,3 +1,5 @@
+import shading { vec2 }
+
 fn run_for(edit world: World, seconds: Int, pace: F32 = 1) {
   for _ in 0..seconds * 10 { world.advance(0.1, pace) }
 }
@@ -26,4 +28,45 @@ test "the clock runs at the pace that's asked for" {
   stopped = world.time()
   run_for(edit world, 1, pace: 0)
   expect world.time() == stopped
+}
+
+fn drag_comet(edit world: World, drag: Vec2) {
+  grip = world.camera.to_window(world.comet_at())
+  expect world.is_on_comet(grip) and not world.is_on_comet(grip + 40)
+  world.catch_comet(grip)
+  world.take_aim(grip + drag)
+}
+
+test "time stops while a throw is aimed, and the comet then takes the orbit that was shown" {
+  var world = World.new()
+  drag_comet(edit world, vec2(-60, -100))
+  (caught_at, caught_when) = (world.comet_at(), world.time())
+  run_for(edit world, 1)
+  expect world.time() == caught_when
+
+  shown = copy world.aim?.orbit()
+  world.let_go()
+  expect world.flight.orbit == shown and (world.comet_at() - caught_at).length() < 0.0001
+  run_for(edit world, 1)
+  expect (world.comet_at() - caught_at).normalize_or_zero().dot(vec2(-0.51, -0.86)) > 0.9
+}
+
+test "a tap on the comet leaves its orbit alone" {
+  var world = World.new()
+  before = copy world.flight.orbit
+  drag_comet(edit world, vec2(2, 1))
+  world.let_go()
+  expect world.flight.orbit == before and world.aim is none
+}
+
+test "a new comet keeps its paint while it waits, and grows both tails once it's thrown" {
+  var world = World.new()
+  world.start_over()
+  world.paint(vec2(-0.7, 0), :dust)
+  run_for(edit world, 5)
+  expect world.flight.comet.trail.total.mass() == 0
+
+  world.throw_anywhere()
+  run_for(edit world, 8)
+  expect world.flight.comet.trail.total.gas > 0 and world.flight.comet.trail.total.dust > 0
 }

@@ -2,13 +2,15 @@
 import gpu
 import graphics { RenderPass }
 import math { tau }
-import shading { Quad, Rgba, Vec2, direction, rgba, saturate }
+import shading { Quad, Rgba, Vec2, direction, rgba, saturate, sin }
+import ../aim { Aim, catch_radius }
 import ../flight { frost_line }
 import ../physics/orbit { Orbit }
 import ../world { World }
 
 const orbit_gray = rgba(0.4, 0.5, 0.75, 0.1)
 const frost_blue = rgba(0.3, 0.6, 0.9, 0.11)
+const aim_white = rgba(0.8, 0.9, 1, 0.7)
 
 data Line { from: Vec2, to: Vec2, color: Rgba }
 
@@ -17,6 +19,14 @@ pub fn draw(edit pass: RenderPass, world: World) {
   if world.flight.orbit is some(orbit) { lines.append(solid(path_of(orbit), orbit_gray)) }
 
   pixel = world.camera.pixel()
+  if world.aim is some(held) { lines.append(aim_lines(held, pixel)) }
+
+  // A comet that's waiting has a ring round it, which pulses to ask for a throw.
+  if world.flight.orbit is none or world.aim is not none {
+    radius = catch_radius * pixel * (0.65 + sin(world.time() * 3) * 0.08)
+    lines.append(solid(circle(world.comet_at(), radius, 40), aim_white))
+  }
+
   pass.draw_quads(
     gpu.Buffer.of(lines),
     :alpha,
@@ -24,6 +34,19 @@ pub fn draw(edit pass: RenderPass, world: World) {
     (fragment, line) => line.color.rgb()
       .with_alpha(line.color.a * saturate(1.3 - (fragment.uv.y - 0.5).abs() * 2.6)),
   )
+}
+
+// The orbit that the throw would give, and an arrow for the throw itself.
+fn aim_lines(held: Aim, pixel: F32) -> List<Line> {
+  orbit = held.orbit() else return []
+  arrow = held.arrow(orbit) * pixel
+  (tip, barb) = (held.comet + arrow, arrow.normalize_or_zero() * (pixel * -12))
+  dashed(path_of(orbit), aim_white)
+    + solid([held.comet, tip], aim_white)
+    + solid(
+      [tip + barb.rotate(direction(0.45)), tip, tip + barb.rotate(direction(-0.45))],
+      aim_white,
+    )
 }
 
 // The ends are square, so that lines in a row don't overlap.

@@ -5,7 +5,7 @@ import ./kepler { Body, gravity }
 
 // No throw takes the comet nearer to the star than `nearest`, or farther from it than `farthest`.
 pub const nearest: F32 = 0.3
-pub const farthest: F32 = 3.2
+pub const farthest: F32 = 2.8
 
 pub type Orbit { start: Body, pub readonly period: F32 }
 

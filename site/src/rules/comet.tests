@@ -13,7 +13,7 @@ test "a flash of light leaves puffs that bear the time of the flash" {
   var comet = Comet.new()
   comet.paint(3, :dust)
   shine(edit comet, 0, ticks: 100)
-  shine(edit comet, earth_light, ticks: 2)
+  shine(edit comet, 4 * earth_light, ticks: 2)
   shine(edit comet, 0, ticks: puff_lifetime - 50)
 
   dusty = comet.trail.puffs.filter(puff => puff.plume.dust > 0)

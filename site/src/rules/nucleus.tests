@@ -14,7 +14,7 @@ test "only the patches that are lit erupt" {
   var nucleus = Nucleus.new()
   nucleus.paint(0, :ice)
   nucleus.paint(1, :dust)
-  lights = List<Light>.filled_by(patch_count, id => if id == 0 { earth_light } else { 0 })
+  lights = List<Light>.filled_by(patch_count, id => if id == 0 { 4 * earth_light } else { 0 })
   plume = nucleus.bask(lights)
   expect plume.gas > 0 and plume.dust == 0
   expect nucleus.patches[1].mass() == full_patch

@@ -8,7 +8,7 @@ pub type Layer = Int where 0 <= it <= full_patch
 pub const earth_light = 10_000
 pub const brightest = 40 * earth_light
 pub type Light = Int where 0 <= it <= brightest
-pub const thaw_point = 1800
+pub const thaw_point = 3000
 
 // A patch closes this fraction of the gap between its warmth and its light in each tick.
 const warming_divisor = 5

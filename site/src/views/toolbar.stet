@@ -1,0 +1,33 @@
+// The controls for the sky as a whole.
+import icons { Icon }
+import ../session
+
+pub view Toolbar() {
+  <div class="toolbar">
+    <div class="panel buttons">
+      <button
+        class="ghost icon"
+        aria-label="Pause"
+        data-tip="Pause"
+        aria-pressed={session.is_paused}
+        on.click={session.toggle_pause()}
+      >
+        <Icon name={if session.is_paused { icons.play } else { icons.pause }}/>
+      </button>
+      <button
+        class="ghost icon"
+        aria-label="Fast forward"
+        data-tip="Fast forward"
+        aria-pressed={session.is_fast}
+        on.click={session.toggle_fast()}
+      >
+        <Icon name={icons.fast_forward}/>
+      </button>
+      if session.world.flight.orbit is none {
+        <button class="primary" on.click={session.throw_anywhere()}>"Throw it for me"</button>
+      } else {
+        <button on.click={session.start_over()}>"New comet"</button>
+      }
+    </div>
+  </div>
+}
