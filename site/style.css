@@ -7,10 +7,11 @@ html, body { height: 100%; overflow: hidden; background: #06070f }
 .sky { position: fixed; inset: 0; width: 100%; height: 100%; touch-action: none }
 .no-gpu { position: fixed; top: 45%; width: 100%; text-align: center }
 
-.telescope { position: fixed; left: 1.25rem; bottom: 1.25rem; width: 16.5rem }
+.telescope { position: fixed; left: 1.25rem; bottom: 1.25rem; width: 16rem }
 .close-up {
   display: block;
-  width: 100%;
+  width: min(100%, 34vh);
+  margin-inline: auto;
   aspect-ratio: 1;
   border-radius: 50%;
   box-shadow: 0 0 0 1px #8fb4ff50, 0 0 2rem #000;

@@ -13,21 +13,26 @@ fn framed_center(comet: Vec2) -> Vec2 { comet * 0.85 }
 
 fn framed_span(comet: Vec2) -> F32 { 1.3 + comet.length() * 1.7 }
 
-pub fn Camera.follow(edit self, comet: Vec2, seconds: F32) {
+// A comet that's waiting has no tails yet, so the room goes to the orbits that it might take.
+pub fn Camera.follow(edit self, comet: Vec2, is_waiting: Bool, seconds: F32) {
   ease = 1 - exp(seconds * -1.2)
-  @center = @center.mix(framed_center(comet), ease)
+  @center = @center.mix(if is_waiting { comet * 0.3 } else { framed_center(comet) }, ease)
   @span = mix(@span, framed_span(comet), ease)
 }
 
 // The width of one CSS pixel in the sky.
 pub fn Camera.pixel(self) -> F32 { @span / max(min(@window.x, @window.y), 1) }
 
+// Where `center` is in the window. It's kept away from the controls, which are on the left of a
+// wide window and at the bottom of a tall one.
+fn Camera.focus(self) -> Vec2 {
+  @window * (if @window.x > @window.y { vec2(0.55, 0.5) } else { vec2(0.5, 0.42) })
+}
+
 pub fn Camera.area(self) -> Camera2d {
   Camera2d { top_left: @to_sky(Vec2.zero()), size: @window * @pixel() }
 }
 
-pub fn Camera.to_sky(self, in_window: Vec2) -> Vec2 {
-  @center + (in_window - @window / 2) * @pixel()
-}
+pub fn Camera.to_sky(self, in_window: Vec2) -> Vec2 { @center + (in_window - @focus()) * @pixel() }
 
-pub fn Camera.to_window(self, in_sky: Vec2) -> Vec2 { (in_sky - @center) / @pixel() + @window / 2 }
+pub fn Camera.to_window(self, in_sky: Vec2) -> Vec2 { (in_sky - @center) / @pixel() + @focus() }

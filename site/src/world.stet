@@ -116,7 +116,7 @@ pub fn World.advance(edit self, seconds: F32, pace: F32 = 1) {
     @ahead -= 1
   }
 
-  @camera.follow(@comet_at(), seconds)
+  @camera.follow(@comet_at(), @flight.orbit is none, seconds)
 }
 
 fn World.tick(edit self) {

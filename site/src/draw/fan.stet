@@ -22,16 +22,21 @@ pub fn specks(world: World) -> gpu.Buffer<Speck>? {
   dusty = world.flight.comet.trail.puffs.filter(puff => puff.plume.dust > 0)
   if dusty.is_empty() { return none }
 
-  (puffs, now) = (gpu.Buffer.of(dusty), world.now())
+  (puffs, now, gain) = (gpu.Buffer.of(dusty), world.now(), gain_for(dusty))
   gpu.Buffer.filled_by(dusty.size * grade_count, k => {
     puff = puffs.items()[k / grade_count]
     grain = Grain.of(puff, k % grade_count, now)
     Speck {
       smudge: smudge_of(puff, grain),
-      light: coarse_color.mix(fine_color, sqrt(grain.lift)) * brightness(puff, grain, now),
+      light: coarse_color.mix(fine_color, sqrt(grain.lift)) * (brightness(puff, grain, now) * gain),
       luck: random(grain.released_at *% grade_count +% grain.grade),
     }
   })
+}
+
+// The eye adapts, so a thin tail is brightened and a thick one dimmed.
+fn gain_for(puffs: [Puff]) -> F32 {
+  min(sqrt(2_000_000 / F32(puffs.sum(puff => puff.plume.dust))), 3)
 }
 
 fn smudge_of(puff: Puff, grain: Grain) -> Quad {

@@ -11,11 +11,9 @@ const coma_radius: F32 = 0.26
 data Head { at: Vec2, vigor: F32, pixel: F32 }
 
 pub fn draw(edit pass: RenderPass, world: World) {
-  puffs = world.flight.comet.trail.puffs
-  recent_gas = puffs[max(puffs.size - 30, 0)..].sum(puff => puff.plume.gas)
   head = Head {
     at: world.comet_at(),
-    vigor: sqrt(F32(recent_gas) / 100_000),
+    vigor: sqrt(world.gas.coma / 60_000),
     pixel: world.camera.pixel(),
   }
 

@@ -33,8 +33,13 @@ pub fn Wisp.blown(self, ticks: F32, comet: Vec2, wind: Wind) -> Wisp {
   }
 }
 
-// The wisps run from the oldest to the newest.
-pub type GasTail { pub readonly wisps: List<Wisp> = [] }
+// Gas lingers in the coma until the starlight charges it, and only then can the wind take hold of
+// it. That blurs the bursts into soft knots. The wisps run from the oldest to the newest.
+pub type GasTail {
+  pub readonly wisps: List<Wisp> = [],
+  pub readonly coma: F32 = 0,
+  charged: F32 = 0,
+}
 
 pub fn GasTail.new() -> GasTail { GasTail {} }
 
@@ -43,5 +48,9 @@ pub fn GasTail.tick(edit self, puff: Puff, wind: Wind) {
   comet = puff.source.comet.at
   if @wisps.size == wisp_lifetime { _ = @wisps.remove(0) }
   for edit wisp in @wisps { wisp = wisp.blown(1, comet, wind) }
-  @wisps.push(Wisp { released_at: puff.released_at, gas: F32(puff.plume.gas), anchor: comet })
+
+  (newly_charged, gas) = (@coma * 0.05, @charged * 0.12)
+  @coma += F32(puff.plume.gas) - newly_charged
+  @charged += newly_charged - gas
+  @wisps.push(Wisp { released_at: puff.released_at, gas, anchor: comet })
 }

@@ -26,6 +26,19 @@ test "in a steady wind, the gas streams straight away from the star" {
   expect sharpest_bend(tail).1.abs() < 0.05
 }
 
+test "a short burst of gas is spread along the tail, and none of it is lost" {
+  var tail = GasTail.new()
+  for tick in 0..200 {
+    plume = Plume { gas: if tick == 0 { 1000 } else { 0 } }
+    tail.tick(
+      Puff { released_at: tick, plume, source: Source { comet: start, jet: Vec2.zero() } },
+      Wind.new(),
+    )
+  }
+
+  expect tail.wisps.sum(wisp => wisp.gas).is_near(1000, 1) and tail.wisps.all(wisp => wisp.gas < 50)
+}
+
 test "a gust kinks the tail its own way, and the kink travels out and is gone" {
   var tail = GasTail.new(), wind = Wind.new()
   blow(edit tail, edit wind, 0, 300)
