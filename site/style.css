@@ -7,6 +7,16 @@ html, body { height: 100%; overflow: hidden; background: #06070f }
 .sky { position: fixed; inset: 0; width: 100%; height: 100%; touch-action: none }
 .no-gpu { position: fixed; top: 45%; width: 100%; text-align: center }
 
+header {
+  position: fixed;
+  inset: 1.1rem 1.5rem auto;
+  text-shadow: 0 0 0.3rem #000, 0 0 1rem #000;
+  pointer-events: none;
+  user-select: none;
+}
+h1 { margin: 0; font-size: 1.7rem; font-weight: normal; letter-spacing: 0.01em }
+.caption { margin: 0.2rem 0 0; font-size: 1.05rem; color: #dbe4f7 }
+
 .telescope { position: fixed; left: 1.25rem; bottom: 1.25rem; width: 16rem }
 .close-up {
   display: block;
@@ -35,6 +45,8 @@ html, body { height: 100%; overflow: hidden; background: #06070f }
 .ice { background: #62aef5 }
 .dust { background: #f0ad5c }
 .rock { background: #7d7775 }
+.moment { background: #ff5fb0 }
+.size { background: #4ff0b0 }
 .swatch { width: 0.6rem; height: 0.6rem; border-radius: 50% }
 
 .spin { display: flex; align-items: center; gap: 0.7rem; font-weight: normal; color: var(--muted-foreground) }
@@ -47,5 +59,5 @@ html, body { height: 100%; overflow: hidden; background: #06070f }
 
 .sky.can-catch { cursor: grab }
 
-.toolbar { position: fixed; right: 1.25rem; bottom: 1.25rem }
+.toolbar { position: fixed; right: 1.25rem; bottom: 1.25rem; display: flex; gap: 0.6rem }
 .panel.buttons { display: flex; align-items: center; gap: 0.3rem; padding: 0.45rem }

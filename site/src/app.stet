@@ -4,6 +4,7 @@ import gpu
 import graphics
 import shading { vec2 }
 import widgets/tooltips
+import ./captions { caption }
 import ./draw/close_up
 import ./draw/sky
 import ./session
@@ -62,6 +63,10 @@ view Page() {
       on.pointercancel={session.cancel_press()}
       on.pointerleave={session.leave_sky()}
     ></canvas>
+    <header>
+      <h1>"Two Tails of a Comet"</h1>
+      <p class="caption">{caption(session.world)}</p>
+    </header>
     <Telescope on.ready={@close_up_canvas = value}/>
     <Toolbar/>
     <tooltips.Tooltips/>

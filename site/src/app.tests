@@ -196,6 +196,40 @@ test "a new comet waits, shows the orbit that's being aimed, and follows it once
   expect tab.is_visible("New comet")
 }
 
+test "a touch on the fan lights up one day's dust, or one size, and a touch elsewhere ends it" {
+  set_time_limit(5m)
+  (tab, world) = (open_sky(), world_after(first_picture))
+  tab.click("Pause")
+  puffs = world.flight.comet.trail.puffs
+  touched = puffs.first_where(puff => puff.released_at == 500) else panic("it's still in the sky")
+  older = puffs.first_where(puff => puff.released_at == 350) else panic("it's still in the sky")
+  same_moment = dust.Grain.of(touched, 14, world.now()).at
+  same_size = dust.Grain.of(older, 22, world.now()).at
+
+  point_at_sky(tab, world, dust.Grain.of(touched, 22, world.now()).at)
+  tab.pointer_down()
+  tab.pointer_up()
+  take_picture(tab)
+  expect tab.texts(css(".caption"))[0].starts_with("This dust all left 73 days ago.")
+  expect is_pink(sky_color(tab, world, same_moment))
+    and not is_pink(sky_color(tab, world, same_size))
+
+  tab.click("Same size")
+  take_picture(tab)
+  expect tab.texts(css(".caption"))[0].starts_with("These grains are all about 3.9 microns wide.")
+  expect is_green(sky_color(tab, world, same_size))
+    and not is_green(sky_color(tab, world, same_moment))
+
+  point_at_sky(tab, world, vec2(1.5, 0.2))
+  tab.pointer_down()
+  tab.pointer_up()
+  expect tab.texts(css(".caption")) == ["Touch the golden fan to see how its dust is sorted."]
+}
+
+fn is_pink(color: TestColor) -> Bool { color.r > color.g + 30 and color.b > color.g }
+
+fn is_green(color: TestColor) -> Bool { color.g > color.r + 30 }
+
 test "a browser with no GPU is told what's missing" {
   tab = open_tab("/")
   wait(100ms)

@@ -1,5 +1,6 @@
 // The page's one World, and the ways in which the page changes it.
 import shading { Vec2, vec2 }
+import ./highlight { Kinship }
 import ./rules/nucleus { Brush }
 import ./world { World, close_up_reach }
 
@@ -20,6 +21,7 @@ var is_painting = false
 data Sweep { from: Vec2, to: Vec2 }
 
 var sweep: Sweep? = none
+var is_touching_dust = false
 
 fn place_of(event: PointerEvent) -> Vec2 { vec2(F32(event.x), F32(event.y)) }
 
@@ -46,6 +48,8 @@ pub fn toggle_pause() { @is_paused = not @is_paused }
 
 pub fn toggle_fast() { @is_fast = not @is_fast }
 
+pub fn choose_kinship(choice: Kinship) { @world.choose_kinship(choice) }
+
 pub fn start_over() { @world.start_over() }
 
 pub fn throw_anywhere() { @world.throw_anywhere() }
@@ -55,15 +59,27 @@ pub fn throw_anywhere() { @world.throw_anywhere() }
 pub live can_catch = @sweep is some(seen) and @world.is_on_comet(seen.to)
 
 pub fn press_sky(event: PointerEvent) {
-  if @world.is_on_comet(place_of(event)) { @world.catch_comet(place_of(event)) }
+  if @world.is_on_comet(place_of(event)) {
+    @world.catch_comet(place_of(event))
+  } else {
+    @world.touch_dust(place_of(event))
+    @is_touching_dust = @world.highlight is not none
+  }
 }
 
-pub fn lift_from_sky() { @world.let_go() }
+pub fn lift_from_sky() {
+  @world.let_go()
+  @is_touching_dust = false
+}
 
-pub fn cancel_press() { @world.cancel_throw() }
+pub fn cancel_press() {
+  @world.cancel_throw()
+  @is_touching_dust = false
+}
 
 pub fn move_over_sky(event: PointerEvent) {
   @world.take_aim(place_of(event))
+  if @is_touching_dust { @world.touch_dust(place_of(event)) }
   @sweep = Sweep { from: @sweep?.from else place_of(event), to: place_of(event) }
 }
 

@@ -4,6 +4,7 @@ import ./aim { Aim, catch_radius }
 import ./arrivals
 import ./camera { Camera }
 import ./flight { Flight, frost_line, unturned }
+import ./highlight { Highlight, Kinship, grain_near }
 import ./physics/gas { GasTail }
 import ./physics/time { Instant, ticks_per_second }
 import ./physics/wind { Wind }
@@ -14,6 +15,9 @@ const head_start = 18 * ticks_per_second
 
 // The clock hurries by this much while the comet is outside the frost line.
 const frozen_pace: F32 = 2.5
+
+// A touch finds dust that's within this many CSS pixels.
+const touch_radius: F32 = 16
 
 // The close-up shows this far from the comet's axis, in the units of its shape.
 pub const close_up_reach: F32 = 1.45
@@ -28,6 +32,9 @@ pub type World {
   pub readonly camera: Camera,
   pub readonly ahead: F32 = 0,
   pub readonly aim: Aim? = none,
+  pub readonly kinship: Kinship = :moment,
+  pub readonly highlight: Highlight? = none,
+  pub readonly seconds_watched: F32 = 0,
   pace: F32 = 1,
   seed: Int = 0,
 }
@@ -76,6 +83,31 @@ pub fn World.start_over(edit self) {
   @flight = arrivals.bare(@seed)
   @gas = GasTail.new()
   @aim = none
+  @highlight = none
+}
+
+// Highlights the dust under this place in the window, or nothing if there's none.
+pub fn World.touch_dust(edit self, pointer: Vec2) {
+  reach = max(touch_radius * @camera.pixel(), 0.04)
+  touched = grain_near(@camera.to_sky(pointer), reach, @flight.comet.trail.puffs, @now())
+  @highlight = touched.map(grain => Highlight.of(grain, @kinship))
+}
+
+pub fn World.choose_kinship(edit self, kinship: Kinship) {
+  @kinship = kinship
+  if edit @highlight is some(chosen) { chosen.kinship = kinship }
+}
+
+// A highlight ends when the last of its dust has faded.
+fn World.drop_faded_highlight(edit self) {
+  chosen = @highlight else return
+  puffs = @flight.comet.trail.puffs
+  is_in_sky = match chosen.kinship {
+    :moment => chosen.puff(puffs) is not none
+    :size => puffs.any(puff => puff.plume.dust > 0)
+  }
+
+  if not is_in_sky { @highlight = none }
 }
 
 pub fn World.is_on_comet(self, pointer: Vec2) -> Bool {
@@ -116,6 +148,8 @@ pub fn World.advance(edit self, seconds: F32, pace: F32 = 1) {
     @ahead -= 1
   }
 
+  @seconds_watched += seconds
+  @drop_faded_highlight()
   @camera.follow(@comet_at(), @flight.orbit is none, seconds)
 }
 

@@ -2,12 +2,12 @@
 // that reaches to the next grades in its puff. Some grains glint as well.
 import gpu
 import graphics { RenderPass }
-import shading { Quad, Rgb, Vec2, random, rgb, saturate, sin, smoothstep, sqrt, vec2 }
+import shading { Quad, Rgb, Vec2, random, rgb, saturate, sin, sqrt, vec2 }
+import ../highlight { Highlight }
 import ../physics/dust { Grain, grade_count }
-import ../physics/time { Instant }
-import ../rules/trail { Puff, puff_lifetime }
+import ../rules/trail { Puff }
 import ../world { World }
-import ./light { soft_dot }
+import ./light { highlight_color, soft_dot }
 
 const coarse_color = rgb(1, 0.3, 0.07)
 const fine_color = rgb(1, 0.74, 0.42)
@@ -23,12 +23,13 @@ pub fn specks(world: World) -> gpu.Buffer<Speck>? {
   if dusty.is_empty() { return none }
 
   (puffs, now, gain) = (gpu.Buffer.of(dusty), world.now(), gain_for(dusty))
+  highlight = world.highlight
   gpu.Buffer.filled_by(dusty.size * grade_count, k => {
     puff = puffs.items()[k / grade_count]
     grain = Grain.of(puff, k % grade_count, now)
     Speck {
       smudge: smudge_of(puff, grain),
-      light: coarse_color.mix(fine_color, sqrt(grain.lift)) * (brightness(puff, grain, now) * gain),
+      light: tint(grain, highlight) * (brightness(puff, grain) * gain),
       luck: random(grain.released_at *% grade_count +% grain.grade),
     }
   })
@@ -51,14 +52,22 @@ fn smudge_of(puff: Puff, grain: Grain) -> Quad {
   }
 }
 
-fn brightness(puff: Puff, grain: Grain, now: Instant) -> F32 {
-  fading = smoothstep(1, 0.4, now.ticks_since(grain.released_at) / F32(puff_lifetime))
-  abundance = (0.15 + grain.lift) * smoothstep(1, 0.1, grain.lift)
-
-  // Young dust is so crowded that it would burn the picture out, and old dust so thin that it would
-  // vanish. This evens them out, as a long exposure does.
+// Young dust is so crowded that it would burn the picture out, and old dust so thin that it would
+// vanish. This evens them out, as a long exposure does.
+fn brightness(puff: Puff, grain: Grain) -> F32 {
   exposure = (0.02 + grain.age / 50) / (0.3 + grain.at.length() * puff.source.comet.at.length() * 2)
-  F32(puff.plume.dust) / 1000 * abundance * fading * exposure
+  F32(puff.plume.dust) / 1000 * (0.15 + grain.lift) * exposure
+}
+
+// Highlighted dust shines from end to end, and the rest is dimmed.
+fn tint(grain: Grain, highlight: Highlight?) -> Rgb {
+  natural = coarse_color.mix(fine_color, sqrt(grain.lift)) * grain.visibility()
+  chosen = highlight else return natural
+  if chosen.includes(grain) {
+    highlight_color(chosen.kinship) * (sqrt(grain.freshness()) * 4)
+  } else {
+    natural * 0.4
+  }
 }
 
 pub fn draw_haze(edit pass: RenderPass, specks: gpu.Buffer<Speck>) {

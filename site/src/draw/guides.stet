@@ -7,6 +7,7 @@ import ../aim { Aim, catch_radius }
 import ../flight { frost_line }
 import ../physics/orbit { Orbit }
 import ../world { World }
+import ./light { highlight_color }
 
 const orbit_gray = rgba(0.4, 0.5, 0.75, 0.1)
 const frost_blue = rgba(0.3, 0.6, 0.9, 0.11)
@@ -20,6 +21,15 @@ pub fn draw(edit pass: RenderPass, world: World) {
 
   pixel = world.camera.pixel()
   if world.aim is some(held) { lines.append(aim_lines(held, pixel)) }
+
+  // A small ring marks where the comet was when it shed the highlighted dust.
+  if world.highlight is some(chosen)
+      and chosen.kinship == :moment
+      and chosen.puff(world.flight.comet.trail.puffs) is some(puff) {
+    lines.append(
+      solid(circle(puff.source.comet.at, pixel * 6, 20), highlight_color(:moment).opaque())
+    )
+  }
 
   // A comet that's waiting has a ring round it, which pulses to ask for a throw.
   if world.flight.orbit is none or world.aim is not none {

@@ -1,10 +1,18 @@
 // The colors that the sky and the close-up share, and the way that light becomes a picture.
 import shading { Rgb, Vec2, exp, random, rgb }
+import ../highlight { Kinship }
 
 pub const starlight = rgb(1, 0.8, 0.55)
 pub const gas_blue = rgb(0.05, 0.32, 1)
 pub const coma_green = rgb(0.25, 1, 0.75)
 pub const dust_gold = rgb(1, 0.62, 0.24)
+
+pub fn highlight_color(kinship: Kinship) -> Rgb {
+  match kinship {
+    :moment => rgb(1, 0.08, 0.45)
+    :size => rgb(0.08, 1, 0.45)
+  }
+}
 
 // Lets bright colors fade gently to white, as they do on film.
 pub fn developed(light: Rgb) -> Rgb {

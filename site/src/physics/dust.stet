@@ -1,7 +1,7 @@
 // Grains of dust. A grain has no state of its own, since its puff and its size settle its whole
 // path. So the GPU that draws it and the CPU that finds it under a finger use the same function.
-import shading { Vec2, random, sqrt }
-import ../rules/trail { Puff }
+import shading { Vec2, random, smoothstep, sqrt }
+import ../rules/trail { Puff, puff_lifetime }
 import ./kepler { Body, gravity }
 import ./time { Instant, days_in }
 
@@ -20,12 +20,21 @@ pub fn lift_of(grade: F32) -> F32 {
   0.01 + fineness * (0.3 + fineness * 0.65)
 }
 
+// The width of a typical grain of this grade. Light just balances gravity on one of 1.15 microns.
+pub fn microns(grade: Int) -> F32 { 1.15 / lift_of(F32(grade) + 0.5) }
+
 pub fn Grain.of(puff: Puff, grade: Int, now: Instant) -> Grain {
   // Each puff's sizes differ a little, or the grades would show as lines across the fan.
   lift = lift_of(F32(grade) + random(puff.released_at))
   age = days_in(now.ticks_since(puff.released_at))
   Grain { at: drift(puff, lift, age), released_at: puff.released_at, grade, lift, age }
 }
+
+// It's 1 for a fresh grain, and falls to 0 by the time that its puff leaves the sky.
+pub fn Grain.freshness(self) -> F32 { smoothstep(1, 0.4, @age / days_in(F32(puff_lifetime))) }
+
+// The very finest grains are too small to scatter much light.
+pub fn Grain.visibility(self) -> F32 { @freshness() * smoothstep(1, 0.1, @lift) }
 
 // Where the puff's dust with this lift has got to after so many days.
 pub fn drift(puff: Puff, lift: F32, age: F32) -> Vec2 {

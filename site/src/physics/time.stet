@@ -9,4 +9,6 @@ pub data Instant { tick: Int, ahead: F32 = 0 }
 // The whole ticks are subtracted first, so that this stays exact however long the world has run.
 pub fn Instant.ticks_since(self, earlier: Int) -> F32 { F32(@tick -% earlier) + @ahead }
 
+pub fn day_of(tick: Int) -> Int { tick / ticks_per_day }
+
 pub fn days_in(ticks: F32) -> F32 { ticks / F32(ticks_per_day) }

@@ -1,9 +1,23 @@
 // The controls for the sky as a whole.
 import icons { Icon }
+import ../highlight { Kinship }
 import ../session
 
 pub view Toolbar() {
   <div class="toolbar">
+    <div class="panel buttons">
+      <div class="segmented" role="group" aria-label="What a touch on the fan highlights">
+        for kinship in Kinship.all {
+          <button
+            aria-pressed={session.world.kinship == kinship}
+            on.click={session.choose_kinship(kinship)}
+          >
+            <span class="swatch {kinship.name}"></span>
+            {kinship.label}
+          </button>
+        }
+      </div>
+    </div>
     <div class="panel buttons">
       <button
         class="ghost icon"

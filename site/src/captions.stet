@@ -1,0 +1,46 @@
+// The line of text that says what's going on, or suggests what to try.
+import ./highlight { Highlight }
+import ./physics/dust
+import ./physics/time { day_of }
+import ./world { World }
+
+const seconds_per_hint: F32 = 9
+
+const hints: List<Text> = [
+  "Touch the golden fan to see how its dust is sorted.",
+  "Sweep across the blue tail to stir the solar wind.",
+  "Paint ice and dust on the comet in the close-up.",
+  "Catch the comet and drag, to throw it into a new orbit.",
+  "Each stripe is one patch bursting at dawn. Try changing the spin.",
+]
+
+pub fn caption(world: World) -> Text {
+  has_ice = world.flight.comet.nucleus.surface_ice() > 0
+  if world.aim is not none { return "Drag the way that you want it to go, and let go." }
+  if world.highlight is some(chosen) { return describe(chosen, day_of(world.now().tick)) }
+  if world.flight.orbit is none {
+    return if has_ice {
+      "Now drag from the ring to throw it."
+    } else {
+      "Paint some ice and dust on your new comet."
+    }
+  }
+
+  if not has_ice { return "There's no ice on the surface to erupt. Paint some." }
+  if world.is_frozen() {
+    return "Nothing thaws outside the frost line, so time hurries on."
+  }
+
+  hints[((world.seconds_watched / seconds_per_hint).to_int_clamped(0)) % hints.size]
+}
+
+fn describe(chosen: Highlight, today: Int) -> Text {
+  match chosen.kinship {
+    :moment => "This dust all left {days_ago(today - chosen.day)}. Light has pushed its finest grains the farthest."
+    :size => "These grains are all about {dust.microns(chosen.grade).to_fixed(1)} microns wide. The oldest are the farthest behind."
+  }
+}
+
+fn days_ago(days: Int) -> Text {
+  if days == 0 { "today" } else { "{days.with_noun("day", "days")} ago" }
+}
