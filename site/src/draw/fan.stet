@@ -7,7 +7,8 @@ import ../highlight { Highlight }
 import ../physics/dust { Grain, grade_count }
 import ../rules/trail { Puff }
 import ../world { World }
-import ./light { highlight_color, soft_dot }
+import ./glow { Glow }
+import ./light { highlight_color }
 
 const coarse_color = rgb(1, 0.3, 0.07)
 const fine_color = rgb(1, 0.74, 0.42)
@@ -71,15 +72,11 @@ fn tint(grain: Grain, highlight: Highlight?) -> Rgb {
 }
 
 pub fn draw_haze(edit pass: RenderPass, specks: gpu.Buffer<Speck>) {
-  pass.draw_quads(
-    specks,
-    :add,
-    speck => speck.smudge,
-    (pixel, speck) => {
-      area = speck.smudge.across.cross(speck.smudge.down).abs()
-      speck.light.with_alpha(soft_dot(pixel.uv) * 0.000036 / area)
-    },
-  )
+  glow.draw(edit pass, specks.size, k => {
+    speck = specks.items()[k]
+    area = speck.smudge.across.cross(speck.smudge.down).abs()
+    Glow { quad: speck.smudge, light: speck.light * (0.000036 / area) }
+  })
 }
 
 pub fn draw_glints(edit pass: RenderPass, specks: gpu.Buffer<Speck>, world: World) {
@@ -87,16 +84,13 @@ pub fn draw_glints(edit pass: RenderPass, specks: gpu.Buffer<Speck>, world: Worl
 
   // In a small window the glints crowd together, so each is fainter.
   strength = min((0.005 / radius).powi(2), 1.5)
-  pass.draw_quads(
-    specks,
-    :add,
-    speck => Quad.square(
-      speck.smudge.center + speck.smudge.down * sin(speck.luck * 7000),
-      if speck.luck < share_that_glints { radius } else { 0 },
-    ),
-    (pixel, speck) => {
-      twinkle = saturate(sin(seconds * 2.5 + speck.luck * 9000)).powi(4)
-      speck.light.with_alpha(soft_dot(pixel.uv) * (0.3 + twinkle * 1.5) * strength)
-    },
-  )
+  glow.draw(edit pass, specks.size, k => {
+    speck = specks.items()[k]
+    at = speck.smudge.center + speck.smudge.down * sin(speck.luck * 7000)
+    twinkle = saturate(sin(seconds * 2.5 + speck.luck * 9000)).powi(4)
+    Glow {
+      quad: Quad.square(at, if speck.luck < share_that_glints { radius } else { 0 }),
+      light: speck.light * ((0.3 + twinkle * 1.5) * strength),
+    }
+  })
 }

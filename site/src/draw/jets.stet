@@ -3,14 +3,13 @@ import gpu
 import graphics { RenderPass }
 import shading { Quad, Rgb, Vec2, exp, fract, noise, random, smoothstep, sqrt, vec2 }
 import ../world { World }
-import ./light { dust_gold, gas_blue, soft_dot }
+import ./glow { Glow }
+import ./light { dust_gold, gas_blue }
 
 const sparks_per_jet = 9
 
 // `span` goes from the patch to the tip of the jet.
 data Jet { id: Int, base: Vec2, span: Vec2, light: Rgb }
-
-data Spark { at: Vec2, light: Rgb }
 
 pub fn draw(edit pass: RenderPass, world: World) {
   (jets, seconds) = (jets_of(world), world.time())
@@ -26,12 +25,9 @@ pub fn draw(edit pass: RenderPass, world: World) {
     },
     (pixel, jet) => jet.light.with_alpha(plume(pixel.uv, F32(jet.id), seconds)),
   )
-  pass.draw_quads(
-    gpu.Buffer.of(jets.flat_map(jet => List.filled_by(sparks_per_jet, k => jet.spark(k, seconds)))),
-    :add,
-    spark => Quad.square(spark.at, 0.014),
-    (pixel, spark) => spark.light.with_alpha(soft_dot(pixel.uv)),
-  )
+
+  sparks = jets.flat_map(jet => List.filled_by(sparks_per_jet, k => jet.spark(k, seconds)))
+  glow.draw(edit pass, sparks.size, k => sparks[k])
 }
 
 fn jets_of(world: World) -> List<Jet> {
@@ -65,11 +61,9 @@ fn plume(uv: Vec2, seed: F32, seconds: F32) -> F32 {
     / (1 + uv.x * 5)
 }
 
-fn Jet.spark(self, k: Int, seconds: F32) -> Spark {
+fn Jet.spark(self, k: Int, seconds: F32) -> Glow {
   seed = (@id * sparks_per_jet + k) * 2
   progress = fract(random(seed) + seconds * 1.8)
-  Spark {
-    at: @base + (@span + @span.perpendicular() * (random(seed + 1) - 0.5) * 0.5) * progress,
-    light: @light * ((1 - progress) * 2),
-  }
+  path = @span + @span.perpendicular() * (random(seed + 1) - 0.5) * 0.5
+  Glow { quad: Quad.square(@base + path * progress, 0.014), light: @light * ((1 - progress) * 2) }
 }

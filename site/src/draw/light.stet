@@ -20,9 +20,6 @@ pub fn developed(light: Rgb) -> Rgb {
   light.map(amount => 1 - exp(-amount - overflow))
 }
 
-// A round spot that fills a quad, and fades from 1 in its middle to 0 at its edge.
-pub fn soft_dot(uv: Vec2) -> F32 { max(1 - (uv - 0.5).length_squared() * 4, 0).powi(2) }
-
 // A random number from 0 to 1 for the unit square that a place is in.
 pub fn cell_random(at: Vec2, salt: Int) -> F32 {
   (column, row) =
