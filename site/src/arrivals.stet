@@ -1,7 +1,9 @@
 // The comets that turn up in the sky.
+import math { tau }
 import shading { Vec2, direction, random, sqrt, vec2 }
 import ./flight { Flight, frost_line }
 import ./physics/kepler { gravity }
+import ./weathering { crack }
 
 // The first comet has three dusty spots, so it leaves three stripes in each turn.
 pub fn opening() -> Flight {
@@ -26,4 +28,17 @@ pub fn good_throw(at: Vec2, seed: Int) -> Vec2 {
   way_round: F32 = if random(seed *% 3) < 0.5 { -1 } else { 1 }
   swing = (0.55 + random(seed *% 3 +% 1) * 0.15) * way_round
   vec2(-0.25, swing).rotate(at.normalize_or_zero()) * sqrt(gravity / at.length())
+}
+
+// A comet that turns up by itself to replace a spent one, and is already falling toward the star.
+pub fn stray(seed: Int) -> Flight {
+  at = direction(random(seed) * tau) * 1.15
+  var flight = Flight.new(seed, at)
+  for k in 0..8 {
+    crack(edit flight, if k % 2 == 0 { :ice } else { :dust }, seed *% 8 +% k)
+  }
+
+  flight.spin = 0.4 + (random(seed +% 1) * 3).round() / 10
+  flight.throw(good_throw(at, seed) * 1.2)
+  flight
 }

@@ -4,8 +4,11 @@ import shading { Camera2d, Vec2, exp, mix, vec2 }
 // `window` is in CSS pixels, and `span` is how much of the sky fits across its shorter side.
 pub type Camera { pub window: Vec2 = vec2(960, 600), center: Vec2, span: F32 }
 
-pub fn Camera.on(comet: Vec2) -> Camera {
-  Camera { center: framed_center(comet), span: framed_span(comet) }
+pub fn Camera.new() -> Camera { Camera { center: Vec2.zero(), span: 1 } }
+
+pub fn Camera.jump_to(edit self, comet: Vec2) {
+  @center = framed_center(comet)
+  @span = framed_span(comet)
 }
 
 // The tails lie beyond the comet, so that side gets more room.

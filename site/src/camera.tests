@@ -6,7 +6,8 @@ test "the star and the comet are both in a window of any shape" (
   is_tall: Bool,
 ) {
   comet = direction(F32(bearing)) * (0.3 + F32(far) / 88)
-  var camera = Camera.on(comet)
+  var camera = Camera.new()
+  camera.jump_to(comet)
   camera.window = if is_tall { vec2(390, 800) } else { vec2(1600, 700) }
   for place in [Vec2.zero(), comet] {
     seen = camera.to_window(place)

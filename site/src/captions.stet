@@ -26,6 +26,10 @@ pub fn caption(world: World) -> Text {
     }
   }
 
+  if world.flight.comet.nucleus.is_dug_out() {
+    return "The core is down to bare rock. Another comet is on its way."
+  }
+
   if not has_ice { return "There's no ice on the surface to erupt. Paint some." }
   if world.is_frozen() {
     return "Nothing thaws outside the frost line, so time hurries on."

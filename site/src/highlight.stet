@@ -28,6 +28,13 @@ pub fn Highlight.puff(self, puffs: [Puff]) -> Puff? {
   puffs.first_where(puff => puff.plume.dust > 0 and day_of(puff.released_at) == @day)
 }
 
+pub fn Highlight.is_in_sky(self, puffs: [Puff]) -> Bool {
+  match @kinship {
+    :moment => @puff(puffs) is not none
+    :size => puffs.any(puff => puff.plume.dust > 0)
+  }
+}
+
 // Trying every grain would take several frames, so the first search tries one puff in this many.
 const stride = 8
 

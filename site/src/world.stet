@@ -1,5 +1,6 @@
-// Everything in the sky, and the clock that moves it.
-import shading { Vec2, exp, mix }
+// Everything in the sky, the clock that moves it, and what a skywatcher can do to it. A `pointer`
+// is a place in the window, in CSS pixels.
+import shading { Vec2, exp, mix, saturate }
 import ./aim { Aim, catch_radius }
 import ./arrivals
 import ./camera { Camera }
@@ -9,8 +10,9 @@ import ./physics/gas { GasTail }
 import ./physics/time { Instant, ticks_per_second }
 import ./physics/wind { Wind }
 import ./rules/nucleus { Brush }
+import ./weathering { Weathering }
 
-// The first comet is already rounding the star, so that there are tails to see from the start.
+// A comet that arrives by itself has been flying for this long, so it has tails from the start.
 const head_start = 18 * ticks_per_second
 
 // The clock hurries by this much while the comet is outside the frost line.
@@ -23,30 +25,29 @@ const touch_radius: F32 = 16
 pub const close_up_reach: F32 = 1.45
 pub const brush_radius: F32 = 0.16
 
-// `ahead` is how far the clock has run past the last tick, as a fraction of one. `pace` is how fast
-// the clock runs, and is usually 1.
+// `ahead` is how far the clock has run past the last tick, as a fraction of one, and `pace` is how
+// fast it runs. `curtain` goes from 0 to 1 as the picture fades out on a spent comet.
 pub type World {
   pub readonly flight: Flight,
   pub readonly gas: GasTail = GasTail.new(),
   pub readonly wind: Wind = Wind.new(),
-  pub readonly camera: Camera,
-  pub readonly ahead: F32 = 0,
+  pub readonly camera: Camera = Camera.new(),
   pub readonly aim: Aim? = none,
   pub readonly kinship: Kinship = :moment,
   pub readonly highlight: Highlight? = none,
+  pub readonly ahead: F32 = 0,
+  pub readonly curtain: F32 = 0,
   pub readonly seconds_watched: F32 = 0,
+  weathering: Weathering = Weathering.new(),
   pace: F32 = 1,
-  seed: Int = 0,
+  comets_seen: Int = 0,
 }
 
 pub fn World.new() -> World {
-  var world = World { flight: arrivals.opening(), camera: Camera.on(Vec2.zero()) }
-  for _ in 0..head_start { world.tick() }
-  world.camera = Camera.on(world.comet_at())
+  var world = World { flight: arrivals.opening() }
+  world.run_head_start()
   world
 }
-
-pub fn World.resize(edit self, window: Vec2) { @camera.window = window }
 
 pub fn World.comet_at(self) -> Vec2 { @flight.body(@ahead).at }
 
@@ -55,38 +56,71 @@ pub fn World.now(self) -> Instant { Instant { tick: @flight.comet.trail.now, ahe
 // The time in seconds since this comet arrived.
 pub fn World.time(self) -> F32 { @now().ticks_since(0) / F32(ticks_per_second) }
 
-// The pointer has swept between these places in the window, in this many seconds.
-pub fn World.stir(edit self, from: Vec2, to: Vec2, seconds: F32) {
-  (start, end) = (@camera.to_sky(from), @camera.to_sky(to))
+// Whether the comet is in flight where it's too cold for anything to happen.
+pub fn World.is_frozen(self) -> Bool {
+  @flight.orbit is not none and @comet_at().length() > frost_line
+}
 
-  // A quick sweep covers a long way in one frame, and shouldn't skip over the tail.
-  gusts = ((end - start).length() / 0.12).ceil().to_int_clamped(0, 8)
-  for k in 0..gusts {
-    @wind.stir(
-      start.mix(end, (F32(k) + 0.5) / F32(gusts)),
-      (end - start) * (0.25 / max(seconds, 0.004)),
-    )
+// ## Time
+
+// Real time passes, and the clock eases toward this pace. A pace of 0 stops it at once.
+pub fn World.advance(edit self, seconds: F32, pace: F32 = 1) {
+  if @aim is not none { return }
+
+  wanted = if @is_frozen() { pace * frozen_pace } else { pace }
+  @pace = if wanted == 0 { 0 } else { mix(wanted, @pace, exp(seconds * -14)) }
+  @ahead += seconds * @pace * F32(ticks_per_second)
+  while @ahead >= 1 {
+    @tick()
+    @ahead -= 1
   }
+
+  @seconds_watched += seconds
+  if @highlight?.is_in_sky(@flight.comet.trail.puffs) == false { @highlight = none }
+  @replace_spent_comet(seconds)
+  @camera.follow(@comet_at(), @flight.orbit is none, seconds)
 }
 
-// Paints under a place in the close-up.
-pub fn World.paint(edit self, at: Vec2, brush: Brush) {
-  size = @flight.size()
-  @flight.paint(unturned(at, @flight.facing(@ahead)) / size, brush, brush_radius / size)
+fn World.tick(edit self) {
+  @flight.tick()
+  @weathering.tick(edit @flight)
+  @wind.tick()
+  if @flight.comet.trail.puffs.last() is some(newest) { @gas.tick(newest, @wind) }
 }
 
-pub fn World.set_spin(edit self, turns_per_second: F32) { @flight.spin = turns_per_second }
+// ## Comets that come and go
 
 // Replaces the comet with a bare one, which waits to be painted and thrown.
-pub fn World.start_over(edit self) {
-  @seed += 1
-  @flight = arrivals.bare(@seed)
+pub fn World.start_over(edit self) { @welcome(arrivals.bare(@comets_seen + 1)) }
+
+fn World.replace_spent_comet(edit self, seconds: F32) {
+  @curtain =
+    saturate(@curtain + (if @weathering.is_spent(@flight) { seconds } else { -seconds }) / 2)
+  if @curtain < 1 { return }
+
+  @welcome(arrivals.stray(@comets_seen + 10))
+  @run_head_start()
+}
+
+fn World.welcome(edit self, take flight: Flight) {
+  @comets_seen += 1
+  @flight = flight
   @gas = GasTail.new()
+  @weathering = Weathering.new()
   @aim = none
   @highlight = none
 }
 
-// Highlights the dust under this place in the window, or nothing if there's none.
+fn World.run_head_start(edit self) {
+  for _ in 0..head_start { @tick() }
+  @camera.jump_to(@comet_at())
+}
+
+// ## Looking
+
+pub fn World.resize(edit self, window: Vec2) { @camera.window = window }
+
+// Highlights the dust under the pointer, or nothing if there's none.
 pub fn World.touch_dust(edit self, pointer: Vec2) {
   reach = max(touch_radius * @camera.pixel(), 0.04)
   touched = grain_near(@camera.to_sky(pointer), reach, @flight.comet.trail.puffs, @now())
@@ -98,17 +132,23 @@ pub fn World.choose_kinship(edit self, kinship: Kinship) {
   if edit @highlight is some(chosen) { chosen.kinship = kinship }
 }
 
-// A highlight ends when the last of its dust has faded.
-fn World.drop_faded_highlight(edit self) {
-  chosen = @highlight else return
-  puffs = @flight.comet.trail.puffs
-  is_in_sky = match chosen.kinship {
-    :moment => chosen.puff(puffs) is not none
-    :size => puffs.any(puff => puff.plume.dust > 0)
-  }
+// ## Stirring and painting
 
-  if not is_in_sky { @highlight = none }
+// The pointer has swept between these places in this many seconds.
+pub fn World.stir(edit self, from: Vec2, to: Vec2, seconds: F32) {
+  @wind.sweep(@camera.to_sky(from), @camera.to_sky(to), seconds)
 }
+
+// Paints under a place in the close-up.
+pub fn World.paint(edit self, at: Vec2, brush: Brush) {
+  size = @flight.size()
+  @flight.paint(unturned(at, @flight.facing(@ahead)) / size, brush, brush_radius / size)
+  @weathering.hold_off(@flight)
+}
+
+pub fn World.set_spin(edit self, turns_per_second: F32) { @flight.spin = turns_per_second }
+
+// ## Throwing
 
 pub fn World.is_on_comet(self, pointer: Vec2) -> Bool {
   (@camera.to_window(@comet_at()) - pointer).length() < catch_radius
@@ -124,37 +164,14 @@ pub fn World.take_aim(edit self, pointer: Vec2) {
 }
 
 pub fn World.let_go(edit self) {
-  if @aim.take()?.velocity() is some(velocity) { @flight.throw(velocity) }
+  if @aim.take()?.velocity() is some(velocity) { @throw(velocity) }
 }
 
 pub fn World.cancel_throw(edit self) { @aim = none }
 
-pub fn World.throw_anywhere(edit self) { @flight.throw(arrivals.good_throw(@comet_at(), @seed)) }
+pub fn World.throw_anywhere(edit self) { @throw(arrivals.good_throw(@comet_at(), @comets_seen)) }
 
-// Whether the comet is in flight where it's too cold for anything to happen.
-pub fn World.is_frozen(self) -> Bool {
-  @flight.orbit is not none and @comet_at().length() > frost_line
-}
-
-// Real time passes, and the clock eases toward this pace. A pace of 0 stops it at once.
-pub fn World.advance(edit self, seconds: F32, pace: F32 = 1) {
-  if @aim is not none { return }
-
-  wanted = if @is_frozen() { pace * frozen_pace } else { pace }
-  @pace = if wanted == 0 { 0 } else { mix(wanted, @pace, exp(seconds * -14)) }
-  @ahead += seconds * @pace * F32(ticks_per_second)
-  while @ahead >= 1 {
-    @tick()
-    @ahead -= 1
-  }
-
-  @seconds_watched += seconds
-  @drop_faded_highlight()
-  @camera.follow(@comet_at(), @flight.orbit is none, seconds)
-}
-
-fn World.tick(edit self) {
-  @flight.tick()
-  @wind.tick()
-  if @flight.comet.trail.puffs.last() is some(newest) { @gas.tick(newest, @wind) }
+fn World.throw(edit self, velocity: Vec2) {
+  @flight.throw(velocity)
+  @weathering.hold_off(@flight)
 }

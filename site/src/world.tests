@@ -70,3 +70,32 @@ test "a new comet keeps its paint while it waits, and grows both tails once it's
   run_for(edit world, 8)
   expect world.flight.comet.trail.total.gas > 0 and world.flight.comet.trail.total.dust > 0
 }
+
+test "a highlight ends when its dust has faded" {
+  var world = World.new()
+  world.touch_dust(world.camera.to_window(vec2(-0.3, -1.2)))
+  run_for(edit world, 2)
+  expect world.highlight is not none
+  run_for(edit world, 24)
+  expect world.highlight is none
+}
+
+test "a spent comet fades out, and a new one fades in with tails of its own" {
+  set_time_limit(3m)
+  var world = World.new()
+  for _ in 0..600 {
+    if world.comets_seen > 0 { break }
+
+    // A comet that's all ice, and is kept so, is soon dug out.
+    if not world.flight.comet.nucleus.is_dug_out() {
+      world.flight.paint(Vec2.zero(), :ice, radius: 2)
+    }
+
+    run_for(edit world, 1)
+  }
+
+  expect world.comets_seen == 1 and world.curtain > 0.4
+  run_for(edit world, 3)
+  shares = world.flight.comet.shares()
+  expect world.curtain == 0 and shares.comet > 900 and shares.gas > 0 and shares.dust > 0
+}

@@ -7,7 +7,7 @@ import shading {
 }
 import ../world { World, brush_radius, close_up_reach }
 import ./jets
-import ./light { developed, starlight }
+import ./light { developed, draw_curtain, starlight }
 import ./terrain { Spot, Terrain }
 
 pub fn draw(canvas: HTMLCanvasElement, world: World, brush_at: Vec2?) {
@@ -26,10 +26,10 @@ pub fn draw(canvas: HTMLCanvasElement, world: World, brush_at: Vec2?) {
     }
   })
 
-  frame.render_to_screen(
-    black,
-    (edit pass) => pass.fill(pixel => developed(pixel.sample(scene, pixel.uv).rgb())),
-  )
+  frame.render_to_screen(black, (edit pass) => {
+    pass.fill(pixel => developed(pixel.sample(scene, pixel.uv).rgb()))
+    draw_curtain(edit pass, world.curtain)
+  })
 }
 
 fn brush_outline(offset: Vec2) -> Rgba {

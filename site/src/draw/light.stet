@@ -1,5 +1,6 @@
 // The colors that the sky and the close-up share, and the way that light becomes a picture.
-import shading { Rgb, Vec2, exp, random, rgb }
+import graphics { RenderPass }
+import shading { Rgb, Vec2, black, exp, random, rgb }
 import ../highlight { Kinship }
 
 pub const starlight = rgb(1, 0.8, 0.55)
@@ -18,6 +19,13 @@ pub fn highlight_color(kinship: Kinship) -> Rgb {
 pub fn developed(light: Rgb) -> Rgb {
   overflow = (light.r + light.g + light.b) * 0.03
   light.map(amount => 1 - exp(-amount - overflow))
+}
+
+// Fades the picture to black as `curtain` goes from 0 to 1.
+pub fn draw_curtain(edit pass: RenderPass, curtain: F32) {
+  if curtain > 0 {
+    pass.fill_with_alpha(:alpha, _ => black.with_alpha(1 - (1 - curtain).powi(2)))
+  }
 }
 
 // A random number from 0 to 1 for the unit square that a place is in.

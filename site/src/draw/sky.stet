@@ -7,7 +7,7 @@ import ./backdrop
 import ./fan
 import ./guides
 import ./head
-import ./light { developed }
+import ./light { developed, draw_curtain }
 import ./motes
 import ./streamers
 
@@ -50,5 +50,6 @@ pub fn draw(canvas: HTMLCanvasElement, world: World) {
     pass.camera = area
     pass.fill(pixel => developed(pixel.sample(scene, pixel.uv).rgb()))
     guides.draw(edit pass, world)
+    draw_curtain(edit pass, world.curtain)
   })
 }

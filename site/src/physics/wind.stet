@@ -19,6 +19,13 @@ pub fn Wind.stir(edit self, at: Vec2, velocity: Vec2) {
   @gusts.push(Gust { at, velocity: limited(velocity) })
 }
 
+// Stirs up gusts all along a sweep of the pointer, so that a quick one doesn't skip over the tail.
+pub fn Wind.sweep(edit self, from: Vec2, to: Vec2, seconds: F32) {
+  count = ((to - from).length() / gust_radius).ceil().to_int_clamped(0, 8)
+  velocity = (to - from) * (0.25 / max(seconds, 0.004))
+  for k in 0..count { @stir(from.mix(to, (F32(k) + 0.5) / F32(count)), velocity) }
+}
+
 // A gust is carried off by the wind, and dies away in a second or two.
 pub fn Wind.tick(edit self) {
   for edit gust in @gusts {

@@ -1,0 +1,42 @@
+import shading { vec2 }
+import ./arrivals
+
+fn leave_alone(edit weathering: Weathering, edit flight: Flight, ticks: Int) {
+  for _ in 0..ticks {
+    flight.tick()
+    weathering.tick(edit flight)
+  }
+}
+
+test "a bare comet in orbit cracks open, but not until its owner has had a minute with it" {
+  var flight = Flight.new(1, vec2(1, 0)), weathering = Weathering.new()
+  flight.throw(vec2(0, 0.017))
+  weathering.hold_off(flight)
+  leave_alone(edit weathering, edit flight, grace - 1)
+  expect flight.comet.nucleus.surface_ice() == 0
+
+  leave_alone(edit weathering, edit flight, 10 * ticks_per_second)
+  expect flight.comet.trail.total.gas > 0 and flight.comet.trail.total.dust > 0
+}
+
+test "a comet that's waiting to be thrown never cracks" {
+  var flight = arrivals.bare(1), weathering = Weathering.new()
+  leave_alone(edit weathering, edit flight, 2 * grace)
+  expect flight.comet.nucleus.surface_ice() == 0
+}
+
+test "a comet that's left alone keeps both tails until it's dug out, and is then spent" {
+  set_time_limit(3m)
+  var flight = arrivals.opening(), weathering = Weathering.new()
+  for _ in 0..100 {
+    if flight.comet.nucleus.is_dug_out() { break }
+    before = copy flight.comet.trail.total
+    leave_alone(edit weathering, edit flight, 20 * ticks_per_second)
+    expect flight.comet.trail.total.gas > before.gas + full_patch / 2
+    expect flight.comet.trail.total.dust > before.dust + full_patch / 4
+    expect not weathering.is_spent(flight)
+  }
+
+  leave_alone(edit weathering, edit flight, last_days + crack_interval + 1)
+  expect weathering.is_spent(flight)
+}
