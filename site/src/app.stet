@@ -59,8 +59,9 @@ view Page() {
       on.mount={@sky_canvas = element}
       on.pointerdown={session.press_sky(event)}
       on.pointermove={session.move_over_sky(event)}
-      on.pointerup={session.lift_from_sky()}
-      on.pointercancel={session.cancel_press()}
+      on.pointerup={session.lift_from_sky(event)}
+      on.pointercancel={session.cancel_press(event)}
+      on.wheel={session.turn_wheel(event)}
       on.pointerleave={session.leave_sky()}
     ></canvas>
     <header>

@@ -230,6 +230,21 @@ fn is_pink(color: TestColor) -> Bool { color.r > color.g + 30 and color.b > colo
 
 fn is_green(color: TestColor) -> Bool { color.g > color.r + 30 }
 
+test "spreading two fingers zooms in about the comet" {
+  set_time_limit(5m)
+  tab = open_sky()
+  var world = world_after(first_picture)
+  tab.click("Pause")
+  tab.finger_down(css("canvas.sky"), 700.0, 400.0, finger: 1)
+  tab.finger_down(css("canvas.sky"), 800.0, 400.0, finger: 2)
+  tab.finger_move(css("canvas.sky"), 850.0, 400.0, finger: 2)
+  take_picture(tab)
+
+  expect brightness(sky_color(tab, world, Vec2.zero())) < 400
+  world.zoom_by(1.5)
+  expect brightness(sky_color(tab, world, Vec2.zero())) > 740
+}
+
 test "a browser with no GPU is told what's missing" {
   tab = open_tab("/")
   wait(100ms)

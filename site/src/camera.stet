@@ -1,12 +1,20 @@
 // Which part of the sky the window shows. It glides to keep both the star and the comet in sight.
 import shading { Camera2d, Vec2, exp, mix, vec2 }
 
-// `window` is in CSS pixels, and `span` is how much of the sky fits across its shorter side.
-pub type Camera { pub window: Vec2 = vec2(960, 600), center: Vec2, span: F32 }
+// `window` is in CSS pixels, and `span` is how much of the sky fits across its shorter side. `zoom`
+// magnifies that picture about the comet, so the comet can't be lost.
+pub type Camera {
+  pub window: Vec2 = vec2(960, 600),
+  comet: Vec2 = Vec2.zero(),
+  center: Vec2 = Vec2.zero(),
+  span: F32 = 1,
+  zoom: F32 = 1,
+}
 
-pub fn Camera.new() -> Camera { Camera { center: Vec2.zero(), span: 1 } }
+pub fn Camera.new() -> Camera { Camera {} }
 
 pub fn Camera.jump_to(edit self, comet: Vec2) {
+  @comet = comet
   @center = framed_center(comet)
   @span = framed_span(comet)
 }
@@ -18,13 +26,18 @@ fn framed_span(comet: Vec2) -> F32 { 1.3 + comet.length() * 1.7 }
 
 // A comet that's waiting has no tails yet, so the room goes to the orbits that it might take.
 pub fn Camera.follow(edit self, comet: Vec2, is_waiting: Bool, seconds: F32) {
+  @comet = comet
   ease = 1 - exp(seconds * -1.2)
   @center = @center.mix(if is_waiting { comet * 0.3 } else { framed_center(comet) }, ease)
   @span = mix(@span, framed_span(comet), ease)
 }
 
+pub fn Camera.zoom_by(edit self, factor: F32) { @zoom = (@zoom * factor).clamp(0.5, 4) }
+
+fn Camera.zoomed_center(self) -> Vec2 { @comet + (@center - @comet) / @zoom }
+
 // The width of one CSS pixel in the sky.
-pub fn Camera.pixel(self) -> F32 { @span / max(min(@window.x, @window.y), 1) }
+pub fn Camera.pixel(self) -> F32 { @span / @zoom / max(min(@window.x, @window.y), 1) }
 
 // Where `center` is in the window. It's kept away from the controls, which are on the left of a
 // wide window and at the bottom of a tall one.
@@ -36,6 +49,10 @@ pub fn Camera.area(self) -> Camera2d {
   Camera2d { top_left: @to_sky(Vec2.zero()), size: @window * @pixel() }
 }
 
-pub fn Camera.to_sky(self, in_window: Vec2) -> Vec2 { @center + (in_window - @focus()) * @pixel() }
+pub fn Camera.to_sky(self, in_window: Vec2) -> Vec2 {
+  @zoomed_center() + (in_window - @focus()) * @pixel()
+}
 
-pub fn Camera.to_window(self, in_sky: Vec2) -> Vec2 { (in_sky - @center) / @pixel() + @focus() }
+pub fn Camera.to_window(self, in_sky: Vec2) -> Vec2 {
+  (in_sky - @zoomed_center()) / @pixel() + @focus()
+}

@@ -15,3 +15,12 @@ test "the star and the comet are both in a window of any shape" (
     expect (camera.to_sky(seen) - place).length() < 0.0001
   }
 }
+
+test "zooming magnifies the sky, and leaves the comet where it is in the window" {
+  var camera = Camera.new()
+  camera.jump_to(vec2(1, 0))
+  (comet, star) = (camera.to_window(vec2(1, 0)), camera.to_window(Vec2.zero()))
+  camera.zoom_by(2)
+  expect (camera.to_window(vec2(1, 0)) - comet).length() < 0.01
+  expect (camera.to_window(Vec2.zero()) - (comet + (star - comet) * 2)).length() < 0.01
+}

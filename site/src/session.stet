@@ -1,5 +1,6 @@
 // The page's one World, and the ways in which the page changes it.
 import shading { Vec2, vec2 }
+import extra/gestures
 import ./highlight { Kinship }
 import ./rules/nucleus { Brush }
 import ./world { World, close_up_reach }
@@ -22,6 +23,7 @@ data Sweep { from: Vec2, to: Vec2 }
 
 var sweep: Sweep? = none
 var is_touching_dust = false
+var fingers = gestures.Pointers.new()
 
 fn place_of(event: PointerEvent) -> Vec2 { vec2(F32(event.x), F32(event.y)) }
 
@@ -59,7 +61,10 @@ pub fn throw_anywhere() { @world.throw_anywhere() }
 pub live can_catch = @sweep is some(seen) and @world.is_on_comet(seen.to)
 
 pub fn press_sky(event: PointerEvent) {
-  if @world.is_on_comet(place_of(event)) {
+  @fingers.press(event)
+  if @fingers.count() > 1 {
+    drop_everything()
+  } else if @world.is_on_comet(place_of(event)) {
     @world.catch_comet(place_of(event))
   } else {
     @world.touch_dust(place_of(event))
@@ -67,20 +72,35 @@ pub fn press_sky(event: PointerEvent) {
   }
 }
 
-pub fn lift_from_sky() {
+pub fn lift_from_sky(event: PointerEvent) {
+  @fingers.lift(event)
   @world.let_go()
   @is_touching_dust = false
 }
 
-pub fn cancel_press() {
+pub fn cancel_press(event: PointerEvent) {
+  @fingers.cancel(event)
+  drop_everything()
+}
+
+fn drop_everything() {
+  @sweep = none
   @world.cancel_throw()
   @is_touching_dust = false
 }
 
 pub fn move_over_sky(event: PointerEvent) {
+  if @fingers.move(event) is some(motion) { @world.zoom_by(F32(motion.scale)) }
+  if @fingers.count() > 1 { return }
+
   @world.take_aim(place_of(event))
   if @is_touching_dust { @world.touch_dust(place_of(event)) }
   @sweep = Sweep { from: @sweep?.from else place_of(event), to: place_of(event) }
+}
+
+pub fn turn_wheel(event: PointerEvent) {
+  event.prevent_default()
+  @world.zoom_by(F32(gestures.wheel(event, always_zooms: true).scale))
 }
 
 // A pointer that comes back somewhere else hasn't swept through the sky on its way there.

@@ -120,6 +120,8 @@ fn World.run_head_start(edit self) {
 
 pub fn World.resize(edit self, window: Vec2) { @camera.window = window }
 
+pub fn World.zoom_by(edit self, factor: F32) { @camera.zoom_by(factor) }
+
 // Highlights the dust under the pointer, or nothing if there's none.
 pub fn World.touch_dust(edit self, pointer: Vec2) {
   reach = max(touch_radius * @camera.pixel(), 0.04)
