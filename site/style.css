@@ -1,63 +1,102 @@
 @import "stet/look";
 @palette { color: #6fb1ff }
 
-:root { --font-size: 14px; --font-heading: "Iowan Old Style", Palatino, Georgia, serif }
+:root { --font-size: 14px; --font-heading: "Iowan Old Style", Palatino, Georgia, serif; --edge: 1.25rem }
 html, body { height: 100%; overflow: hidden; background: #06070f }
 
+/* The sky fills the window, and everything else floats over it. */
 .sky { position: fixed; inset: 0; width: 100%; height: 100%; touch-action: none }
-.no-gpu { position: fixed; top: 45%; width: 100%; text-align: center }
+.sky.can-catch { cursor: grab }
+.no-gpu { position: fixed; top: 40%; width: 100%; text-align: center }
 
 header {
   position: fixed;
-  inset: 1.1rem 1.5rem auto;
-  text-shadow: 0 0 0.3rem #000, 0 0 1rem #000;
+  inset: var(--edge) var(--edge) auto;
+  text-shadow: 0 0 0.15rem #000, 0 0 0.5rem #000, 0 0 1rem #000;
   pointer-events: none;
   user-select: none;
 }
 h1 { margin: 0; font-size: 1.7rem; font-weight: normal; letter-spacing: 0.01em }
-.caption { margin: 0.2rem 0 0; font-size: 1.05rem; color: #dbe4f7 }
-
-.telescope { position: fixed; left: 1.25rem; bottom: 1.25rem; width: 16rem }
-.close-up {
-  display: block;
-  width: min(100%, 34vh);
-  margin-inline: auto;
-  aspect-ratio: 1;
-  border-radius: 50%;
-  box-shadow: 0 0 0 1px #8fb4ff50, 0 0 2rem #000;
-  cursor: crosshair;
-  touch-action: none;
-}
+.caption { margin: 0.2rem 0 0; font-size: 1.05rem; color: #e6ecfa }
 
 .panel {
   display: grid;
   gap: 0.55rem;
-  margin-top: 0.75rem;
   padding: 0.7rem;
   border: 1px solid #8fb4ff22;
   border-radius: 0.8rem;
-  background: #0a0d1ac8;
-  backdrop-filter: blur(8px);
+  background: #0a0d1ae0;
+  pointer-events: auto;
 }
-.panel .segmented { display: flex }
-.panel .segmented button { flex: 1; padding-inline: 0.4rem }
+.panel .segmented { display: flex; background: #8fb4ff12 }
+.panel .segmented button { flex: auto; padding-inline: 0.5rem }
+.panel button[aria-pressed="true"] { background: #8fb4ff30 }
 
+.swatch { display: inline-block; flex: none; width: 0.6rem; height: 0.6rem; border-radius: 50% }
 .ice { background: #62aef5 }
 .dust { background: #f0ad5c }
 .rock { background: #7d7775 }
 .moment { background: #ff5fb0 }
 .size { background: #4ff0b0 }
-.swatch { width: 0.6rem; height: 0.6rem; border-radius: 50% }
+
+/* The sky can still be touched in the gaps around the close-up. */
+.telescope {
+  position: fixed;
+  left: var(--edge);
+  bottom: var(--edge);
+  display: grid;
+  gap: 0.75rem;
+  width: 16rem;
+  pointer-events: none;
+}
+.close-up {
+  justify-self: center;
+  width: min(16rem, 34vh);
+  height: min(16rem, 34vh);
+  border-radius: 50%;
+  box-shadow: 0 0 0 1px #8fb4ff50, 0 0 2rem #000;
+  cursor: crosshair;
+  pointer-events: auto;
+  touch-action: none;
+}
 
 .spin { display: flex; align-items: center; gap: 0.7rem; font-weight: normal; color: var(--muted-foreground) }
-.spin input { flex: 1; min-width: 0 }
+.spin input { flex: 1; min-width: 0; width: 0 }
 
 .mass-bar { display: flex; height: 0.35rem; overflow: hidden; border-radius: 1rem }
 .mass { display: flex; justify-content: space-between; margin: 0; font-size: 0.8rem; line-height: 1.3 }
 .mass dt { font-weight: normal; color: var(--muted-foreground) }
 .mass dd { margin: 0; font-variant-numeric: tabular-nums }
 
-.sky.can-catch { cursor: grab }
+.toolbar { position: fixed; right: var(--edge); bottom: var(--edge); display: flex; gap: 0.5rem; pointer-events: none }
+.panel.buttons { display: flex; align-items: center; gap: 0.2rem; padding: 0.45rem }
 
-.toolbar { position: fixed; right: 1.25rem; bottom: 1.25rem; display: flex; gap: 0.6rem }
-.panel.buttons { display: flex; align-items: center; gap: 0.3rem; padding: 0.45rem }
+.guide { background: #10152a }
+.guide dt { margin-top: 1rem; font-weight: 600; color: var(--foreground) }
+.guide dt .swatch { margin-right: 0.5rem }
+.guide dd { margin: 0.2rem 0 0; color: #bcc6de }
+
+@media (max-width: 880px) {
+  .toolbar { flex-direction: column; align-items: end }
+}
+
+/* On a phone, the close-up goes beside its controls. */
+@media (max-width: 600px), (max-height: 500px) {
+  :root { --font-size: 13px; --edge: 0.5rem }
+  h1 { font-size: 1.25rem }
+  .caption { font-size: 0.9rem }
+  .telescope { grid-template-columns: auto 1fr; align-items: end; gap: 0.5rem; width: min(100% - 1rem, 25rem) }
+  .close-up { width: 8.5rem; height: 8.5rem }
+  .panel { gap: 0.3rem; padding: 0.45rem }
+  .panel .segmented button { gap: 0.25rem; padding-inline: 0.25rem }
+  .mass { font-size: 0.72rem }
+}
+
+@media (max-width: 600px) {
+  .telescope { bottom: 4.2rem }
+  .toolbar { left: var(--edge); flex-direction: row; justify-content: space-between; gap: 0.25rem }
+  .panel.buttons { gap: 0; padding: 0.25rem }
+  .panel.buttons button { min-width: 0; padding-inline: 0.3rem; font-size: 0.75rem }
+  .panel.buttons button.icon { width: 1.7rem }
+  .toolbar .swatch { display: none }
+}

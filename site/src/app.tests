@@ -190,7 +190,7 @@ test "a new comet waits, shows the orbit that's being aimed, and follows it once
   wait(100ms)
   take_picture(tab)
   expect brightness(sky_color(tab, world, comet.mix(tip, 0.5))) > 300
-  expect tab.is_visible("Throw it for me")
+  expect tab.is_visible("Throw it")
 
   tab.pointer_up()
   expect tab.is_visible("New comet")
@@ -243,6 +243,29 @@ test "spreading two fingers zooms in about the comet" {
   expect brightness(sky_color(tab, world, Vec2.zero())) < 400
   world.zoom_by(1.5)
   expect brightness(sky_color(tab, world, Vec2.zero())) > 740
+}
+
+test "the guide opens and closes" {
+  tab = open_tab("/")
+  tab.click("How it works")
+  expect tab.texts(css("dialog dt")) == ["The comet", "The dust tail", "The gas tail"]
+  tab.click("Back to the sky")
+  expect tab.count(css("dialog")) == 0
+}
+
+test "the controls fit on a phone either way up, and don't overlap" {
+  set_time_limit(5m)
+  tab = open_tab("/")
+  tab.click("New comet")
+  for (width, height) in [(360, 720), (740, 360), (660, 800)] {
+    tab.resize(width, height)
+    boxes = tab.bounding_boxes(css("header, .close-up, .panel"))
+    for k, box in boxes {
+      expect 0.0 <= box.x and box.x + box.width <= F64(width)
+      expect 0.0 <= box.y and box.y + box.height <= F64(height)
+      expect not boxes[..k].any(other => other.overlaps(box))
+    }
+  }
 }
 
 test "a browser with no GPU is told what's missing" {

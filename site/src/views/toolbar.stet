@@ -2,8 +2,11 @@
 import icons { Icon }
 import ../highlight { Kinship }
 import ../session
+import ./guide { Guide }
 
 pub view Toolbar() {
+  var shows_guide = false
+
   <div class="toolbar">
     <div class="panel buttons">
       <div class="segmented" role="group" aria-label="What a touch on the fan highlights">
@@ -37,11 +40,20 @@ pub view Toolbar() {
       >
         <Icon name={icons.fast_forward}/>
       </button>
+      <button
+        class="ghost icon"
+        aria-label="How it works"
+        data-tip="How it works"
+        on.click={@shows_guide = true}
+      >
+        <Icon name={icons.info}/>
+      </button>
       if session.world.flight.orbit is none {
-        <button class="primary" on.click={session.throw_anywhere()}>"Throw it for me"</button>
+        <button class="primary" on.click={session.throw_anywhere()}>"Throw it"</button>
       } else {
         <button on.click={session.start_over()}>"New comet"</button>
       }
     </div>
   </div>
+  if @shows_guide { <Guide on.close={@shows_guide = false}/> }
 }
