@@ -35,22 +35,40 @@ pub fn Highlight.is_in_sky(self, puffs: [Puff]) -> Bool {
   }
 }
 
-// Trying every grain would take several frames, so the first search tries one puff in this many.
-const stride = 8
+// Trying every grain would take several frames. So a first search tries one in `stride`, and a
+// second tries all that are within this many ticks and grades of what the first found.
+const stride = 19
+const nearby_ticks = 40
+const nearby_grades = 4
 
 // The nearest grain that can be seen, unless there's none within reach.
 pub fn grain_near(at: Vec2, reach: F32, puffs: [Puff], now: Instant) -> Grain? {
   dusty = puffs.filter(puff => puff.plume.dust > 0)
-  sampled = List.filled_by(dusty.size.ceil_div(stride), k => dusty[k * stride])
-  rough = try nearest(at, sampled, now)
-  neighbors = dusty.filter(puff => (puff.released_at - rough.released_at).abs() <= 3 * stride)
-  found = try nearest(at, neighbors, now)
+  sample = List.filled_by(
+    dusty.size * grade_count / stride,
+    k => Grain.of(dusty[k * stride / grade_count], k * stride % grade_count, now),
+  )
+  found = try nearest(at, neighbors(try nearest(at, sample), dusty, now))
   if (found.at - at).length() < reach { found } else { none }
 }
 
-fn nearest(at: Vec2, puffs: [Puff], now: Instant) -> Grain? {
-  puffs
-    .flat_map(puff => List.filled_by(grade_count, grade => Grain.of(puff, grade, now)))
+fn nearest(at: Vec2, grains: [Grain]) -> Grain? {
+  grains
     .filter(grain => grain.visibility() > 0.03)
     .min_by(grain => (grain.at - at).length_squared())
+}
+
+fn neighbors(grain: Grain, puffs: [Puff], now: Instant) -> List<Grain> {
+  var found = List<Grain>()
+  for puff in puffs {
+    if (puff.released_at - grain.released_at).abs() > nearby_ticks { continue }
+    for grade in max(grain.grade - nearby_grades, 0)..min(
+      grain.grade + nearby_grades + 1,
+      grade_count,
+    ) {
+      found.push(Grain.of(puff, grade, now))
+    }
+  }
+
+  found
 }
