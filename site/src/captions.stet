@@ -27,7 +27,7 @@ pub fn caption(world: World) -> Text {
   }
 
   if world.flight.comet.nucleus.is_dug_out() {
-    return "The core is down to bare rock. Another comet is on its way."
+    return "The core is down to bare rock, so these patches are its last."
   }
 
   if not has_ice { return "There's no ice on the surface to erupt. Paint some." }

@@ -13,7 +13,7 @@ const crack_interval = 2 * ticks_per_second
 // The crust only cracks while the patches hold less than this.
 const running_low = 20 * full_patch
 
-// The last patches get this long to burn out.
+// Once the core is dug out and the patches have run low, they get this long to burn out.
 const last_days = 70 * ticks_per_second
 
 // `next_crack` is the earliest tick at which the crust may crack.
@@ -27,10 +27,15 @@ pub fn Weathering.hold_off(edit self, flight: Flight) {
 
 pub fn Weathering.tick(edit self, edit flight: Flight) {
   (now, solid) = (flight.comet.trail.now, flight.comet.nucleus)
-  if now < @next_crack or flight.orbit is none or solid.is_dug_out() { return }
+  if now < @next_crack or flight.orbit is none { return }
 
   (surface, ice) = (solid.mass() - solid.core, solid.surface_ice())
-  if surface >= running_low { return }
+  if surface >= running_low {
+    @next_crack = now
+    return
+  }
+
+  if solid.is_dug_out() { return }
 
   // It bares whichever is scarcer, so that both tails last.
   crack(edit flight, if ice * 3 < surface * 2 { :ice } else { :dust }, now)

@@ -37,6 +37,18 @@ test "a comet that's left alone keeps both tails until it's dug out, and is then
     expect not weathering.is_spent(flight)
   }
 
-  leave_alone(edit weathering, edit flight, last_days + crack_interval + 1)
+  leave_alone(edit weathering, edit flight, last_days + 30 * ticks_per_second)
   expect weathering.is_spent(flight)
+}
+
+test "a comet whose core is dug out isn't spent while it's still thick with ice" {
+  var flight = Flight.new(1, vec2(1.3, 0)), weathering = Weathering.new()
+  flight.throw(vec2(0, 0.015))
+  while not flight.comet.nucleus.is_dug_out() {
+    leave_alone(edit weathering, edit flight, 600)
+    flight.paint(vec2(0, 0), :ice, radius: 2)
+  }
+
+  leave_alone(edit weathering, edit flight, last_days + 60)
+  expect flight.comet.nucleus.surface_ice() > running_low and not weathering.is_spent(flight)
 }
