@@ -1,7 +1,8 @@
 // These tests open the page on a GPU, and look at what it draws. To know where to look, they keep a
 // World of their own, which begins as the page's does.
-import shading { Vec2 }
+import shading { Vec2, direction }
 import test_tabs { BrowserTab, TestColor, css, open_blank_tab, open_tab, wait }
+import ./flight { frost_line }
 import ./physics/dust
 import ./physics/time { days_in }
 import ./rules/trail { Puff }
@@ -159,6 +160,7 @@ test "the brush paints the comet under it, and the figures for its mass add up" 
 
   bare = turned(world, vec2(-0.15, 0.05))
   expect close_up_color(tab, bare).r < close_up_color(tab, bare).b + 25
+  tab.type("Spin", "12")
   tab.click("Dust")
   (x, y) = in_close_up(tab, bare)
   tab.point_at(css("canvas.close-up"), x, y)
@@ -166,7 +168,7 @@ test "the brush paints the comet under it, and the figures for its mass add up" 
   tab.pointer_up()
   take_picture(tab)
   expect close_up_color(tab, bare).r > close_up_color(tab, bare).b + 30
-  expect tab.texts(css(".mass dd"))[0] == "97.0%"
+  expect tab.texts(css(".mass dd"))[0] == "97.0%" and tab.value("Spin") == "12"
 }
 
 test "a new comet waits, shows the orbit that's being aimed, and follows it once it's let go" {
@@ -194,6 +196,7 @@ test "a new comet waits, shows the orbit that's being aimed, and follows it once
 
   tab.pointer_up()
   expect tab.is_visible("New comet")
+  expect tab.texts(css(".caption")) == ["There's no ice on the surface to erupt. Paint some."]
 }
 
 test "a touch on the fan lights up one day's dust, or one size, and a touch elsewhere ends it" {
@@ -266,6 +269,68 @@ test "the controls fit on a phone either way up, and don't overlap" {
       expect not boxes[..k].any(other => other.overlaps(box))
     }
   }
+}
+
+// The brightest of a row of places in the sky.
+fn brightest_of(tab: BrowserTab, world: World, places: [Vec2]) -> Int {
+  places.map(at => brightness(sky_color(tab, world, at))).max() else 0
+}
+
+test "the frost line is drawn, and the wind shines where it's stirred" {
+  set_time_limit(5m)
+  (tab, world) = (open_sky(), world_after(first_picture))
+  arc = List.filled_by(6, k => direction(F32(k) * 0.005))
+  on_line = brightest_of(tab, world, arc.map(outward => outward * frost_line))
+  expect on_line > brightest_of(tab, world, arc.map(outward => outward * frost_line * 1.02)) + 60
+
+  row = List.filled_by(50, k => vec2(1.4, F32(k) * 0.005 - 0.1))
+  calm = brightest_of(tab, world, row)
+  point_at_sky(tab, world, vec2(1.3, -0.4))
+  point_at_sky(tab, world, vec2(1.3, 0.4))
+  take_picture(tab)
+  expect brightest_of(tab, world, row) > calm + 80
+}
+
+test "time runs on, and can be paused, hurried, or slowed by the brush" {
+  set_time_limit(5m)
+  tab = open_sky()
+  tab.set_frame_rate(10)
+  usual = mass_lost_in(tab, 4s)
+  expect usual > 0.4
+
+  tab.click("Fast forward")
+  expect mass_lost_in(tab, 4s) > usual * 1.5
+  tab.point_at(css("canvas.close-up"), 100.0, 100.0)
+  expect mass_lost_in(tab, 4s) < usual / 2.0
+  tab.click("Pause")
+  expect mass_lost_in(tab, 4s) == 0.0
+}
+
+fn mass_lost_in(tab: BrowserTab, duration: Duration) -> F64 {
+  before = mass_shown(tab)
+  wait(duration)
+  before - mass_shown(tab)
+}
+
+fn mass_shown(tab: BrowserTab) -> F64 {
+  tab.texts(css(".mass dd"))[0].replace("%", "").to_float() else panic("it should be a percentage")
+}
+
+test "the comet carries on where it was after the GPU is lost and found" {
+  set_time_limit(5m)
+  tab = open_sky()
+  tab.click("New comet")
+  tab.set_frame_rate(10)
+  tab.lose_gpu(missing_for: 1s)
+  wait(12s)
+  tab.set_frame_rate(60)
+  wait(100ms)
+  take_picture(tab)
+
+  var world = world_after(first_picture)
+  world.start_over()
+  for _ in 0..100 { world.advance(0.1) }
+  expect tab.is_visible("Throw it") and brightness(sky_color(tab, world, Vec2.zero())) > 740
 }
 
 test "a browser with no GPU is told what's missing" {

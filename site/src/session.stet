@@ -9,6 +9,9 @@ import ./world { World, close_up_reach }
 const painting_pace: F32 = 0.07
 const fast_pace: F32 = 3
 
+// Another button may open a menu, and the page then never hears it being let go.
+const main_button = 0
+
 pub var world = World.new()
 pub var brush = Brush.ice
 pub var is_paused = false
@@ -61,6 +64,8 @@ pub fn throw_anywhere() { @world.throw_anywhere() }
 pub live can_catch = @sweep is some(seen) and @world.is_on_comet(seen.to)
 
 pub fn press_sky(event: PointerEvent) {
+  if event.button != main_button { return }
+
   @fingers.press(event)
   if @fingers.count() > 1 {
     drop_everything()
@@ -109,7 +114,7 @@ pub fn leave_sky() { @sweep = none }
 // ## The close-up
 
 pub fn press_close_up(event: PointerEvent) {
-  @is_painting = true
+  @is_painting = event.button == main_button
   move_over_close_up(event)
 }
 

@@ -15,6 +15,9 @@ pub fn highlight_color(kinship: Kinship) -> Rgb {
   }
 }
 
+// Holds back the brightest light, so that thick dust keeps its color and its stripes.
+pub fn softened(light: Rgb) -> Rgb { light * (1.2 / (1 + light.r).pow(0.6)) }
+
 // Lets bright colors fade gently to white, as they do on film.
 pub fn developed(light: Rgb) -> Rgb {
   overflow = (light.r + light.g + light.b) * 0.03

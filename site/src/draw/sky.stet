@@ -7,7 +7,7 @@ import ./backdrop
 import ./fan
 import ./guides
 import ./head
-import ./light { developed, draw_curtain }
+import ./light { developed, draw_curtain, softened }
 import ./motes
 import ./streamers
 
@@ -35,7 +35,7 @@ pub fn draw(canvas: HTMLCanvasElement, world: World) {
   scene = frame.render_to_texture(frame.width, frame.height, transparent, (edit pass) => {
     pass.camera = area
     pass.fill(pixel => {
-      pixel.sample(haze, pixel.uv).rgb()
+      softened(pixel.sample(haze, pixel.uv).rgb())
         + backdrop.distant_stars(far_corner + pixel.uv * window, time)
         + backdrop.star(pixel.position_2d(), time)
     })
