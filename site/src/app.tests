@@ -47,13 +47,18 @@ fn sky_color(tab: BrowserTab, world: World, at: Vec2) -> TestColor {
 
 fn brightness(color: TestColor) -> Int { color.r + color.g + color.b }
 
-test "the sky has a star, a comet with a green head, and the comet's orbit" {
+test "the sky has its stars, a comet with a green head, and the comet's orbit" {
   set_time_limit(5m)
   (tab, world) = (open_sky(), world_after(first_picture))
   expect brightness(sky_color(tab, world, Vec2.zero())) > 740
   corona = sky_color(tab, world, vec2(0.1, 0))
   expect corona.r > corona.b + 40
   expect brightness(sky_color(tab, world, vec2(1.2, 0.3))) < 90
+
+  // One of the distant stars is about here in the window.
+  around_star =
+    List.filled_by(25, k => world.camera.to_sky(vec2(675 + F32(k % 5), 501 + F32(k / 5))))
+  expect brightest_of(tab, world, around_star) > 300
 
   head = sky_color(tab, world, world.comet_at() * 0.975)
   expect head.g > 120 and head.g > head.r
@@ -217,6 +222,9 @@ test "a touch on the fan lights up one day's dust, or one size, and a touch else
   expect is_pink(sky_color(tab, world, same_moment))
     and not is_pink(sky_color(tab, world, same_size))
 
+  ring = touched.source.comet.at + vec2(6 * world.camera.pixel(), 0)
+  expect is_pink(sky_color(tab, world, ring))
+
   tab.click("Same size")
   take_picture(tab)
   expect tab.texts(css(".caption"))[0].starts_with("These grains are all about 3.9 microns wide.")
@@ -331,6 +339,10 @@ test "the comet carries on where it was after the GPU is lost and found" {
   world.start_over()
   for _ in 0..100 { world.advance(0.1) }
   expect tab.is_visible("Throw it") and brightness(sky_color(tab, world, Vec2.zero())) > 740
+
+  // The ring round the waiting comet is somewhere along this row, since it pulses.
+  row = List.filled_by(12, k => world.comet_at() + vec2(14 + F32(k), 0) * world.camera.pixel())
+  expect brightest_of(tab, world, row) > 400
 }
 
 test "a browser with no GPU is told what's missing" {

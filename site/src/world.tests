@@ -18,6 +18,14 @@ test "paint lands under the brush, however the comet has turned" {
   }
 }
 
+test "the comet turns at the rate that's set" {
+  var world = World.new()
+  world.set_spin(0.25)
+  before = world.flight.facing(world.ahead)
+  run_for(edit world, 1)
+  expect (world.flight.facing(world.ahead) - before.perpendicular()).length() < 0.01
+}
+
 test "the clock runs at the pace that's asked for" {
   var world = World.new()
   run_for(edit world, 1, pace: 0.1)
