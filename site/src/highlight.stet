@@ -59,15 +59,12 @@ fn nearest(at: Vec2, grains: [Grain]) -> Grain? {
 }
 
 fn neighbors(grain: Grain, puffs: [Puff], now: Instant) -> List<Grain> {
+  coarsest = max(grain.grade - nearby_grades, 0)
+  finest = min(grain.grade + nearby_grades, grade_count - 1)
   var found = List<Grain>()
   for puff in puffs {
     if (puff.released_at - grain.released_at).abs() > nearby_ticks { continue }
-    for grade in max(grain.grade - nearby_grades, 0)..min(
-      grain.grade + nearby_grades + 1,
-      grade_count,
-    ) {
-      found.push(Grain.of(puff, grade, now))
-    }
+    for grade in coarsest..=finest { found.push(Grain.of(puff, grade, now)) }
   }
 
   found

@@ -16,26 +16,12 @@ const aim_white = rgba(0.8, 0.9, 1, 0.7)
 data Line { from: Vec2, to: Vec2, color: Rgba }
 
 pub fn draw(edit pass: RenderPass, world: World) {
+  pixel = world.camera.pixel()
   var lines = dashed(circle(Vec2.zero(), frost_line, 480), frost_blue)
   if world.flight.orbit is some(orbit) { lines.append(solid(path_of(orbit), orbit_gray)) }
-
-  pixel = world.camera.pixel()
   if world.aim is some(held) { lines.append(aim_lines(held, pixel)) }
-
-  // A small ring marks where the comet was when it shed the highlighted dust.
-  if world.highlight is some(chosen)
-      and chosen.kinship == :moment
-      and chosen.puff(world.flight.comet.trail.puffs) is some(puff) {
-    lines.append(
-      solid(circle(puff.source.comet.at, pixel * 6, 20), highlight_color(:moment).opaque())
-    )
-  }
-
-  // A comet that's waiting has a ring round it, which pulses to ask for a throw.
-  if world.flight.orbit is none or world.aim is not none {
-    radius = catch_radius * pixel * (0.65 + sin(world.time() * 3) * 0.08)
-    lines.append(solid(circle(world.comet_at(), radius, 40), aim_white))
-  }
+  lines.append(release_ring(world))
+  lines.append(catch_ring(world))
 
   pass.draw_quads(
     gpu.Buffer.of(lines),
@@ -44,6 +30,26 @@ pub fn draw(edit pass: RenderPass, world: World) {
     (fragment, line) => line.color.rgb()
       .with_alpha(line.color.a * saturate(1.3 - (fragment.uv.y - 0.5).abs() * 2.6)),
   )
+}
+
+// A small ring marks where the comet was when it shed the highlighted dust.
+fn release_ring(world: World) -> List<Line> {
+  chosen = world.highlight else return []
+  if chosen.kinship != :moment { return [] }
+
+  puff = chosen.puff(world.flight.comet.trail.puffs) else return []
+  solid(
+    circle(puff.source.comet.at, world.camera.pixel() * 6, 20),
+    highlight_color(:moment).opaque(),
+  )
+}
+
+// A comet that's waiting or held has a ring round it, which pulses to ask for a throw.
+fn catch_ring(world: World) -> List<Line> {
+  if world.flight.orbit is not none and world.aim is none { return [] }
+
+  radius = catch_radius * world.camera.pixel() * (0.65 + sin(world.time() * 3) * 0.08)
+  solid(circle(world.comet_at(), radius, 40), aim_white)
 }
 
 // The orbit that the throw would give, and an arrow for the throw itself.

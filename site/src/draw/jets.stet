@@ -1,11 +1,12 @@
 // The jets that stand on the erupting patches, in the close-up.
 import gpu
 import graphics { RenderPass }
-import shading { Quad, Rgb, Vec2, exp, fract, noise, random, smoothstep, sqrt, vec2 }
+import shading { Quad, Rgb, Vec2, exp, fract, noise, random, rgb, smoothstep, sqrt, vec2 }
 import ../world { World }
 import ./glow { Glow }
-import ./light { dust_gold, gas_blue }
 
+const vapor_color = rgb(0.2, 0.47, 1)
+const dust_color = rgb(1, 0.62, 0.24)
 const sparks_per_jet = 9
 
 // `span` goes from the patch to the tip of the jet.
@@ -38,15 +39,12 @@ fn jets_of(world: World) -> List<Jet> {
     if strength < 0.05 { continue }
 
     patch = flight.comet.nucleus.patches[id]
-    color = (gas_blue + Rgb { r: 0.15, g: 0.15, b: 0 }).mix(
-      dust_gold,
-      smoothstep(0, 0.7, F32(patch.dust) / F32(patch.mass() + 1)),
-    )
+    dustiness = smoothstep(0, 0.7, F32(patch.dust) / F32(patch.mass() + 1))
     jets.push(Jet {
       id,
       base: site.at.rotate(facing) * flight.size(),
       span: site.normal.xy().normalize_or_zero().rotate(facing) * (0.6 + strength * 0.7),
-      light: color * strength,
+      light: vapor_color.mix(dust_color, dustiness) * strength,
     })
   }
 

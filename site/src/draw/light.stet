@@ -6,7 +6,6 @@ import ../highlight { Kinship }
 pub const starlight = rgb(1, 0.8, 0.55)
 pub const gas_blue = rgb(0.05, 0.32, 1)
 pub const coma_green = rgb(0.25, 1, 0.75)
-pub const dust_gold = rgb(1, 0.62, 0.24)
 
 pub fn highlight_color(kinship: Kinship) -> Rgb {
   match kinship {
