@@ -1,5 +1,5 @@
 // The solid part of the comet: a core, with patches all over it.
-import ./patch { Layer, Light, Patch, Plume, full_patch, thaw_point }
+import ./patch { Layer, Light, Patch, Plume, full_patch, thaw_point, warms_by_the_light }
 
 pub const patch_count = 120
 pub type PatchId = Int where 0 <= it < patch_count
@@ -22,6 +22,7 @@ pub type Nucleus { pub readonly core: Size, pub readonly patches: List<Patch> }
 
 pub fn Nucleus.new() -> Nucleus {
   claim result.mass() == starting_mass
+  claim result.patches.all(patch => patch.warmth == 0)
 
   Nucleus { core: starting_mass, patches: List.filled(patch_count, Patch {}) }
 }
@@ -29,6 +30,8 @@ pub fn Nucleus.new() -> Nucleus {
 pub fn Nucleus.mass(self) -> Int { @core + @patches.sum(patch => patch.mass()) }
 
 pub fn Nucleus.surface_ice(self) -> Int { @patches.sum(patch => patch.ice) }
+
+pub spec fn Nucleus.surface_dust(self) -> Int { @patches.sum(patch => patch.dust) }
 
 // Whether the core has too little left in it to fill a bare patch.
 pub fn Nucleus.is_dug_out(self) -> Bool { @core - full_patch < rock_mass }
@@ -56,6 +59,8 @@ pub fn Nucleus.paint(edit self, id: PatchId, brush: Brush) {
 
 // The rule for eruptions, in terms of a patch before and after one tick in this light.
 pub spec fn erupts_by_the_rule(before: Patch, after: Patch, light: Light) -> Bool {
+  if not warms_by_the_light(before, after, light) { return false }
+
   if light > 0 and after.warmth >= thaw_point and before.ice > 0 {
     after.ice < before.ice and after.dust <= before.dust
   } else {
@@ -68,6 +73,7 @@ pub fn Nucleus.bask(edit self, lights: [Light]) -> Plume {
   require lights.size == patch_count
   claim @mass() + result.mass() == old @mass()
   claim result.gas == old @surface_ice() - @surface_ice()
+  claim result.dust == old @surface_dust() - @surface_dust()
   claim @core == old @core
   claim every id in 0..patch_count {
     erupts_by_the_rule((old @patches)[id], @patches[id], lights[id])

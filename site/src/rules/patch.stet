@@ -32,15 +32,22 @@ pub fn Plume.add(edit self, other: Plume) {
   @dust += other.dust
 }
 
+// Warmth comes from nowhere but the light. It never passes the light that it's given, and it keeps
+// moving toward it until it's very near.
+pub spec fn warms_by_the_light(before: Patch, after: Patch, light: Light) -> Bool {
+  min(before.warmth, light) <= after.warmth <= max(before.warmth, light)
+    and (after.warmth != before.warmth or (light - before.warmth).abs() < earth_light / 1000)
+}
+
 // Leaves the patch in this light for one tick, and returns what it sheds.
 pub fn Patch.bask(edit self, light: Light) -> Plume {
   // It erupts exactly when it's lit, is warm enough and still has ice.
   claim (result.mass() > 0) == (light > 0 and @warmth >= thaw_point and old @ice > 0)
   claim @ice == old @ice - result.gas and @dust == old @dust - result.dust
 
-  // Dust never leaves without gas to lift it, and warmth comes from nowhere but the light.
+  // Dust never leaves without gas to lift it.
   claim if result.dust > 0 { result.gas > 0 }
-  claim min(old @warmth, light) <= @warmth <= max(old @warmth, light)
+  claim warms_by_the_light(old self, self, light)
 
   @warmth += (light - @warmth) / warming_divisor
   if light == 0 or @warmth < thaw_point or @ice == 0 {

@@ -32,14 +32,21 @@ pub fn Trail.new() -> Trail {
 
 pub spec fn Trail.newest(self) -> Puff { @puffs[@puffs.size - 1] }
 
+// Time hasn't run backward, and each of the earlier trail's puffs that isn't yet old enough to have
+// faded is still here, just as it was.
+pub spec fn Trail.carries_on_from(self, earlier: Trail) -> Bool {
+  faded_since = (@now - @puffs.size) - (earlier.now - earlier.puffs.size)
+  @now >= earlier.now and every k in faded_since..earlier.puffs.size {
+    identical(@puffs[k - faded_since], earlier.puffs[k])
+  }
+}
+
 // Moves the clock on by one tick, and records what was shed in it.
 pub fn Trail.add(edit self, plume: Plume, source: Source) {
-  spec expired = if old @puffs.size == puff_lifetime { 1 } else { 0 }
-
   claim @now == old @now + 1
   claim @total.gas == old @total.gas + plume.gas and @total.dust == old @total.dust + plume.dust
   claim identical(@newest(), Puff { released_at: @now, plume, source })
-  claim every k in 0..@puffs.size - 1 { identical(@puffs[k], (old @puffs)[k + expired]) }
+  claim @carries_on_from(old self)
 
   if @puffs.size == puff_lifetime { @faded += @puffs.remove(0).plume.mass() }
   @now += 1
