@@ -6,8 +6,8 @@ import ./physics/kepler { Body }
 import ./physics/orbit { Orbit }
 import ./physics/shape { Ground, Shape }
 import ./physics/time { days_in, ticks_per_second }
-import ./rules/comet { Comet }
-import ./rules/nucleus { Brush, patch_count, starting_mass }
+import ./rules/comet { Comet, is_same_moment }
+import ./rules/nucleus { Brush, erupts_by_the_rule, patch_count, starting_mass }
 import ./rules/patch { Light, brightest, earth_light, thaw_point }
 import ./rules/trail { Source }
 
@@ -27,6 +27,9 @@ pub type Flight {
   ticks_flown: Int = 0,
   turns: F32 = 0,
 }
+  claim @sites.size == @activity.size == patch_count
+  // Painting and throwing shed nothing, warm nothing, and leave both tails' puffs as they are.
+  claim every method except [tick] { is_same_moment(old @comet, @comet) }
 
 // A bare comet, which is waiting at this place.
 pub fn Flight.new(seed: Int, at: Vec2) -> Flight {
@@ -63,20 +66,60 @@ pub fn Flight.paint(edit self, at: Vec2, brush: Brush, radius: F32) {
   }
 }
 
+// The ground faces away from the star, or a lobe hides all of the star from it.
+spec fn is_in_shadow(site: Ground, shape: Shape, sunward: Vec2) -> Bool {
+  site.normal.xy().dot(sunward) <= 0 or shape.clearance(site, sunward) == 0
+}
+
 pub fn Flight.tick(edit self) {
+  spec before = (old @comet).nucleus.patches
+
+  claim every id in 0..patch_count {
+    erupts_by_the_rule(before[id], @comet.nucleus.patches[id], @lights(@body().at)[id])
+  }
+
+  // A patch in shadow loses nothing.
+  claim every id, site in @sites {
+    after = @comet.nucleus.patches[id]
+    if is_in_shadow(site, @shape, @sunward(@body().at)) {
+      after.ice == before[id].ice and after.dust == before[id].dust
+    }
+  }
+
+  // The tick adds one puff, which starts where the comet now is.
+  claim @comet.trail.now == old @comet.trail.now + 1
+  claim identical(@comet.trail.newest().source.comet, @body())
+  claim @comet.trail.carries_on_from(old @comet.trail)
+
   @ticks_flown += 1
   @turns = fract(@turns + @spin / F32(ticks_per_second))
   body = @body()
-  before = @comet.nucleus.patches.map(patch => patch.mass())
+  masses = @comet.nucleus.patches.map(patch => patch.mass())
   @comet.tick(@lights(body.at), Source { comet: body, jet: @jet() })
 
-  for id, patch in @comet.nucleus.patches { @activity[id] = F32(before[id] - patch.mass()) }
+  for id, patch in @comet.nucleus.patches { @activity[id] = F32(masses[id] - patch.mass()) }
 }
 
+// The way to the star, as the turning comet sees it from this place in the sky.
+fn Flight.sunward(self, at: Vec2) -> Vec2 { unturned(at.normalize_or_zero() * -1, @facing()) }
+
 fn Flight.lights(self, at: Vec2) -> List<Light> {
-  sunward = unturned(at.normalize_or_zero() * -1, @facing())
+  claim result.size == @sites.size
+  claim every id, site in @sites {
+    if is_in_shadow(site, @shape, @sunward(at)) { result[id] == 0 }
+  }
+
+  sunward = @sunward(at)
   noon = F32(earth_light) / at.length_squared()
-  @sites.map(site => (noon * @shape.exposure(site, sunward)).to_int_clamped(0, brightest))
+  @sites.map(site => light_on(site, @shape, sunward, noon))
+}
+
+fn light_on(site: Ground, shape: Shape, sunward: Vec2, noon: F32) -> Light {
+  claim if is_in_shadow(site, shape, sunward) { result == 0 }
+
+  exposure = shape.exposure(site, sunward)
+  prove if is_in_shadow(site, shape, sunward) { exposure == 0 or exposure.is_nan() }
+  (noon * exposure).to_int_clamped(0, brightest)
 }
 
 // The direction in the sky that the jets point, taken together.

@@ -33,6 +33,86 @@ test "the patches that erupt are the ones that face the star" (bearing: u8, tick
   expect flight.comet.trail.total.gas > 0
 }
 
+// A plain model of the light, which shares no code with the real one. It works in the sky, and
+// walks from the site toward the star. The result is how far it gets into a lobe, as a bulk.
+fn depth_of_shadow(flight: Flight, site: Ground) -> F32 {
+  (start, to_star) = (site.at.rotate(flight.facing()), flight.body().at.normalize_or_zero() * -1)
+  var deepest: F32 = -1
+  for lobe in flight.shape.lobes {
+    center = lobe.center.rotate(flight.facing())
+    for step in 0..110 {
+      from_center = start + to_star * (F32(step) * 0.02) - center
+      deepest = max(deepest, lobe.radius.powi(2) - from_center.length_squared() - site.bulk)
+    }
+  }
+
+  deepest
+}
+
+// The sine of the star's height above the site's horizon.
+fn star_height(flight: Flight, site: Ground) -> F32 {
+  -site.normal.xy().rotate(flight.facing()).dot(flight.body().at.normalize_or_zero())
+}
+
+test "a warm patch that faces the star doesn't erupt while another lobe is in the way" {
+  var flight = coated(vec2(0.3, -0.4)), warm_in_shadow = 0
+  for _ in 0..120 {
+    before = copy flight.comet.nucleus.patches
+    flight.tick()
+    for id, site in flight.sites {
+      if star_height(flight, site) < 0.1 or depth_of_shadow(flight, site) < 0.031 { continue }
+
+      patch = flight.comet.nucleus.patches[id]
+      expect patch.ice == before[id].ice
+      if patch.warmth >= thaw_point { warm_in_shadow += 1 }
+    }
+  }
+
+  expect warm_in_shadow > 50
+}
+
+test "a patch is dark in a shadow, and otherwise lit by the star's height and distance" (
+  seed: u8,
+  bearing: u8,
+  far: u8,
+  ticks: u8,
+) {
+  distance = 0.3 + F32(far) / 100
+  var flight = Flight.new(seed, direction(F32(bearing)) * distance)
+  fly(edit flight, ticks % 120)
+
+  lights = flight.lights(flight.body().at)
+  for id, site in flight.sites {
+    (height, depth) = (star_height(flight, site), depth_of_shadow(flight, site))
+    unshaded = 10_000 * sqrt(max(height, 0)) / distance.powi(2)
+    if height < -0.001 or depth > 0.031 {
+      expect lights[id] == 0
+    } else if height > 0.001 and depth < -0.001 {
+      expect F32(lights[id]).is_near(unshaded, 1 + unshaded * 0.001)
+    }
+  }
+
+  expect lights.any(light => light > 0)
+}
+
+test "a patch's activity is what it has just lost, and the jets point to the day side" (
+  bearing: u8,
+  ticks: u8,
+) {
+  var flight = Flight.new(1, direction(F32(bearing)))
+  flight.paint(Vec2.zero(), :dust, radius: 2)
+  fly(edit flight, 10 + Int(ticks))
+  before = copy flight.comet.nucleus.patches
+  flight.tick()
+
+  for id, patch in flight.comet.nucleus.patches {
+    expect flight.activity[id] == F32(before[id].ice - patch.ice + before[id].dust - patch.dust)
+  }
+
+  puff = flight.comet.trail.puffs.last() else panic("it has ticked")
+  expect puff.source.jet.length().is_near(1, 0.001) and puff.source.jet.dot(flight.body().at) < -0.3
+}
+
 test "one patch erupts once in each turn" {
   var flight = Flight.new(1, vec2(1, 0))
   flight.paint(vec2(-0.75, 0), :dust, radius: 0.15)
