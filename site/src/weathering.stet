@@ -3,6 +3,7 @@
 import shading { random }
 import ./flight { Flight }
 import ./physics/time { ticks_per_second }
+import ./rules/comet { is_same_moment }
 import ./rules/nucleus { Brush, patch_count }
 import ./rules/patch { full_patch }
 
@@ -26,6 +27,8 @@ pub fn Weathering.hold_off(edit self, flight: Flight) {
 }
 
 pub fn Weathering.tick(edit self, edit flight: Flight) {
+  claim is_same_moment(old flight.comet, flight.comet)
+
   (now, solid) = (flight.comet.trail.now, flight.comet.nucleus)
   if now < @next_crack or flight.orbit is none { return }
 

@@ -9,6 +9,7 @@ import ./highlight { Highlight, Kinship, grain_near }
 import ./physics/gas { GasTail }
 import ./physics/time { Instant, ticks_per_second }
 import ./physics/wind { Wind }
+import ./rules/comet { is_same_moment }
 import ./rules/nucleus { Brush }
 import ./weathering { Weathering }
 
@@ -42,6 +43,16 @@ pub type World {
   pace: F32 = 1,
   comets_seen: Int = 0,
 }
+  // Whatever a skywatcher does, the puffs in the sky stay as they were until a new comet comes.
+  claim every method {
+    @comets_seen > old @comets_seen
+      or (@comets_seen == old @comets_seen
+        and @flight.comet.trail.carries_on_from(old @flight.comet.trail))
+  }
+  // Nothing is shed or warmed but by the clock.
+  claim every pub method except [advance, start_over] {
+    is_same_moment(old @flight.comet, @flight.comet)
+  }
 
 pub fn World.new() -> World {
   var world = World { flight: arrivals.opening() }
