@@ -1,6 +1,7 @@
 // Finding the grain under a finger, and all the other dust that has something in common with it.
 import shading { Vec2 }
 import ./physics/dust { Grain, grade_count }
+import ./physics/sieve { Sieve }
 import ./physics/time { Instant, day_of }
 import ./rules/trail { Puff }
 
@@ -35,37 +36,25 @@ pub fn Highlight.is_in_sky(self, puffs: [Puff]) -> Bool {
   }
 }
 
-// Trying every grain would take several frames. So a first search tries one in `stride`, and a
-// second tries all that are within this many ticks and grades of what the first found.
-const stride = 19
-const nearby_ticks = 40
-const nearby_grades = 4
+// A first look at one puff in this many finds a near grain early, so the sieve stops more of the
+// rest.
+const stride = 16
 
 // The nearest grain that can be seen, unless there's none within reach.
 pub fn grain_near(at: Vec2, reach: F32, puffs: [Puff], now: Instant) -> Grain? {
-  dusty = puffs.filter(puff => puff.plume.dust > 0)
-  sample = List.filled_by(
-    dusty.size * grade_count / stride,
-    k => Grain.of(dusty[k * stride / grade_count], k * stride % grade_count, now),
-  )
-  found = try nearest(at, neighbors(try nearest(at, sample), dusty, now))
-  if (found.at - at).length() < reach { found } else { none }
-}
+  var sieve = Sieve(at, now), nearest: Grain? = none, least = reach
+  for step in [stride, 1] {
+    for k in 0..puffs.size by step {
+      puff = puffs[k]
+      if puff.plume.dust == 0 { continue }
 
-fn nearest(at: Vec2, grains: [Grain]) -> Grain? {
-  grains
-    .filter(grain => grain.visibility() > 0.03)
-    .min_by(grain => (grain.at - at).length_squared())
-}
-
-fn neighbors(grain: Grain, puffs: [Puff], now: Instant) -> List<Grain> {
-  coarsest = max(grain.grade - nearby_grades, 0)
-  finest = min(grain.grade + nearby_grades, grade_count - 1)
-  var found = List<Grain>()
-  for puff in puffs {
-    if (puff.released_at - grain.released_at).abs() > nearby_ticks { continue }
-    for grade in coarsest..=finest { found.push(Grain.of(puff, grade, now)) }
+      for grade in sieve.sift(puff, least) {
+        grain = Grain.of(puff, grade, now)
+        distance = (grain.at - at).length()
+        if distance < least and grain.can_be_seen() { (nearest, least) = (grain, distance) }
+      }
+    }
   }
 
-  found
+  nearest
 }

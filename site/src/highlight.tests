@@ -1,5 +1,8 @@
-import shading { vec2 }
-import ./physics/time { ticks_per_day }
+import shading { direction, vec2 }
+import ./physics/orbit { Orbit }
+import ./physics/time { days_in, ticks_per_day }
+import ./rules/patch { Plume }
+import ./rules/trail { Source }
 import ./world { World }
 
 test "touching a grain finds that grain's own day and size, all over the fan" {
@@ -9,6 +12,82 @@ test "touching a grain finds that grain's own day and size, all over the fan" {
     for grade in [12, 24, 36] {
       touched = Grain.of(puffs[puffs.size - ticks_ago], grade, world.now())
       expect grain_near(touched.at, 0.05, puffs, world.now()) == touched
+    }
+  }
+}
+
+fn sky_after(seconds: Int) -> World {
+  var world = World.new()
+  for _ in 0..seconds * 10 { world.advance(0.1) }
+  world
+}
+
+// The plain way: every grain of every dusty puff, apart from those that are too faint.
+fn visible_grains(puffs: [Puff], now: Instant) -> List<Grain> {
+  puffs
+    .filter(puff => puff.plume.dust > 0)
+    .flat_map(puff => List.filled_by(grade_count, grade => Grain.of(puff, grade, now)))
+    .filter(grain => grain.visibility() > 0.03)
+}
+
+test "touching a grain finds that grain in an old fan, whose stripes have crossed" {
+  set_time_limit(2m)
+  world = sky_after(20)
+  (puffs, now) = (world.flight.comet.trail.puffs, world.now())
+
+  // A search that only looked round its first guess took this one for a grain 13 days older.
+  mistaken = Grain.of(puffs[1619 - puffs[0].released_at], 35, now)
+  expect grain_near(mistaken.at, 0.08, puffs, now) == mistaken
+
+  grains = visible_grains(puffs, now).filter(grain => grain.age > 1)
+  for k in 0..grains.size by 251 {
+    expect grain_near(grains[k].at, 0.08, puffs, now) == grains[k]
+  }
+}
+
+// A throw, and how long the comet then flies.
+data Leg { across: i8, down: i8, ticks: u8 }
+
+// The puffs of a comet that's caught and thrown three times. There's one every 12 ticks, to keep
+// the plain search quick, and their jets point all over.
+fn puffs_of(start: Vec2, legs: [Leg]) -> List<Puff> {
+  var puffs = List<Puff>(), at = start
+  for leg in legs {
+    orbit = Orbit.thrown(at, vec2(F32(leg.across), F32(leg.down)) / 4000)
+    for step in 0..=leg.ticks % 40 {
+      comet = orbit.after(days_in(F32(step) * 12))
+      puffs.push(Puff {
+        released_at: puffs.size * 12,
+        plume: Plume { gas: 1, dust: puffs.size % 5 },
+        source: Source { comet, jet: direction(F32(puffs.size) * 0.7) },
+      })
+
+      at = comet.at
+    }
+  }
+
+  puffs
+}
+
+test "a touch finds the nearest grain of all, however the comet was thrown" (
+  far: u8,
+  legs: [Leg; 3],
+  pick: u16,
+  aside: (i8, i8),
+) {
+  puffs = puffs_of(vec2(0.3 + F32(far) / 102, 0), legs)
+  now = Instant { tick: puffs.size * 12, ahead: 0.5 }
+  grains = visible_grains(puffs, now)
+  near = grains[pick % grains.size].at
+
+  for scale in [0, 0.0001, 0.001, 0.01] {
+    at = near + vec2(F32(aside.0), F32(aside.1)) * F32(scale)
+    least = grains.map(grain => (grain.at - at).length()).min() else panic("one puff is dusty")
+    found = grain_near(at, 0.1, puffs, now)
+    if least < 0.1 {
+      expect found is some(grain) and (grain.at - at).length() == least and grains.has(grain)
+    } else {
+      expect found is none
     }
   }
 }

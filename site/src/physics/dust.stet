@@ -23,10 +23,13 @@ pub fn lift_of(grade: F32) -> F32 {
 // The width of a typical grain of this grade. Light just balances gravity on one of 1.15 microns.
 pub fn microns(grade: Int) -> F32 { 1.15 / lift_of(F32(grade) + 0.5) }
 
+// Each puff's sizes differ a little, or the grades would show as lines across the fan.
+pub fn grade_offset(puff: Puff) -> F32 { random(puff.released_at) }
+
+pub fn age_of(puff: Puff, now: Instant) -> F32 { days_in(now.ticks_since(puff.released_at)) }
+
 pub fn Grain.of(puff: Puff, grade: Int, now: Instant) -> Grain {
-  // Each puff's sizes differ a little, or the grades would show as lines across the fan.
-  lift = lift_of(F32(grade) + random(puff.released_at))
-  age = days_in(now.ticks_since(puff.released_at))
+  (lift, age) = (lift_of(F32(grade) + grade_offset(puff)), age_of(puff, now))
   Grain { at: drift(puff, lift, age), released_at: puff.released_at, grade, lift, age }
 }
 
@@ -36,13 +39,17 @@ pub fn Grain.freshness(self) -> F32 { smoothstep(1, 0.4, @age / days_in(F32(puff
 // The very finest grains are too small to scatter much light.
 pub fn Grain.visibility(self) -> F32 { @freshness() * smoothstep(1, 0.1, @lift) }
 
+pub fn Grain.can_be_seen(self) -> Bool { @visibility() > 0.03 }
+
 // Where the puff's dust with this lift has got to after so many days.
 pub fn drift(puff: Puff, lift: F32, age: F32) -> Vec2 {
-  comet = puff.source.comet
-  launched = Body {
-    at: comet.at,
-    velocity: comet.velocity + puff.source.jet * (jet_speed * sqrt(lift)),
-  }
-
-  launched.after(age, gravity * (1 - lift)).at
+  launched(puff, lift).after(age, pull_on(lift)).at
 }
+
+// The puff's dust with this lift, as it leaves the comet.
+pub fn launched(puff: Puff, lift: F32) -> Body {
+  comet = puff.source.comet
+  Body { at: comet.at, velocity: comet.velocity + puff.source.jet * (jet_speed * sqrt(lift)) }
+}
+
+pub fn pull_on(lift: F32) -> F32 { gravity * (1 - lift) }

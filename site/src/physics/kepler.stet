@@ -42,6 +42,27 @@ pub fn Body.after(self, days: F32, pull: F32 = gravity) -> Body {
   Body { at, velocity }
 }
 
+// A place on a body's path, and how many days it takes to get there.
+pub data Waypoint { at: Vec2, days: F32 }
+
+// Where the body is at this anomaly. There's no equation to solve, so it's far quicker than
+// `after`.
+pub fn Body.waypoint(self, anomaly: F32, pull: F32) -> Waypoint {
+  start = @at.length()
+  terms = Terms.of(anomaly, 2 * pull / start - @velocity.length_squared())
+  coasted = start * terms.first + @at.dot(@velocity) * terms.second
+  Waypoint {
+    at: @at * (1 - pull * terms.second / start) + @velocity * coasted,
+    days: coasted + pull * terms.third,
+  }
+}
+
+// Its speed where its path is nearest to the star.
+pub fn Body.top_speed(self, pull: F32) -> F32 {
+  swing = @at.cross(@velocity)
+  (pull + (@velocity.perpendicular() * swing + @at * (pull / @at.length())).length()) / swing.abs()
+}
+
 // Stumpff's four functions, each times the matching power of the anomaly.
 data Terms { zeroth: F32, first: F32, second: F32, third: F32 }
 
