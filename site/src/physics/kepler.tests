@@ -1,5 +1,6 @@
 import math { tau }
 import shading { direction, vec2 }
+import ./orbit { Orbit }
 
 // The slow and plain way to the same answer, in thousands of small steps.
 fn stepped(body: Body, days: F32, pull: F32) -> Body {
@@ -46,4 +47,27 @@ test "one jump lands where many small steps do" (
   (jumped, expected) = (body.after(days, pull), stepped(body, days, pull))
   expect (jumped.at - expected.at).length() < 0.002
   expect (jumped.velocity - expected.velocity).length() < 0.0002
+}
+
+test "dust from any orbit follows the small steps for as long as it's in the sky" (
+  far: u8,
+  throw: (i8, i8),
+  phase: u8,
+  lift: u8,
+  jet: u8,
+) {
+  orbit = Orbit.thrown(vec2(0.3 + fraction(far) * 2.5, 0), vec2(F32(throw.0), F32(throw.1)) / 4000)
+  comet = orbit.after(orbit.period * fraction(phase))
+  grain = Body {
+    ..comet,
+    velocity: comet.velocity + direction(F32(jet)) * (0.0004 * sqrt(fraction(lift))),
+  }
+
+  pull = gravity * (1 - fraction(lift))
+
+  var expected = grain
+  for month in 1..=6 {
+    expected = stepped(expected, 30, pull)
+    expect (grain.after(F32(month) * 30, pull).at - expected.at).length() < 0.0005
+  }
 }
