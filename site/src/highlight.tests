@@ -105,11 +105,13 @@ test "a moment is every size from one day, and a size is one grain from every ti
     puffs.flat_map(puff => List.filled_by(grade_count, grade => Grain.of(puff, grade, world.now())))
   touched = Grain.of(puffs[500], 20, world.now())
 
-  same_moment = grains.filter(grain => Highlight.of(touched, :moment).includes(grain))
+  same_moment =
+    grains.filter(grain => Highlight.of(touched, :moment).includes(grain.released_at, grain.grade))
   expect same_moment.size == grade_count * ticks_per_day
   expect same_moment.all(grain => (grain.age - touched.age).abs() < 1)
 
-  same_size = grains.filter(grain => Highlight.of(touched, :size).includes(grain))
+  same_size =
+    grains.filter(grain => Highlight.of(touched, :size).includes(grain.released_at, grain.grade))
   expect same_size.size == puffs.size
   expect same_size.all(grain => grain.lift.is_near(touched.lift, 0.02))
 }

@@ -7,7 +7,7 @@ import ./camera { Camera }
 import ./flight { Flight, frost_line, unturned }
 import ./highlight { Highlight, Kinship, grain_near }
 import ./physics/gas { GasTail }
-import ./physics/time { Instant, ticks_per_second }
+import ./physics/time { Instant, day_of, ticks_per_second }
 import ./physics/wind { Wind }
 import ./rules/comet { is_same_moment }
 import ./rules/nucleus { Brush }
@@ -43,6 +43,8 @@ pub type World {
   pace: F32 = 1,
   comets_seen: Int = 0,
 }
+  // The highlight is always of the kind whose button is pressed.
+  claim if @highlight is some(chosen) { chosen.kinship == @kinship }
   // Whatever a skywatcher does, the puffs in the sky stay as they were until a new comet comes.
   claim every method {
     @comets_seen > old @comets_seen
@@ -135,12 +137,22 @@ pub fn World.zoom_by(edit self, factor: F32) { @camera.zoom_by(factor) }
 
 // Highlights the dust under the pointer, or nothing if there's none.
 pub fn World.touch_dust(edit self, pointer: Vec2) {
+  claim if @highlight is some(chosen) {
+    chosen.is_in_sky(@flight.comet.trail.puffs) and any puff in @flight.comet.trail.puffs {
+      puff.plume.dust > 0 and day_of(puff.released_at) == chosen.day
+    }
+  }
+
   reach = max(touch_radius * @camera.pixel(), 0.04)
   touched = grain_near(@camera.to_sky(pointer), reach, @flight.comet.trail.puffs, @now())
   @highlight = touched.map(grain => Highlight.of(grain, @kinship))
 }
 
 pub fn World.choose_kinship(edit self, kinship: Kinship) {
+  // It's still about the grain that was touched.
+  claim @kinship == kinship
+  claim @highlight == (old @highlight).map(chosen => Highlight { ..chosen, kinship })
+
   @kinship = kinship
   if edit @highlight is some(chosen) { chosen.kinship = kinship }
 }

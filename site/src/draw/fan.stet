@@ -64,7 +64,7 @@ fn brightness(puff: Puff, grain: Grain) -> F32 {
 fn tint(grain: Grain, highlight: Highlight?) -> Rgb {
   natural = coarse_color.mix(fine_color, sqrt(grain.lift)) * grain.visibility()
   chosen = highlight else return natural
-  if chosen.includes(grain) {
+  if chosen.includes(grain.released_at, grain.grade) {
     highlight_color(chosen.kinship) * (sqrt(grain.freshness()) * 4)
   } else {
     natural * 0.4

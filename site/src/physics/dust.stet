@@ -29,6 +29,8 @@ pub fn grade_offset(puff: Puff) -> F32 { random(puff.released_at) }
 pub fn age_of(puff: Puff, now: Instant) -> F32 { days_in(now.ticks_since(puff.released_at)) }
 
 pub fn Grain.of(puff: Puff, grade: Int, now: Instant) -> Grain {
+  claim result.released_at == puff.released_at and result.grade == grade
+
   (lift, age) = (lift_of(F32(grade) + grade_offset(puff)), age_of(puff, now))
   Grain { at: drift(puff, lift, age), released_at: puff.released_at, grade, lift, age }
 }

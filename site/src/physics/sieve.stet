@@ -17,6 +17,8 @@ pub fn Sieve.new(place: Vec2, now: Instant) -> Sieve { Sieve { place, now } }
 
 // The grades of the puff's grains that may be within this distance of the place.
 pub fn Sieve.sift(edit self, puff: Puff, distance: F32) -> List<Int> {
+  claim every grade in result { 0 <= grade < grade_count }
+
   (offset, age, radius) = (grade_offset(puff), age_of(puff, @now), distance + slack)
   turn = @place.normalize_or_zero() - puff.source.comet.at.normalize_or_zero()
   bend = radius * radius / (2 * @place.length())
