@@ -65,7 +65,7 @@ spec fn is_within(grain: Grain, at: Vec2, reach: F32) -> Bool { (grain.at - at).
 
 // A first look at one puff in this many finds a near grain early, so the sieve stops more of the
 // rest.
-const stride = 16
+const stride = 64
 
 // The nearest grain that can be seen, unless there's none within reach.
 pub fn grain_near(at: Vec2, reach: F32, puffs: [Puff], now: Instant) -> Grain? {
