@@ -5,6 +5,7 @@ import graphics { RenderPass }
 import shading { Quad, Rgb, Vec2, random, rgb, saturate, sin, sqrt, vec2 }
 import ../highlight { Highlight }
 import ../physics/dust { Grain, grade_count }
+import ../physics/time { Instant }
 import ../rules/trail { Puff }
 import ../world { World }
 import ./glow { Glow }
@@ -20,11 +21,14 @@ pub data Speck { smudge: Quad, light: Rgb, luck: F32 }
 
 // Works out every grain on the GPU. It's none if there's no dust in the sky.
 pub fn specks(world: World) -> gpu.Buffer<Speck>? {
-  dusty = world.flight.comet.trail.puffs.filter(puff => puff.plume.dust > 0)
+  specks_of(world.flight.comet.trail.puffs, world.now(), world.highlight)
+}
+
+fn specks_of(in_sky: [Puff], now: Instant, highlight: Highlight?) -> gpu.Buffer<Speck>? {
+  dusty = in_sky.filter(puff => puff.plume.dust > 0)
   if dusty.is_empty() { return none }
 
-  (puffs, now, gain) = (gpu.Buffer.of(dusty), world.now(), gain_for(dusty))
-  highlight = world.highlight
+  (puffs, gain) = (gpu.Buffer.of(dusty), gain_for(dusty))
   gpu.Buffer.filled_by(dusty.size * grade_count, k => {
     puff = puffs.items()[k / grade_count]
     grain = Grain.of(puff, k % grade_count, now)
