@@ -21,14 +21,16 @@ pub fn Orbit.after(self, days: F32) -> Body { @start.after(modulo(days, @period)
 
 // Changes the velocity no more than it takes to keep the orbit between the two limits.
 fn tamed(at: Vec2, velocity: Vec2) -> Vec2 {
-  (distance, outward) = (at.length().clamp(nearest, farthest), at.normalize_or_zero())
+  (distance, outward) = (at.length(), at.normalize_or_zero())
   (climb, sideways) = (velocity.dot(outward), velocity.dot(outward.perpendicular()))
 
+  // Rounding can leave a comet a hair past a limit, and no throw may take it any farther.
+  (inner, outer) = (min(nearest, distance), max(farthest, distance))
+
   // With no climb at all, these two speeds just reach the two limits.
-  (slowest, fastest) = (speed_to_reach(nearest, distance), speed_to_reach(farthest, distance))
+  (slowest, fastest) = (speed_to_reach(inner, distance), speed_to_reach(outer, distance))
   swing = sideways.abs().clamp(slowest, max(slowest, fastest))
-  steepest =
-    min(climb_to_reach(nearest, distance, swing), climb_to_reach(farthest, distance, swing))
+  steepest = min(climb_to_reach(inner, distance, swing), climb_to_reach(outer, distance, swing))
   outward * climb.clamp(-steepest, steepest) + outward.perpendicular() * swing.copysign(sideways)
 }
 

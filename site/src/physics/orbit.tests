@@ -1,4 +1,4 @@
-import shading { direction, vec2 }
+import shading { direction, fract, vec2 }
 
 test "a throw that's within the limits is left as it is" {
   (at, velocity) = (vec2(1.5, 0.5), vec2(-0.006, 0.009))
@@ -39,4 +39,30 @@ test "any throw keeps the comet between the limits, and brings it back" (
   }
 
   expect (orbit.after(orbit.period * 0.99999).at - at).length() < 0.002
+}
+
+test "a comet that's caught and thrown again and again never creeps past a limit" {
+  // The hardest throws ease it out to a circle at one limit, and the weakest in to one at the
+  // other.
+  speed: F32 = each(0.0, 0.1)
+  var at = vec2(1.5, 0)
+  for _ in 0..1000 {
+    orbit = Orbit.thrown(at, at.normalize_or_zero().perpendicular() * speed)
+    at = orbit.after(orbit.period * 0.4).at
+    expect nearest - 0.002 < at.length() < farthest + 0.002
+  }
+}
+
+test "repeated throws that climb or fall stay between the limits too" (
+  is_hard: Bool,
+  climb: i8,
+  part: u8,
+) {
+  var at = vec2(1.5, 0)
+  for k in 0..300 {
+    throw = vec2(F32(climb) / 20_000, if is_hard { 0.1 } else { 0 })
+    orbit = Orbit.thrown(at, throw.rotate(at.normalize_or_zero()))
+    at = orbit.after(orbit.period * fract(F32(part) / 256 + F32(k) * 0.37)).at
+    expect nearest - 0.002 < at.length() < farthest + 0.002
+  }
 }
