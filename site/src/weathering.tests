@@ -41,6 +41,15 @@ test "a comet that's left alone keeps both tails until it's dug out, and is then
   expect weathering.is_spent(flight)
 }
 
+test "a comet that turns up by itself lasts for about ten minutes" {
+  set_time_limit(3m)
+  var flight = arrivals.stray(each(10, 11, 12)), weathering = Weathering.new()
+  leave_alone(edit weathering, edit flight, 8 * 60 * ticks_per_second)
+  expect not weathering.is_spent(flight)
+  leave_alone(edit weathering, edit flight, 5 * 60 * ticks_per_second)
+  expect weathering.is_spent(flight)
+}
+
 test "a comet whose core is dug out isn't spent while it's still thick with ice" {
   var flight = Flight.new(1, vec2(1.3, 0)), weathering = Weathering.new()
   flight.throw(vec2(0, 0.015))

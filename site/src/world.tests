@@ -1,4 +1,7 @@
 import shading { vec2 }
+import ./physics/dust { Grain }
+import ./physics/time { ticks_per_day }
+import ./rules/nucleus { starting_mass }
 
 fn run_for(edit world: World, seconds: Int, pace: F32 = 1) {
   for _ in 0..seconds * 10 { world.advance(0.1, pace) }
@@ -16,6 +19,38 @@ test "paint lands under the brush, however the comet has turned" {
   for id, site in world.flight.sites {
     if (site.at - world.flight.sites[0].at).length() > 0.17 { expect after[id] == before[id] }
   }
+}
+
+test "paint lands under the brush on a comet that has shrunk" {
+  set_time_limit(2m)
+  var world = World.new()
+  while world.flight.comet.nucleus.mass() > starting_mass / 2 {
+    world.flight.paint(Vec2.zero(), :ice, radius: 2)
+    run_for(edit world, 1)
+  }
+
+  // Half the mass is four fifths of the width, so the brush covers more of it.
+  size = world.flight.size()
+  expect size.is_near(0.79, 0.01)
+  in_view = vec2(0.5, 0)
+  world.paint(in_view, :rock)
+  for id, site in world.flight.sites {
+    seen_at = site.at.rotate(world.flight.facing(world.ahead)) * size
+    is_bare = world.flight.comet.nucleus.patches[id].mass() == 0
+    expect is_bare == ((seen_at - in_view).length() < brush_radius)
+  }
+
+  expect world.flight.comet.nucleus.patches.any(patch => patch.mass() == 0)
+}
+
+test "a comet doesn't crack for a minute after it's painted, or after it's thrown" {
+  var world = World.new()
+  if each(true, false) { world.paint(vec2(0, 0), :rock) } else { world.throw(vec2(0.01, -0.01)) }
+  world.flight.paint(Vec2.zero(), :rock, radius: 2)
+  for _ in 0..59 * ticks_per_second { world.tick() }
+  expect world.flight.comet.nucleus.surface_ice() == 0
+  for _ in 0..2 * ticks_per_second { world.tick() }
+  expect world.flight.comet.nucleus.surface_ice() > 0
 }
 
 test "the comet turns at the rate that's set" {
@@ -36,6 +71,24 @@ test "the clock runs at the pace that's asked for" {
   stopped = world.time()
   run_for(edit world, 1, pace: 0)
   expect world.time() == stopped
+}
+
+test "the clock hurries while the comet is outside the frost line, and a day is eight ticks" {
+  var world = World.new()
+  world.start_over()
+  world.throw(world.comet_at().perpendicular())
+  run_for(edit world, 1)
+  start = world.now().tick
+  run_for(edit world, 4)
+  expect world.is_frozen() and ((world.now().tick - start) / ticks_per_day - 75).abs() <= 1
+}
+
+test "a gust blows over" {
+  var world = World.new()
+  world.stir(vec2(100, 100), vec2(300, 100), seconds: 0.1)
+  expect not world.wind.gusts.is_empty()
+  run_for(edit world, 3)
+  expect world.wind.gusts.is_empty()
 }
 
 fn drag_comet(edit world: World, drag: Vec2) {
@@ -67,6 +120,26 @@ test "a tap on the comet leaves its orbit alone" {
   expect world.flight.orbit == before and world.aim is none
 }
 
+test "a throw that's canceled leaves the orbit alone" {
+  var world = World.new()
+  before = copy world.flight.orbit
+  drag_comet(edit world, vec2(-60, -100))
+  world.cancel_throw()
+  world.let_go()
+  expect world.flight.orbit == before and world.aim is none
+}
+
+test "a new comet has none of the last one's tails, highlight or aim" {
+  var world = World.new()
+  world.touch_dust(world.camera.to_window(vec2(-0.3, -1.2)))
+  drag_comet(edit world, vec2(-60, -100))
+  expect world.highlight is not none and world.gas.coma > 0
+
+  world.start_over()
+  expect world.highlight is none and world.aim is none
+  expect world.gas == GasTail.new() and world.flight.comet.trail.puffs.is_empty()
+}
+
 test "a new comet keeps its paint while it waits, and grows both tails once it's thrown" {
   var world = World.new()
   world.start_over()
@@ -77,6 +150,31 @@ test "a new comet keeps its paint while it waits, and grows both tails once it's
   world.throw_anywhere()
   run_for(edit world, 8)
   expect world.flight.comet.trail.total.gas > 0 and world.flight.comet.trail.total.dust > 0
+}
+
+test "a touch highlights the grain that's drawn under it, between ticks and at any zoom" {
+  var world = World.new()
+  world.zoom_by(each(0.5, 4))
+  world.advance(0.015)
+  puffs = world.flight.comet.trail.puffs
+  for k in 200..900 by 37 {
+    grain = Grain.of(puffs[k], 10 + k % 30, world.now())
+    world.touch_dust(world.camera.to_window(grain.at))
+    expect world.highlight
+      == Highlight { kinship: :moment, day: puffs[k].released_at / 8, grade: grain.grade }
+  }
+}
+
+test "a touch reaches 16 pixels beyond the fan, and no farther" {
+  var world = World.new()
+
+  // Light pushes the dust outward, so on the star's side the nearest is what has just been shed.
+  head = world.camera.to_window(world.comet_at())
+  sunward = world.comet_at().normalize_or_zero() * -1
+  world.touch_dust(head + sunward * 15)
+  expect world.highlight is not none
+  world.touch_dust(head + sunward * 17)
+  expect world.highlight is none
 }
 
 test "a highlight ends when its dust has faded" {
@@ -106,4 +204,51 @@ test "a spent comet fades out, and a new one fades in with tails of its own" {
   run_for(edit world, 3)
   shares = world.flight.comet.shares()
   expect world.curtain == 0 and shares.comet > 900 and shares.gas > 0 and shares.dust > 0
+}
+
+type Deed =
+  | wait(tenths: u8)
+  | paint(x: i8, y: i8, brush: Brush)
+  | spin(u8)
+  | drag(x: i8, y: i8)
+  | let_go
+  | touch(x: i8, y: i8)
+  | sweep(x: i8, y: i8)
+  | zoom(u8)
+  | start_over
+  | throw_anywhere
+
+type Deeds = List<Deed> where it.size <= 12
+
+fn carry_out(edit world: World, deed: Deed) {
+  head = world.camera.to_window(world.comet_at())
+  match deed {
+    :wait(tenths) => for _ in 0..tenths % 40 { world.advance(0.1, pace: 3) }
+    :paint(x, y, brush) => world.paint(vec2(F32(x), F32(y)) / 100, brush)
+    :spin(notch) => world.set_spin(F32(notch % 15 + 1) / 10)
+    :drag(x, y) => drag_comet(edit world, vec2(F32(x), F32(y)) * 2)
+    :let_go => world.let_go()
+    :touch(x, y) => world.touch_dust(head + vec2(F32(x), F32(y)))
+    :sweep(x, y) => world.stir(head, head + vec2(F32(x), F32(y)) * 4, seconds: 0)
+    :zoom(factor) => world.zoom_by(F32(factor) / 50)
+    :start_over => world.start_over()
+    :throw_anywhere => if world.flight.orbit is none { world.throw_anywhere() }
+  }
+}
+
+test "whatever a skywatcher does, the comet and both of its tails stay in the sky" (deeds: Deeds) {
+  set_time_limit(2m)
+  var world = World.new()
+  for deed in deeds {
+    carry_out(edit world, deed)
+    carry_out(edit world, :wait(3))
+    expect 0.298 < world.comet_at().length() < 2.802
+
+    // A NaN would fail these too.
+    expect world.gas.wisps.all(wisp => wisp.at().length() < 7 and wisp.gas >= 0)
+    puffs = world.flight.comet.trail.puffs
+    for k in 0..puffs.size by 50 {
+      expect Grain.of(puffs[k], k % 48, world.now()).at.length() < 11
+    }
+  }
 }

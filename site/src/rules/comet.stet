@@ -27,7 +27,14 @@ pub fn Comet.new() -> Comet {
   Comet { nucleus: Nucleus.new(), trail: Trail.new() }
 }
 
-pub fn Comet.paint(edit self, id: PatchId, brush: Brush) { @nucleus.paint(id, brush) }
+pub fn Comet.paint(edit self, id: PatchId, brush: Brush) {
+  // It lays what the brush holds, unless the core is dug out. Scraping always works.
+  claim if brush == :rock or not old @nucleus.is_dug_out() {
+    @nucleus.patches[id].ice == brush.ice_laid and @nucleus.patches[id].dust == brush.dust_laid
+  }
+
+  @nucleus.paint(id, brush)
+}
 
 // One tick passes, with each patch in the light that's given for it.
 pub fn Comet.tick(edit self, lights: [Light], source: Source) {
