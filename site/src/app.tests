@@ -343,6 +343,9 @@ test "the comet carries on where it was after the GPU is lost and found" {
   // The ring round the waiting comet is somewhere along this row, since it pulses.
   row = List.filled_by(12, k => world.comet_at() + vec2(14 + F32(k), 0) * world.camera.pixel())
   expect brightest_of(tab, world, row) > 400
+
+  // It has shed no gas, so there's no green haze round it.
+  expect sky_color(tab, world, world.comet_at() * 0.975).g < 60
 }
 
 test "a browser with no GPU is told what's missing" {

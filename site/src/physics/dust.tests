@@ -32,3 +32,13 @@ test "light pushes finer dust farther from the star, and it falls farther behind
   expect (grains[0].at - comet.after(60).at).length() < 0.02
   expect grains[grade_count - 1].at.length() > 1.35
 }
+
+test "a grain leaves the way that the jets pointed" {
+  still = Puff { ..puff_at(0), source: Source { comet, jet: vec2(0, 0) } }
+  thrown = drift(puff_at(0), lift: 0.25, age: 5) - drift(still, lift: 0.25, age: 5)
+  expect (thrown - vec2(-0.001, 0)).length() < 0.00002
+}
+
+test "a puff stays in the sky for 180 days" {
+  expect Grain.of(puff_at(0), 0, Instant { tick: puff_lifetime }).age == 180
+}

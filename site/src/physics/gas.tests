@@ -39,6 +39,18 @@ test "a short burst of gas is spread along the tail, and none of it is lost" {
   expect tail.wisps.sum(wisp => wisp.gas).is_near(1000, 1) and tail.wisps.all(wisp => wisp.gas < 50)
 }
 
+test "dust adds nothing to the gas tail, and each wisp bears its own puff's time" (dust: u16) {
+  var dusty = GasTail.new(), clean = GasTail.new()
+  source = Source { comet: start, jet: Vec2.zero() }
+  for tick in 1..=wisp_lifetime + 5 {
+    dusty.tick(Puff { released_at: tick, plume: Plume { gas: 100, dust }, source }, Wind.new())
+    clean.tick(Puff { released_at: tick, plume: Plume { gas: 100 }, source }, Wind.new())
+  }
+
+  expect dusty == clean
+  expect dusty.wisps.all(wisp => F32(wisp.released_at) + wisp.age == F32(wisp_lifetime + 5))
+}
+
 test "a gust kinks the tail its own way, and the kink travels out and is gone" {
   var tail = GasTail.new(), wind = Wind.new()
   blow(edit tail, edit wind, 0, 300)

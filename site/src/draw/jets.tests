@@ -1,0 +1,22 @@
+test "a jet stands on each patch that's erupting and no other, in the color of what it sheds" {
+  var world = World.new(), dusty = 0, icy = 0
+  for _ in 0..120 {
+    before = copy world.flight.comet.nucleus.patches
+    world.advance((1.01 - world.ahead) / 60)
+    jets = jets_of(world)
+
+    for id, patch in world.flight.comet.nucleus.patches {
+      lost = before[id].mass() - patch.mass()
+      jet = jets.first_where(jet => jet.id == id) else {
+        expect lost <= 1  // That little is too faint to draw.
+        continue
+      }
+
+      expect lost > 0 and jet.span.dot(world.comet_at()) < 0.01
+      if patch.dust > 0 { dusty += 1 } else { icy += 1 }
+      expect (jet.light.r > jet.light.b) == (patch.dust > 0)
+    }
+  }
+
+  expect dusty > 100 and icy > 100
+}
