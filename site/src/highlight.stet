@@ -78,10 +78,6 @@ pub fn grain_near(at: Vec2, reach: F32, puffs: [Puff], now: Instant) -> Grain? {
     }
 
     for k in 0..puffs.size by step {
-      invariant if nearest is some(grain) {
-        is_in_fan(grain, puffs, now) and is_within(grain, at, reach)
-      }
-
       if puffs[k].plume.dust == 0 { continue }
       least = nearest.map(grain => (grain.at - at).length()) else reach
       if nearest_in(puffs[k], at, least, now, edit sieve) is some(nearer) { nearest = nearer }

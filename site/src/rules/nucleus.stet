@@ -81,6 +81,7 @@ pub fn Nucleus.bask(edit self, lights: [Light]) -> Plume {
 
   var total = Plume {}
   for id in 0..patch_count {
+    // Whatever has left the patches so far is in the plume.
     invariant @mass() + total.mass() == old @mass()
 
     total.add(@patches[id].bask(lights[id]))
