@@ -12,3 +12,16 @@ test "the arrow follows a fair throw, and shows how one that's too hard is cut d
   // It takes 1.214 times a circular orbit's speed to get from 1 unit out to 2.8.
   expect (arrow_of(dragged(vec2(0, 400))) - vec2(0, 145.7)).length() < 0.2
 }
+
+test "a hard throw past the star goes the way that it's dragged" {
+  aim = Aim { ..dragged(vec2(-200, 200)), comet: vec2(1.88, 0) }
+  expect (arrow_of(aim).normalize_or_zero() - vec2(-0.7071, 0.7071)).length() < 0.001
+}
+
+test "a throw straight at the star, or away from it, is turned only enough to stay in the sky" {
+  drag = vec2(each(-100, 100), 0)
+  aim = Aim { ..dragged(drag), comet: vec2(1.88, 0) }
+
+  // The orbit that touches both limits passes here at 37.2 degrees to the line from the star.
+  expect arrow_of(aim).normalize_or_zero().dot(drag / 100).is_near(0.796, 0.001)
+}
