@@ -66,3 +66,38 @@ test "repeated throws that climb or fall stay between the limits too" (
     expect nearest - 0.002 < at.length() < farthest + 0.002
   }
 }
+
+// A plain model of the limits, from the textbook's formulas for the two ends of an orbit. It keeps
+// a little way inside them, so that rounding can't matter.
+fn stays_in_sky(at: Vec2, velocity: Vec2) -> Bool {
+  axis = 1 / (2 / at.length() - velocity.length_squared() / gravity)
+  eccentricity = sqrt(max(1 - at.cross(velocity).powi(2) / (gravity * axis), 0))
+  axis > 0 and axis * (1 - eccentricity) > 0.301 and axis * (1 + eccentricity) < 2.799
+}
+
+test "a throw goes as nearly the way that's asked as the limits allow, and then as nearly as fast" (
+  far: u8,
+  bearing: u8,
+  heading: u8,
+  strength: u8,
+) {
+  at = direction(F32(bearing)) * (nearest + (farthest - nearest) * F32(far) / 255)
+  circling = sqrt(gravity / at.length())
+  (way, speed) = (direction(F32(heading)), circling * (0.05 + F32(strength) / 64))
+  given = Orbit.thrown(at, way * speed).after(0).velocity
+  given_way = given.normalize_or_zero()
+
+  for step in 1..=75 {
+    other_speed = circling * F32(step) / 50
+    for degrees in 0..360 by 2 {
+      other_way = way.rotate(direction(F32(degrees) * tau / 360))
+      if stays_in_sky(at, other_way * other_speed) {
+        expect (given_way - way).length() < (other_way - way).length() + 0.001
+      }
+    }
+
+    if stays_in_sky(at, given_way * other_speed) {
+      expect (given.length() - speed).abs() < (other_speed - speed).abs() + circling * 0.001
+    }
+  }
+}
