@@ -1,6 +1,6 @@
 // The comet's path, and the limits on a throw that keep it in the sky.
 import math { tau }
-import shading { Vec2, modulo, sqrt }
+import shading { Vec2, mix, modulo, sqrt }
 import ./kepler { Body, gravity }
 
 // No throw takes the comet nearer to the star than `nearest`, or farther from it than `farthest`.
@@ -19,7 +19,8 @@ pub fn Orbit.thrown(at: Vec2, velocity: Vec2) -> Orbit {
 // Where the comet is this long after the throw.
 pub fn Orbit.after(self, days: F32) -> Body { @start.after(modulo(days, @period)) }
 
-// Changes the velocity no more than it takes to keep the orbit between the two limits.
+// Keeps the orbit between the two limits. It turns the throw only if no speed would do in that
+// direction, and then changes its speed no more than it has to.
 fn tamed(at: Vec2, velocity: Vec2) -> Vec2 {
   (distance, outward) = (at.length(), at.normalize_or_zero())
   (climb, sideways) = (velocity.dot(outward), velocity.dot(outward.perpendicular()))
@@ -27,20 +28,26 @@ fn tamed(at: Vec2, velocity: Vec2) -> Vec2 {
   // Rounding can leave a comet a hair past a limit, and no throw may take it any farther.
   (inner, outer) = (min(nearest, distance), max(farthest, distance))
 
-  // With no climb at all, these two speeds just reach the two limits.
-  (slowest, fastest) = (speed_to_reach(inner, distance), speed_to_reach(outer, distance))
-  swing = sideways.abs().clamp(slowest, max(slowest, fastest))
-  steepest = min(climb_to_reach(inner, distance, swing), climb_to_reach(outer, distance, swing))
-  outward * climb.clamp(-steepest, steepest) + outward.perpendicular() * swing.copysign(sideways)
+  // A throw's slope is its climb over its swing, which is its speed sideways. The steepest throws
+  // are those whose orbit touches both limits.
+  steepest = sqrt((distance - inner) * (outer - distance) / (inner * outer))
+  steep_swing = sqrt(2 * gravity * inner * outer / (inner + outer)) / distance
+  slope = (climb / max(sideways.abs(), 1e-9)).clamp(-steepest, steepest)
+  steepness = if steepest > 0 { slope / steepest } else { 0 }
+
+  slowest = swing_between(level_swing_to(inner, distance), steep_swing, steepness)
+  fastest = swing_between(level_swing_to(outer, distance), steep_swing, steepness)
+  swing = (velocity.length() / sqrt(1 + slope * slope)).clamp(slowest, max(slowest, fastest))
+  outward * (slope * swing) + outward.perpendicular() * swing.copysign(sideways)
 }
 
-fn speed_to_reach(limit: F32, distance: F32) -> F32 {
+// How fast a throw with no climb has to be, to just touch the limit.
+fn level_swing_to(limit: F32, distance: F32) -> F32 {
   sqrt(2 * gravity * limit / (distance * (distance + limit)))
 }
 
-// How fast a comet that's going sideways at `swing` has to climb or fall to just touch the limit.
-// This follows from its keeping its energy and its angular momentum.
-fn climb_to_reach(limit: F32, distance: F32, swing: F32) -> F32 {
-  swing_at_limit = swing * distance / limit
-  sqrt(max(swing_at_limit.powi(2) - swing.powi(2) + 2 * gravity * (1 / distance - 1 / limit), 0))
+// The swing that just touches a limit, given those of a level throw and of the steepest. Since an
+// orbit keeps its energy and its angular momentum, 1 / swing² changes in step with slope².
+fn swing_between(level: F32, steep: F32, steepness: F32) -> F32 {
+  1 / sqrt(mix(1 / level.powi(2), 1 / steep.powi(2), steepness.powi(2)))
 }

@@ -18,7 +18,7 @@ test "a small orbit is still right at the end of its lap" {
 }
 
 test "the comet doesn't jump on its way out from a close pass" {
-  orbit = Orbit.thrown(direction(250) * 2.0172548, vec2(-0.0025, 0.0395))
+  orbit = Orbit.thrown(direction(250) * 2.0172548, vec2(0.0050508333, 0.009090658))
   for day in 0..800 {
     expect (orbit.after(F32(day) + 1).at - orbit.after(F32(day)).at).length() < 0.04
   }
