@@ -1,5 +1,6 @@
 import shading { vec2 }
 import ./arrivals
+import ./flight { frost_line }
 
 fn leave_alone(edit weathering: Weathering, edit flight: Flight, ticks: Int) {
   for _ in 0..ticks {
@@ -60,4 +61,31 @@ test "a comet whose core is dug out isn't spent while it's still thick with ice"
 
   leave_alone(edit weathering, edit flight, last_days + 60)
   expect flight.comet.nucleus.surface_ice() > running_low and not weathering.is_spent(flight)
+}
+
+test "a comet that's thrown outward keeps its paint as it was until it's back in the warm" {
+  var flight = Flight.new(1, vec2(1.88, 0)), weathering = Weathering.new()
+  flight.paint(vec2(-0.75, 0), :dust, radius: 0.16)
+  flight.throw(vec2(0.0075, 0.0095))
+  weathering.hold_off(flight)
+  leave_alone(edit weathering, edit flight, grace + 5 * ticks_per_second)
+  expect flight.body().at.length() > frost_line
+  expect flight.comet.nucleus.patches.count(patch => patch.ice > 0) == 4
+}
+
+test "a dug-out comet that stays outside the frost line keeps its last patches for ever" {
+  set_time_limit(3m)
+  var flight = arrivals.opening(), weathering = Weathering.new()
+  while not flight.comet.nucleus.is_dug_out() { leave_alone(edit weathering, edit flight, 60) }
+  leave_alone(edit weathering, edit flight, 50 * ticks_per_second)
+
+  // One hard throw takes it out to the cold, and another keeps it there.
+  flight.throw(flight.body().at.perpendicular())
+  weathering.hold_off(flight)
+  while flight.body().at.length() < 2.2 { leave_alone(edit weathering, edit flight, 60) }
+  flight.throw(flight.body().at.perpendicular())
+  weathering.hold_off(flight)
+
+  leave_alone(edit weathering, edit flight, 2 * (grace + last_days))
+  expect flight.comet.nucleus.surface_ice() > 0 and not weathering.is_spent(flight)
 }
