@@ -43,6 +43,11 @@ pub fn Flight.body(self, ahead: F32 = 0) -> Body {
   orbit.after(days_in(F32(@ticks_flown) + ahead))
 }
 
+// Whether it's in flight where it's too cold for anything to happen.
+pub fn Flight.is_frozen(self, ahead: F32 = 0) -> Bool {
+  @orbit is not none and @body(ahead).at.length() > frost_line
+}
+
 // Rotating by this takes a place on the comet to its direction in the sky.
 pub fn Flight.facing(self, ahead: F32 = 0) -> Vec2 {
   direction((@turns + ahead * @spin / F32(ticks_per_second)) * tau)

@@ -29,6 +29,9 @@ pub fn Weathering.hold_off(edit self, flight: Flight) {
 pub fn Weathering.tick(edit self, edit flight: Flight) {
   claim is_same_moment(old flight.comet, flight.comet)
 
+  // Outside the frost line a comet doesn't crack, and comes no nearer to cracking or to its end.
+  claim if (old flight).is_frozen() { identical(flight, old flight) and identical(self, old self) }
+
   (now, solid) = (flight.comet.trail.now, flight.comet.nucleus)
   if now < @next_crack or flight.orbit is none { return }
 

@@ -4,7 +4,7 @@ import shading { Vec2, exp, mix, saturate }
 import ./aim { Aim, catch_radius }
 import ./arrivals
 import ./camera { Camera }
-import ./flight { Flight, frost_line, unturned }
+import ./flight { Flight, unturned }
 import ./highlight { Highlight, Kinship, grain_near }
 import ./physics/gas { GasTail }
 import ./physics/time { Instant, day_of, ticks_per_second }
@@ -69,10 +69,7 @@ pub fn World.now(self) -> Instant { Instant { tick: @flight.comet.trail.now, ahe
 // The time in seconds since this comet arrived.
 pub fn World.time(self) -> F32 { @now().ticks_since(0) / F32(ticks_per_second) }
 
-// Whether the comet is in flight where it's too cold for anything to happen.
-pub fn World.is_frozen(self) -> Bool {
-  @flight.orbit is not none and @comet_at().length() > frost_line
-}
+pub fn World.is_frozen(self) -> Bool { @flight.is_frozen(ahead: @ahead) }
 
 // ## Time
 
