@@ -17,14 +17,13 @@ const running_low = 20 * full_patch
 // Once the core is dug out and the patches have run low, they get this long to burn out.
 const last_days = 70 * ticks_per_second
 
-// `next_crack` is the earliest tick at which the crust may crack.
-pub type Weathering { next_crack: Int = 0 }
+// `wait` counts down the ticks until the crust may crack, and goes on past 0 if it can't. Only
+// those that are flown inside the frost line count.
+pub type Weathering { wait: Int = 0 }
 
 pub fn Weathering.new() -> Weathering { Weathering {} }
 
-pub fn Weathering.hold_off(edit self, flight: Flight) {
-  @next_crack = flight.comet.trail.now + grace
-}
+pub fn Weathering.hold_off(edit self) { @wait = grace }
 
 pub fn Weathering.tick(edit self, edit flight: Flight) {
   claim is_same_moment(old flight.comet, flight.comet)
@@ -32,20 +31,23 @@ pub fn Weathering.tick(edit self, edit flight: Flight) {
   // Outside the frost line a comet doesn't crack, and comes no nearer to cracking or to its end.
   claim if (old flight).is_frozen() { identical(flight, old flight) and identical(self, old self) }
 
-  (now, solid) = (flight.comet.trail.now, flight.comet.nucleus)
-  if now < @next_crack or flight.orbit is none { return }
+  if flight.orbit is none or flight.is_frozen() { return }
 
+  @wait -= 1
+  if @wait > 0 { return }
+
+  solid = flight.comet.nucleus
   (surface, ice) = (solid.mass() - solid.core, solid.surface_ice())
   if surface >= running_low {
-    @next_crack = now
+    @wait = 0
     return
   }
 
   if solid.is_dug_out() { return }
 
   // It bares whichever is scarcer, so that both tails last.
-  crack(edit flight, if ice * 3 < surface * 2 { :ice } else { :dust }, now)
-  @next_crack = now + crack_interval
+  crack(edit flight, if ice * 3 < surface * 2 { :ice } else { :dust }, flight.comet.trail.now)
+  @wait = crack_interval
 }
 
 // Bares a spot near the outline, where the light is best.
@@ -55,5 +57,5 @@ pub fn crack(edit flight: Flight, brush: Brush, seed: Int) {
 }
 
 pub fn Weathering.is_spent(self, flight: Flight) -> Bool {
-  flight.comet.nucleus.is_dug_out() and flight.comet.trail.now > @next_crack + last_days
+  flight.comet.nucleus.is_dug_out() and @wait < -last_days
 }

@@ -12,7 +12,7 @@ fn leave_alone(edit weathering: Weathering, edit flight: Flight, ticks: Int) {
 test "a bare comet in orbit cracks open, but not until its owner has had a minute with it" {
   var flight = Flight.new(1, vec2(1, 0)), weathering = Weathering.new()
   flight.throw(vec2(0, 0.017))
-  weathering.hold_off(flight)
+  weathering.hold_off()
   leave_alone(edit weathering, edit flight, grace - 1)
   expect flight.comet.nucleus.surface_ice() == 0
 
@@ -67,7 +67,7 @@ test "a comet that's thrown outward keeps its paint as it was until it's back in
   var flight = Flight.new(1, vec2(1.88, 0)), weathering = Weathering.new()
   flight.paint(vec2(-0.75, 0), :dust, radius: 0.16)
   flight.throw(vec2(0.0075, 0.0095))
-  weathering.hold_off(flight)
+  weathering.hold_off()
   leave_alone(edit weathering, edit flight, grace + 5 * ticks_per_second)
   expect flight.body().at.length() > frost_line
   expect flight.comet.nucleus.patches.count(patch => patch.ice > 0) == 4
@@ -81,10 +81,10 @@ test "a dug-out comet that stays outside the frost line keeps its last patches f
 
   // One hard throw takes it out to the cold, and another keeps it there.
   flight.throw(flight.body().at.perpendicular())
-  weathering.hold_off(flight)
+  weathering.hold_off()
   while flight.body().at.length() < 2.2 { leave_alone(edit weathering, edit flight, 60) }
   flight.throw(flight.body().at.perpendicular())
-  weathering.hold_off(flight)
+  weathering.hold_off()
 
   leave_alone(edit weathering, edit flight, 2 * (grace + last_days))
   expect flight.comet.nucleus.surface_ice() > 0 and not weathering.is_spent(flight)

@@ -165,7 +165,7 @@ pub fn World.stir(edit self, from: Vec2, to: Vec2, seconds: F32) {
 pub fn World.paint(edit self, at: Vec2, brush: Brush) {
   size = @flight.size()
   @flight.paint(unturned(at, @flight.facing(@ahead)) / size, brush, brush_radius / size)
-  @weathering.hold_off(@flight)
+  @weathering.hold_off()
 }
 
 pub fn World.set_spin(edit self, turns_per_second: F32) { @flight.spin = turns_per_second }
@@ -195,5 +195,5 @@ pub fn World.throw_anywhere(edit self) { @throw(arrivals.good_throw(@comet_at(),
 
 fn World.throw(edit self, velocity: Vec2) {
   @flight.throw(velocity)
-  @weathering.hold_off(@flight)
+  @weathering.hold_off()
 }

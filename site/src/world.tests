@@ -1,4 +1,5 @@
 import shading { vec2 }
+import ./flight { frost_line }
 import ./physics/dust { Grain }
 import ./physics/time { ticks_per_day }
 import ./rules/nucleus { starting_mass }
@@ -43,13 +44,22 @@ test "paint lands under the brush on a comet that has shrunk" {
   expect world.flight.comet.nucleus.patches.any(patch => patch.mass() == 0)
 }
 
+// Runs the clock until the comet has spent this long inside the frost line.
+fn run_in_the_warm(edit world: World, seconds: Int) {
+  var ticks = 0
+  while ticks < seconds * ticks_per_second {
+    world.tick()
+    if world.comet_at().length() <= frost_line { ticks += 1 }
+  }
+}
+
 test "a comet doesn't crack for a minute after it's painted, or after it's thrown" {
   var world = World.new()
   if each(true, false) { world.paint(vec2(0, 0), :rock) } else { world.throw(vec2(0.01, -0.01)) }
   world.flight.paint(Vec2.zero(), :rock, radius: 2)
-  for _ in 0..59 * ticks_per_second { world.tick() }
+  run_in_the_warm(edit world, 59)
   expect world.flight.comet.nucleus.surface_ice() == 0
-  for _ in 0..2 * ticks_per_second { world.tick() }
+  run_in_the_warm(edit world, 2)
   expect world.flight.comet.nucleus.surface_ice() > 0
 }
 
