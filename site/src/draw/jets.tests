@@ -20,3 +20,14 @@ test "a jet stands on each patch that's erupting and no other, in the color of w
 
   expect dusty > 100 and icy > 100
 }
+
+test "a comet that's scraped bare while it's paused has no jets" {
+  var world = World.new()
+  expect not jets_of(world).is_empty()
+  for x in -12..=12 {
+    for y in -12..=12 { world.paint(vec2(F32(x), F32(y)) / 10, :rock) }
+  }
+
+  world.advance(0.1, pace: 0)
+  expect world.flight.comet.nucleus.surface_ice() == 0 and jets_of(world).size == 0
+}
