@@ -38,10 +38,12 @@ fn jets_of(world: World) -> List<Jet> {
   (flight, facing) = (world.flight, world.flight.facing(world.ahead))
   var jets = List<Jet>()
   for id, site in flight.sites {
-    strength = sqrt(flight.activity[id] / 500)
-    if strength < 0.05 { continue }
+    invariant every jet in jets { flight.comet.nucleus.patches[jet.id].ice > 0 }
 
-    patch = flight.comet.nucleus.patches[id]
+    // A patch may have been scraped since the tick in which it erupted.
+    (patch, strength) = (flight.comet.nucleus.patches[id], sqrt(flight.activity[id] / 500))
+    if patch.ice == 0 or strength < 0.05 { continue }
+
     dustiness = smoothstep(0, 0.7, F32(patch.dust) / F32(patch.mass() + 1))
     jets.push(Jet {
       id,
