@@ -29,3 +29,15 @@ test "mass still counts as shed after it has faded from the sky" {
   expect comet.trail.puffs.all(puff => puff.plume == Plume {})
   expect comet.trail.total.mass() == starting_mass - comet.nucleus.mass() > 0
 }
+
+test "the share that's shown as gas doesn't fall while the comet sheds gas and dust" {
+  var comet = Comet.new()
+  for id in 0..20 { comet.paint(id, :dust) }
+  for _ in 0..300 {
+    before = comet.shares()
+    shine(edit comet, 4 * earth_light, ticks: 1)
+    expect comet.shares().gas >= before.gas
+  }
+
+  expect comet.shares().gas > 0 and comet.shares().dust > 1
+}
