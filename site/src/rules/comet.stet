@@ -14,6 +14,10 @@ pub type Comet { pub readonly nucleus: Nucleus, pub readonly trail: Trail }
     == starting_mass
   // Only the passing of time sheds anything, or warms a patch.
   claim every method except [tick] { is_same_moment(old self, self) }
+  // The page never shows the comet taking back anything that it has shed.
+  claim every method {
+    @shares().gas >= old @shares().gas and @shares().dust >= old @shares().dust
+  }
 
 pub spec fn is_same_moment(before: Comet, after: Comet) -> Bool {
   identical(after.trail, before.trail) and every id in 0..patch_count {
