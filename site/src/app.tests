@@ -161,7 +161,7 @@ test "the brush paints the comet under it, and the figures for its mass add up" 
   set_time_limit(5m)
   (tab, world) = (open_sky(), world_after(first_picture))
   expect tab.texts(css(".mass dt")) == ["Comet", "Gas shed", "Dust shed"]
-  expect tab.texts(css(".mass dd")) == ["97.0%", "1.9%", "1.1%"]
+  expect tab.texts(css(".mass dd")) == ["97.0%", "2.0%", "1.0%"]
 
   bare = turned(world, vec2(-0.15, 0.05))
   expect close_up_color(tab, bare).r < close_up_color(tab, bare).b + 25

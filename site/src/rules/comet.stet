@@ -77,20 +77,19 @@ pub fn Comet.tick(edit self, lights: [Light], source: Source) {
 // Where the starting mass is now, in thousandths.
 pub data Shares { comet: Int, gas: Int, dust: Int }
 
-// The running totals are rounded, and not the parts, so that the figures on the page add up too.
+const thousandth = starting_mass / 1000
+
+// The gas and the dust are each rounded to the nearest, and the comet gets the rest, so that the
+// figures on the page add up too. Their halves round opposite ways, or it could be a whole one out.
 pub fn Comet.shares(self) -> Shares {
   claim result.comet + result.gas + result.dust == 1000
   claim is_share_of(result.comet, @nucleus.mass())
   claim is_share_of(result.gas, @trail.total.gas) and is_share_of(result.dust, @trail.total.dust)
 
-  left = @nucleus.mass()
-  comet = thousandths(left)
-  with_gas = thousandths(left + @trail.total.gas)
-  with_dust = thousandths(left + @trail.total.mass())
-  Shares { comet, gas: with_gas - comet, dust: with_dust - with_gas }
+  gas = (@trail.total.gas + thousandth / 2) / thousandth
+  dust = (@trail.total.dust + thousandth / 2 - 1) / thousandth
+  Shares { comet: 1000 - gas - dust, gas, dust }
 }
-
-fn thousandths(mass: Int) -> Int { mass * 1000 / starting_mass }
 
 spec fn is_share_of(share: Int, mass: Int) -> Bool {
   (share - 1) * starting_mass < mass * 1000 < (share + 1) * starting_mass
