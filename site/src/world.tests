@@ -196,11 +196,10 @@ test "a highlight ends when its dust has faded" {
   expect world.highlight is none
 }
 
-test "a spent comet fades out, and a new one fades in with tails of its own" {
-  set_time_limit(3m)
-  var world = World.new()
+// Runs the world, a second at a time, until it has come to this.
+fn burn_out_until(edit world: World, is_done: fn(World) -> Bool) {
   for _ in 0..600 {
-    if world.comets_seen > 0 { break }
+    if is_done(world) { return }
 
     // A comet that's all ice, and is kept so, is soon dug out.
     if not world.flight.comet.nucleus.is_dug_out() {
@@ -209,11 +208,29 @@ test "a spent comet fades out, and a new one fades in with tails of its own" {
 
     run_for(edit world, 1)
   }
+}
 
+test "a spent comet fades out, and a new one fades in with tails of its own" {
+  set_time_limit(3m)
+  var world = World.new()
+  burn_out_until(edit world, seen => seen.comets_seen > 0)
   expect world.comets_seen == 1 and world.curtain > 0.4
   run_for(edit world, 3)
   shares = world.flight.comet.shares()
   expect world.curtain == 0 and shares.comet > 900 and shares.gas > 0 and shares.dust > 0
+}
+
+test "a pause brings back a comet that has begun to fade, and keeps it until play goes on" {
+  set_time_limit(3m)
+  var world = World.new()
+  burn_out_until(edit world, seen => seen.curtain > 0)
+  expect world.curtain > 0
+
+  paused_at = world.now()
+  run_for(edit world, 5, pace: 0)
+  expect world.now() == paused_at and world.curtain == 0
+  run_for(edit world, 3)
+  expect world.comets_seen == 1
 }
 
 type Deed =
