@@ -75,6 +75,11 @@ pub fn World.is_frozen(self) -> Bool { @flight.is_frozen(ahead: @ahead) }
 
 // Real time passes, and the clock eases toward this pace. A pace of 0 stops it at once.
 pub fn World.advance(edit self, seconds: F32, pace: F32 = 1) {
+  // While it's paused or held, the comet and its tails stay just as they are.
+  claim if pace == 0 or old @aim is not none {
+    identical(@flight, old @flight) and identical(@gas, old @gas)
+  }
+
   if @aim is not none { return }
 
   wanted = if @is_frozen() { pace * frozen_pace } else { pace }
