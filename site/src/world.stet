@@ -19,6 +19,9 @@ const head_start = 18 * ticks_per_second
 // The clock hurries by this much while the comet is outside the frost line.
 const frozen_pace: F32 = 2.5
 
+// The picture takes this long to fade out on a spent comet, and as long to come back.
+const fade_seconds: F32 = 2
+
 // A touch finds dust that's within this many CSS pixels.
 const touch_radius: F32 = 16
 
@@ -82,18 +85,27 @@ pub fn World.advance(edit self, seconds: F32, pace: F32 = 1) {
 
   if @aim is not none { return }
 
+  if pace == 0 {
+    @pace = 0
+    @lift_curtain(seconds)
+  } else {
+    @run_clock(seconds, pace)
+    @replace_spent_comet(seconds)
+  }
+
+  @seconds_watched += seconds
+  if @highlight?.is_in_sky(@flight.comet.trail.puffs) == false { @highlight = none }
+  @camera.follow(@comet_at(), @flight.orbit is none, seconds)
+}
+
+fn World.run_clock(edit self, seconds: F32, pace: F32) {
   wanted = if @is_frozen() { pace * frozen_pace } else { pace }
-  @pace = if wanted == 0 { 0 } else { mix(wanted, @pace, exp(seconds * -14)) }
+  @pace = mix(wanted, @pace, exp(seconds * -14))
   @ahead += seconds * @pace * F32(ticks_per_second)
   while @ahead >= 1 {
     @tick()
     @ahead -= 1
   }
-
-  @seconds_watched += seconds
-  if @highlight?.is_in_sky(@flight.comet.trail.puffs) == false { @highlight = none }
-  @replace_spent_comet(seconds)
-  @camera.follow(@comet_at(), @flight.orbit is none, seconds)
 }
 
 fn World.tick(edit self) {
@@ -109,12 +121,17 @@ fn World.tick(edit self) {
 pub fn World.start_over(edit self) { @welcome(arrivals.bare(@comets_seen + 1)) }
 
 fn World.replace_spent_comet(edit self, seconds: F32) {
-  @curtain =
-    saturate(@curtain + (if @weathering.is_spent(@flight) { seconds } else { -seconds }) / 2)
+  if not @weathering.is_spent(@flight) { return @lift_curtain(seconds) }
+
+  @curtain = saturate(@curtain + seconds / fade_seconds)
   if @curtain < 1 { return }
 
   @welcome(arrivals.stray(@comets_seen + 10))
   @run_head_start()
+}
+
+fn World.lift_curtain(edit self, seconds: F32) {
+  @curtain = saturate(@curtain - seconds / fade_seconds)
 }
 
 fn World.welcome(edit self, take flight: Flight) {
