@@ -101,6 +101,27 @@ test "a gust blows over" {
   expect world.wind.gusts.is_empty()
 }
 
+// How far the tail is bent by half a second's sweep across it, on a screen with this frame rate.
+fn kink_at(frame_rate: Int) -> F32 {
+  var world = World.new()
+  (seconds, outward) = (1 / F32(frame_rate), world.comet_at().normalize_or_zero())
+  start = world.camera.to_window(world.comet_at() + outward * 0.5) - outward.perpendicular() * 150
+  step = outward.perpendicular() * (900 * seconds)
+  for frame in 0..frame_rate / 2 {
+    world.stir(start + step * F32(frame), start + step * F32(frame + 1), seconds)
+    world.advance(seconds)
+  }
+
+  run_for(edit world, 1)
+  world.gas.wisps.map(wisp => wisp.offset.y.abs()).max() else panic("the comet has a tail")
+}
+
+test "a sweep kinks the tail about as much on a fast screen as on an ordinary one" {
+  ordinary = kink_at(60)
+  expect ordinary > 0.3
+  expect kink_at(each(120, 144, 240)).is_near(ordinary, ordinary * 0.2)
+}
+
 fn drag_comet(edit world: World, drag: Vec2) {
   grip = world.camera.to_window(world.comet_at())
   expect world.is_on_comet(grip) and not world.is_on_comet(grip + 40)
