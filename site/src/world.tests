@@ -96,6 +96,7 @@ test "the clock hurries while the comet is outside the frost line, and a day is 
 test "a gust blows over" {
   var world = World.new()
   world.stir(vec2(100, 100), vec2(300, 100), seconds: 0.1)
+  world.tick()
   expect not world.wind.gusts.is_empty()
   run_for(edit world, 3)
   expect world.wind.gusts.is_empty()

@@ -10,7 +10,10 @@ const most_gusts = 32
 
 pub data Gust { at: Vec2, velocity: Vec2 }
 
-pub type Wind { pub readonly gusts: List<Gust> = [] }
+// How the pointer has moved since the last tick, and where it has got to.
+data Stroke { end: Vec2, moved: Vec2, seconds: F32 }
+
+pub type Wind { pub readonly gusts: List<Gust> = [], stroke: Stroke? = none }
 
 pub fn Wind.new() -> Wind { Wind {} }
 
@@ -19,15 +22,25 @@ pub fn Wind.stir(edit self, at: Vec2, velocity: Vec2) {
   @gusts.push(Gust { at, velocity: limited(velocity) })
 }
 
-// Stirs up gusts all along a sweep of the pointer, so that a quick one doesn't skip over the tail.
+// The sweeps are gathered up until the next tick, so that the frame rate makes no difference.
 pub fn Wind.sweep(edit self, from: Vec2, to: Vec2, seconds: F32) {
-  count = ((to - from).length() / gust_radius).ceil().to_int_clamped(0, 8)
-  velocity = (to - from) * (0.25 / max(seconds, 0.004))
-  for k in 0..count { @stir(from.mix(to, (F32(k) + 0.5) / F32(count)), velocity) }
+  so_far = @stroke else Stroke { end: from, moved: Vec2.zero(), seconds: 0 }
+  @stroke = Stroke { end: to, moved: so_far.moved + (to - from), seconds: so_far.seconds + seconds }
+}
+
+// Stirs up gusts all along the stroke, so that a quick one doesn't skip over the tail.
+fn Wind.stir_along(edit self, stroke: Stroke) {
+  count = (stroke.moved.length() / gust_radius).ceil().to_int_clamped(0, 8)
+  velocity = stroke.moved * (0.25 / max(stroke.seconds, 0.004))
+  start = stroke.end - stroke.moved
+  for k in 0..count {
+    @stir(start.mix(stroke.end, (F32(k) + 0.5) / F32(count)), velocity)
+  }
 }
 
 // A gust is carried off by the wind, and dies away in a second or two.
 pub fn Wind.tick(edit self) {
+  if @stroke.take() is some(stroke) { @stir_along(stroke) }
   for edit gust in @gusts {
     gust.at += (gust.at.normalize_or_zero() * wind_speed + gust.velocity * 0.6)
       / F32(ticks_per_second)
