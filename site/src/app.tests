@@ -256,6 +256,29 @@ test "spreading two fingers zooms in about the comet" {
   expect brightness(sky_color(tab, world, Vec2.zero())) > 740
 }
 
+fn finger_on_sky(tab: BrowserTab, at: Vec2, finger: Int = 1) {
+  tab.finger_down(css("canvas.sky"), F64(at.x), F64(at.y), finger: finger)
+}
+
+// Puts two fingers down, the first of them at this place in the window, and spreads them.
+fn pinch_from(tab: BrowserTab, at: Vec2) {
+  finger_on_sky(tab, at)
+  finger_on_sky(tab, at + vec2(40, 0), finger: 2)
+  tab.finger_move(css("canvas.sky"), F64(at.x) + 60.0, F64(at.y), finger: 2)
+  tab.finger_up(finger: 2)
+  tab.finger_up(finger: 1)
+}
+
+const on_the_fan = vec2(560, 200)
+
+test "a highlight is still there after a pinch to look closer" {
+  tab = open_tab("/")
+  finger_on_sky(tab, on_the_fan)
+  tab.finger_up()
+  pinch_from(tab, vec2(800, 400))
+  expect tab.texts(css(".caption"))[0].starts_with("This dust all left 49 days ago.")
+}
+
 test "the guide opens and closes" {
   tab = open_tab("/")
   tab.click("How it works")
