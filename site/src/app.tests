@@ -279,6 +279,21 @@ test "a highlight is still there after a pinch to look closer" {
   expect tab.texts(css(".caption"))[0].starts_with("This dust all left 49 days ago.")
 }
 
+test "a pinch changes nothing but the zoom, wherever it starts and whatever was touched before" {
+  set_time_limit(5m)
+  (tab, world) = (open_tab("/"), World.new())
+  if each(false, true) {
+    // The finger slides to other dust, and it's that dust that has to stay lit.
+    finger_on_sky(tab, on_the_fan)
+    tab.finger_move(css("canvas.sky"), 400.0, 150.0)
+    tab.finger_up()
+  }
+
+  before = tab.screen()
+  pinch_from(tab, each(vec2(800, 400), on_the_fan, world.camera.to_window(world.comet_at())))
+  expect tab.screen() == before
+}
+
 test "the guide opens and closes" {
   tab = open_tab("/")
   tab.click("How it works")
