@@ -276,7 +276,7 @@ test "a highlight is still there after a pinch to look closer" {
   finger_on_sky(tab, on_the_fan)
   tab.finger_up()
   pinch_from(tab, vec2(800, 400))
-  expect tab.texts(css(".caption"))[0].starts_with("This dust all left 49 days ago.")
+  expect tab.texts(css(".caption"))[0].starts_with("This dust all left 48 days ago.")
 }
 
 test "a pinch changes nothing but the zoom, wherever it starts and whatever was touched before" {
@@ -292,6 +292,14 @@ test "a pinch changes nothing but the zoom, wherever it starts and whatever was 
   before = tab.screen()
   pinch_from(tab, each(vec2(800, 400), on_the_fan, world.camera.to_window(world.comet_at())))
   expect tab.screen() == before
+}
+
+test "a finger that has slid across the fan keeps its highlight when another joins it" {
+  tab = open_tab("/")
+  finger_on_sky(tab, vec2(400, 150))
+  tab.finger_move(css("canvas.sky"), F64(on_the_fan.x), F64(on_the_fan.y))
+  finger_on_sky(tab, vec2(800, 400), finger: 2)
+  expect tab.texts(css(".caption"))[0].starts_with("This dust all left 48 days ago.")
 }
 
 test "the guide opens and closes" {

@@ -1,7 +1,7 @@
 // The page's one World, and the ways in which the page changes it.
 import shading { Vec2, vec2 }
 import extra/gestures
-import ./highlight { Kinship }
+import ./highlight { Highlight, Kinship }
 import ./rules/nucleus { Brush }
 import ./world { World, close_up_reach }
 
@@ -27,6 +27,11 @@ data Sweep { from: Vec2, to: Vec2 }
 var sweep: Sweep? = none
 var is_touching_dust = false
 var fingers = gestures.Pointers.new()
+
+// Until a finger has moved or lifted, it may be the first of a pinch, and its touch is then undone.
+data Touch { replaced: Highlight? }
+
+var unsettled_touch: Touch? = none
 
 fn place_of(event: PointerEvent) -> Vec2 { vec2(F32(event.x), F32(event.y)) }
 
@@ -72,6 +77,7 @@ pub fn press_sky(event: PointerEvent) {
   } else if @world.is_on_comet(place_of(event)) {
     @world.catch_comet(place_of(event))
   } else {
+    @unsettled_touch = Touch { replaced: @world.highlight }
     @world.touch_dust(place_of(event))
     @is_touching_dust = @world.highlight is not none
   }
@@ -80,6 +86,7 @@ pub fn press_sky(event: PointerEvent) {
 pub fn lift_from_sky(event: PointerEvent) {
   @fingers.lift(event)
   @world.let_go()
+  @unsettled_touch = none
   @is_touching_dust = false
 }
 
@@ -91,11 +98,16 @@ pub fn cancel_press(event: PointerEvent) {
 fn drop_everything() {
   @sweep = none
   @world.cancel_throw()
+  if @unsettled_touch.take() is some(touch) { @world.restore_highlight(touch.replaced) }
   @is_touching_dust = false
 }
 
 pub fn move_over_sky(event: PointerEvent) {
-  if @fingers.move(event) is some(motion) { @world.zoom_by(F32(motion.scale)) }
+  if @fingers.move(event) is some(motion) {
+    @world.zoom_by(F32(motion.scale))
+    @unsettled_touch = none
+  }
+
   if @fingers.count() > 1 { return }
 
   @world.take_aim(place_of(event))

@@ -167,6 +167,11 @@ pub fn World.touch_dust(edit self, pointer: Vec2) {
   @highlight = touched.map(grain => Highlight.of(grain, @kinship))
 }
 
+// Takes back a touch. The highlight that comes back is of the kind that's chosen now.
+pub fn World.restore_highlight(edit self, earlier: Highlight?) {
+  @highlight = earlier.map(chosen => Highlight { ..chosen, kinship: @kinship })
+}
+
 pub fn World.choose_kinship(edit self, kinship: Kinship) {
   // It's still about the grain that was touched.
   claim @kinship == kinship
