@@ -63,6 +63,33 @@ test "a comet doesn't crack for a minute after it's painted, or after it's throw
   expect world.flight.comet.nucleus.surface_ice() > 0
 }
 
+test "a dab of dust gains nothing until it has run out, though cracks open elsewhere" {
+  set_time_limit(3m)
+  var world = World.new()
+  world.start_over()
+  world.paint(vec2(-0.75, 0), :dust)
+  world.throw_anywhere()
+  var is_in_dab = world.flight.comet.nucleus.patches.map(patch => patch.mass() > 0)
+  core = copy world.flight.comet.nucleus.core
+  expect is_in_dab.has(true)
+
+  // These frames are short enough to see every tick, even while the clock hurries.
+  for _ in 0..5 * 60 * 200 {
+    (before, then) = (copy world.flight.comet.nucleus.patches, world.now().tick)
+    world.advance(1.0 / 200.0)
+    if world.now().tick == then { continue }
+
+    for id, patch in world.flight.comet.nucleus.patches {
+      if world.flight.activity[id] == F32(before[id].mass()) { is_in_dab[id] = false }
+      if is_in_dab[id] {
+        expect patch.ice <= before[id].ice and patch.dust <= before[id].dust
+      }
+    }
+  }
+
+  expect world.flight.comet.nucleus.core < core
+}
+
 test "the comet turns at the rate that's set" {
   var world = World.new()
   world.set_spin(0.25)
