@@ -25,8 +25,16 @@ pub fn Weathering.new() -> Weathering { Weathering {} }
 
 pub fn Weathering.hold_off(edit self) { @wait = grace }
 
+// Each patch that held any ice or dust is just as it was.
+spec fn keeps_the_paint(before: Flight, after: Flight) -> Bool {
+  every id, patch in before.comet.nucleus.patches {
+    if patch.ice > 0 or patch.dust > 0 { after.comet.nucleus.patches[id] == patch }
+  }
+}
+
 pub fn Weathering.tick(edit self, edit flight: Flight) {
   claim is_same_moment(old flight.comet, flight.comet)
+  claim keeps_the_paint(old flight, flight)
 
   // Outside the frost line a comet doesn't crack, and comes no nearer to cracking or to its end.
   claim if (old flight).is_frozen() { identical(flight, old flight) and identical(self, old self) }
@@ -52,6 +60,8 @@ pub fn Weathering.tick(edit self, edit flight: Flight) {
 
 // Bares a spot near the outline, where the light is best.
 pub fn crack(edit flight: Flight, brush: Brush, seed: Int) {
+  claim keeps_the_paint(old flight, flight)
+
   id = (F32(patch_count) * (0.6 + random(seed) * 0.4)).to_int_clamped(0, patch_count - 1)
   flight.paint(copy flight.sites[id].at, brush, radius: 0.23)
 }
