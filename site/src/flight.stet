@@ -71,6 +71,14 @@ pub fn Flight.paint(edit self, at: Vec2, brush: Brush, radius: F32) {
   }
 }
 
+// Paints those of them that hold nothing.
+pub fn Flight.paint_bare_rock(edit self, at: Vec2, brush: Brush, radius: F32) {
+  for id, site in @sites {
+    is_bare = @comet.nucleus.patches[id].mass() == 0
+    if is_bare and (site.at - at).length() < radius { @comet.paint(id, brush) }
+  }
+}
+
 // The ground faces away from the star, or a lobe hides all of the star from it.
 spec fn is_in_shadow(site: Ground, shape: Shape, sunward: Vec2) -> Bool {
   site.normal.xy().dot(sunward) <= 0 or shape.clearance(site, sunward) == 0

@@ -58,12 +58,12 @@ pub fn Weathering.tick(edit self, edit flight: Flight) {
   @wait = crack_interval
 }
 
-// Bares a spot near the outline, where the light is best.
+// Opens the empty patches of a spot near the outline, where the light is best.
 pub fn crack(edit flight: Flight, brush: Brush, seed: Int) {
   claim keeps_the_paint(old flight, flight)
 
   id = (F32(patch_count) * (0.6 + random(seed) * 0.4)).to_int_clamped(0, patch_count - 1)
-  flight.paint(copy flight.sites[id].at, brush, radius: 0.23)
+  flight.paint_bare_rock(copy flight.sites[id].at, brush, radius: 0.23)
 }
 
 pub fn Weathering.is_spent(self, flight: Flight) -> Bool {
