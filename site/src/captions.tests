@@ -1,4 +1,5 @@
 import shading { vec2 }
+import ./rules/nucleus { Brush }
 
 test "a highlight is described by its age or its size" {
   expect describe(Highlight { kinship: :moment, day: 100, grade: 9 }, 131)
@@ -29,4 +30,31 @@ test "a new comet's captions lead from painting to throwing" {
   expect caption(world).starts_with("Now drag")
   world.throw_anywhere()
   expect caption(world).starts_with("Nothing thaws")
+}
+
+fn mentions_dust(line: Str) -> Bool { line.contains("fan") or line.contains("stripe") }
+
+fn mentions_gas(line: Str) -> Bool { line.contains("tail") }
+
+// A new comet with one dab at its left end, just after "Throw it" has been pressed.
+fn thrown_with_dab(brush: Brush) -> World {
+  var world = World.new()
+  world.start_over()
+  world.paint(vec2(-0.75, 0), brush)
+  world.throw_anywhere()
+  world
+}
+
+test "a comet of pure ice gets no hint about the fan, and none about its gas until there is some" {
+  var world = thrown_with_dab(:ice), has_hinted_at_gas = false
+  for _ in 0..600 {
+    world.advance(0.1)
+    expect not mentions_dust(caption(world))
+    if mentions_gas(caption(world)) {
+      expect world.flight.comet.trail.total.gas > 0
+      has_hinted_at_gas = true
+    }
+  }
+
+  expect has_hinted_at_gas
 }
