@@ -14,7 +14,20 @@ const hints: List<Text> = [
   "Each stripe is one patch bursting at dawn. Try changing the spin.",
 ]
 
+fn mentions_dust(line: Str) -> Bool { line.contains("fan") or line.contains("stripe") }
+
+fn mentions_gas(line: Str) -> Bool { line.contains("tail") }
+
 pub fn caption(world: World) -> Text {
+  // It never sends anyone to a tail that isn't in the sky.
+  claim if world.highlight is none and mentions_dust(result) {
+    any puff in world.flight.comet.trail.puffs { puff.plume.dust > 0 }
+  }
+
+  claim if world.highlight is none and mentions_gas(result) {
+    any wisp in world.gas.wisps { wisp.gas >= 1 }
+  }
+
   has_ice = world.flight.comet.nucleus.surface_ice() > 0
   if world.aim is not none { return "Drag the way that you want it to go, and let go." }
   if world.highlight is some(chosen) { return describe(chosen, day_of(world.now().tick)) }

@@ -1,4 +1,5 @@
 import shading { vec2 }
+import ./highlight { grain_near }
 import ./rules/nucleus { Brush }
 
 test "a highlight is described by its age or its size" {
@@ -32,10 +33,6 @@ test "a new comet's captions lead from painting to throwing" {
   expect caption(world).starts_with("Nothing thaws")
 }
 
-fn mentions_dust(line: Str) -> Bool { line.contains("fan") or line.contains("stripe") }
-
-fn mentions_gas(line: Str) -> Bool { line.contains("tail") }
-
 // A new comet with one dab at its left end, just after "Throw it" has been pressed.
 fn thrown_with_dab(brush: Brush) -> World {
   var world = World.new()
@@ -57,4 +54,46 @@ test "a comet of pure ice gets no hint about the fan, and none about its gas unt
   }
 
   expect has_hinted_at_gas
+}
+
+// What the caption says in five turns of the hints, while the sky is paused.
+fn captions_in_turn(world: World) -> List<Text> {
+  var paused = copy world, lines = List<Text>()
+  for _ in 0..5 {
+    lines.push(caption(paused))
+    paused.advance(9, pace: 0)
+  }
+
+  lines
+}
+
+fn scrape_bare(edit world: World) {
+  for x in -6..=6 {
+    for y in -6..=6 { world.paint(vec2(F32(x), F32(y)) * 0.2, :rock) }
+  }
+}
+
+test "a comet that has both tails gets every hint in turn" {
+  expect Set.of(captions_in_turn(World.new())).size == 5
+}
+
+test "the hints about a tail go on while it can be seen, and stop when it has faded" {
+  var world = World.new()
+  scrape_bare(edit world)
+  for tenths in 0..260 {
+    // A copy is given some ice, or the caption would only ask for that.
+    var repainted = copy world
+    repainted.paint(vec2(0, 0), :ice)
+    lines = captions_in_turn(repainted)
+
+    grain = grain_near(world.comet_at(), 99, world.flight.comet.trail.puffs, world.now())
+    expect lines.any(line => mentions_dust(line)) == (grain is not none)
+    if tenths <= 30 { expect lines.any(line => mentions_gas(line)) }
+    if tenths >= 50 { expect not lines.any(line => mentions_gas(line)) }
+    expect lines.any(line => line.starts_with("Paint ice"))
+    expect lines.any(line => line.starts_with("Catch the comet"))
+    world.advance(0.1)
+  }
+
+  expect world.flight.comet.trail.puffs.all(puff => puff.plume.dust == 0)
 }
