@@ -6,13 +6,13 @@ import ./world { World }
 
 const seconds_per_hint: F32 = 9
 
-const hints: List<Text> = [
-  "Touch the golden fan to see how its dust is sorted.",
-  "Sweep across the blue tail to stir the solar wind.",
-  "Paint ice and dust on the comet in the close-up.",
-  "Catch the comet and drag, to throw it into a new orbit.",
-  "Each stripe is one patch bursting at dawn. Try changing the spin.",
-]
+table Hint | line: Str {
+  touch    | "Touch the golden fan to see how its dust is sorted."
+  sweep    | "Sweep across the blue tail to stir the solar wind."
+  paint    | "Paint ice and dust on the comet in the close-up."
+  throw    | "Catch the comet and drag, to throw it into a new orbit."
+  spin     | "Each stripe is one patch bursting at dawn. Try changing the spin."
+}
 
 fn mentions_dust(line: Str) -> Bool { line.contains("fan") or line.contains("stripe") }
 
@@ -48,7 +48,20 @@ pub fn caption(world: World) -> Text {
     return "Nothing thaws outside the frost line, so time hurries on."
   }
 
-  hints[((world.seconds_watched / seconds_per_hint).to_int_clamped(0)) % hints.size]
+  hint(world).line
+}
+
+// The hints take turns. One about a tail that isn't there gives its turn to one that needs none.
+fn hint(world: World) -> Hint {
+  claim if mentions_dust(result.line) { world.has_fan() }
+  claim if mentions_gas(result.line) { world.gas.can_be_seen() }
+
+  due = Hint.all[(world.seconds_watched / seconds_per_hint).to_int_clamped(0) % Hint.all.size]
+  match due {
+    :touch | :spin if not world.has_fan() => :paint
+    :sweep if not world.gas.can_be_seen() => :throw
+    else => due
+  }
 }
 
 fn describe(chosen: Highlight, today: Int) -> Text {

@@ -24,7 +24,7 @@ test "a highlight's age goes up by one as each day begins" {
 
 test "a new comet's captions lead from painting to throwing" {
   var world = World.new()
-  expect caption(world) == hints[0]
+  expect caption(world) == Hint.touch.line
   world.start_over()
   expect caption(world).starts_with("Paint some ice")
   world.paint(vec2(0, 0), :ice)

@@ -6,6 +6,7 @@ import ./arrivals
 import ./camera { Camera }
 import ./flight { Flight, unturned }
 import ./highlight { Highlight, Kinship, grain_near }
+import ./physics/dust { Grain }
 import ./physics/gas { GasTail }
 import ./physics/time { Instant, day_of, ticks_per_second }
 import ./physics/wind { Wind }
@@ -73,6 +74,12 @@ pub fn World.now(self) -> Instant { Instant { tick: @flight.comet.trail.now, ahe
 pub fn World.time(self) -> F32 { @now().ticks_since(0) / F32(ticks_per_second) }
 
 pub fn World.is_frozen(self) -> Bool { @flight.is_frozen(ahead: @ahead) }
+
+// Whether any dust can be seen. The last to fade is the coarsest grain of the newest puff.
+pub fn World.has_fan(self) -> Bool {
+  newest = @flight.comet.trail.puffs.last_where(puff => puff.plume.dust > 0) else return false
+  Grain.of(newest, 0, @now()).can_be_seen()
+}
 
 // ## Time
 

@@ -1,6 +1,5 @@
 import shading { vec2 }
 import ./flight { frost_line }
-import ./physics/dust { Grain }
 import ./physics/time { ticks_per_day }
 import ./rules/nucleus { starting_mass }
 

@@ -2,7 +2,7 @@
 import gpu
 import graphics { RenderPass }
 import shading { Rgb, Vec2, noise, random, rgb, smoothstep, sqrt, vec2 }
-import ../physics/gas { Wisp, wisp_lifetime }
+import ../physics/gas { Wisp }
 import ../world { World }
 import ./light { coma_green, gas_blue }
 
@@ -53,9 +53,7 @@ fn ray_width(wisp: Wisp, ray: Int) -> F32 {
 }
 
 fn ray_light(wisp: Wisp, ray: Int) -> Rgb {
-  life = wisp.age / F32(wisp_lifetime)
-  density =
-    sqrt(wisp.gas / 2500) * smoothstep(0, 0.06, life) * smoothstep(1, 0.1, life) / (1 + life * 2)
+  (life, density) = (wisp.life(), wisp.density())
   if ray == 0 { return gas_blue * (density * 0.3) }
 
   shimmer = noise(vec2(F32(wisp.released_at) * 0.012, F32(ray) * 5)).powi(2)

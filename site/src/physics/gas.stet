@@ -3,7 +3,7 @@
 // The real solar wind is ten times as fast as a comet, so the gas lies along the line from the
 // star. This wind is slowed down so that a kink can be watched as it travels. To stay straight in
 // spite of that, the tail swings round with the comet.
-import shading { Vec2, vec2 }
+import shading { Vec2, smoothstep, sqrt, vec2 }
 import ../rules/trail { Puff }
 import ./time { ticks_per_second }
 import ./wind { Wind, gust_at, wind_speed }
@@ -17,6 +17,22 @@ pub data Wisp { released_at: Int, gas: F32, anchor: Vec2, offset: Vec2 = Vec2.ze
 pub fn Wisp.outward(self) -> Vec2 { @anchor.normalize_or_zero() }
 
 pub fn Wisp.at(self) -> Vec2 { @anchor + @offset.rotate(@outward()) }
+
+// It goes from 0 to 1 as the wisp grows old.
+pub fn Wisp.life(self) -> F32 { @age / F32(wisp_lifetime) }
+
+// How brightly it glows. It lights up as it leaves the coma, and then fades away.
+pub fn Wisp.density(self) -> F32 {
+  life = @life()
+  sqrt(@gas / 2500) * smoothstep(0, 0.06, life) * smoothstep(1, 0.1, life) / (1 + life * 2)
+}
+
+// The coma never quite drains, so a wisp may have far too little gas in it to show.
+fn Wisp.can_be_seen(self) -> Bool {
+  claim if result { @gas >= 1 }
+
+  @density() > 0.025
+}
 
 // The wisp after this many ticks in the wind, which may be a fraction of one.
 pub fn Wisp.blown(self, ticks: F32, comet: Vec2, wind: Wind) -> Wisp {
@@ -42,6 +58,8 @@ pub type GasTail {
 }
 
 pub fn GasTail.new() -> GasTail { GasTail {} }
+
+pub fn GasTail.can_be_seen(self) -> Bool { @wisps.any(wisp => wisp.can_be_seen()) }
 
 // Blows the tail on by one tick, and adds the gas that the comet has just shed.
 pub fn GasTail.tick(edit self, puff: Puff, wind: Wind) {
