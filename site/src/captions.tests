@@ -1,4 +1,4 @@
-import shading { vec2 }
+import shading { Vec2, vec2 }
 import ./highlight { grain_near }
 import ./rules/nucleus { Brush }
 
@@ -96,4 +96,57 @@ test "the hints about a tail go on while it can be seen, and stop when it has fa
   }
 
   expect world.flight.comet.trail.puffs.all(puff => puff.plume.dust == 0)
+}
+
+const never_crosses =
+  "This orbit never crosses the frost line, so nothing will thaw. Try a throw nearer the star."
+
+const too_cold = "These patches are too cold to erupt. Try a throw nearer the star."
+const hurries_on = "Nothing thaws outside the frost line, so time hurries on."
+
+// Catches the comet and drags it. `drag` is outward and sideways, and (0, 1) gives a circle.
+fn throw_by(edit world: World, drag: Vec2) {
+  grip = world.camera.to_window(world.comet_at())
+  world.catch_comet(grip)
+  world.take_aim(grip + drag.rotate(world.comet_at().normalize_or_zero()) * 120)
+  world.let_go()
+}
+
+test "an orbit that stays outside the frost line is said to, until a throw that will cross it" {
+  set_time_limit(3m)
+  var world = World.new()
+  world.start_over()
+  world.paint(vec2(-0.75, 0), :dust)
+  painted = world.flight.comet.nucleus.patches.map(patch => patch.mass())
+  throw_by(edit world, vec2(0, 1.05))
+  for _ in 0..3000 {
+    expect caption(world) == never_crosses
+    world.advance(0.1)
+  }
+
+  expect world.flight.comet.nucleus.patches.map(patch => patch.mass()) == painted
+  throw_by(edit world, vec2(0, 0.6))
+  expect caption(world) == hurries_on
+}
+
+// A comet with one dab of dust, which has just been thrown at 1.78 astronomical units out.
+fn thrown_from_the_chill(drag: Vec2) -> World {
+  var world = thrown_with_dab(:dust)
+  while world.comet_at().length() > 1.78 { world.advance(1.0 / 200.0) }
+  throw_by(edit world, drag)
+  world
+}
+
+test "after 90 quiet days inside the frost line the patches are too cold, until the next throw" {
+  var world = thrown_from_the_chill(vec2(0, 1))
+  thrown_at = world.now().tick
+  while world.now().tick < thrown_at + 90 * 8 {
+    line = caption(world)
+    expect line.starts_with("Paint ice") or line.starts_with("Catch the comet")
+    world.advance(1.0 / 200.0)
+  }
+
+  expect world.flight.comet.trail.total.mass() == 0 and caption(world) == too_cold
+  throw_by(edit world, vec2(-0.5, 0.5))
+  expect caption(world) != too_cold
 }
