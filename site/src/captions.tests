@@ -1,4 +1,5 @@
 import shading { Vec2, vec2 }
+import ./flight { frost_line }
 import ./highlight { grain_near }
 import ./rules/nucleus { Brush }
 
@@ -149,4 +150,54 @@ test "after 90 quiet days inside the frost line the patches are too cold, until 
   expect world.flight.comet.trail.total.mass() == 0 and caption(world) == too_cold
   throw_by(edit world, vec2(-0.5, 0.5))
   expect caption(world) != too_cold
+}
+
+// A plain search for the nearest that the orbit comes to the star.
+fn nearest_approach(world: World) -> F32 {
+  orbit = world.flight.orbit else panic("it has been thrown")
+  distances = List.filled_by(2000, k => orbit.after(orbit.period * F32(k) / 2000).at.length())
+  distances.min() else panic("there are 2,000 of them")
+}
+
+test "the caption says that an orbit never crosses the frost line just when that's so" (
+  brush: Brush,
+  outward: i8,
+  sideways: i8,
+  tenths: u8,
+) {
+  // The first throw takes it farther out, so that the second starts from all sorts of places.
+  var world = thrown_with_dab(brush)
+  throw_by(edit world, vec2(0, 1.1))
+  for _ in 0..tenths { world.advance(0.1) }
+  throw_by(edit world, vec2(F32(outward) / 500, 1 + F32(sideways) / 500))
+
+  margin = nearest_approach(world) - frost_line
+  for _ in 0..20 {
+    if margin.abs() > 0.0001 { expect (caption(world) == never_crosses) == (margin > 0) }
+    world.advance(1)
+  }
+}
+
+test "the caption says that the patches are too cold just when a diary of every tick does" {
+  set_time_limit(3m)
+  var world = thrown_with_dab(each(Brush.dust, Brush.rock))
+  distance: F32 = each(1.5, 1.7, 1.78)
+  while world.comet_at().length() > distance { world.advance(1.0 / 200.0) }
+
+  // Some of these orbits dip into the warm, and some leave the frost line before or after 90 days.
+  throw_by(edit world, each(vec2(0, 1), vec2(0, 0.8), vec2(0, 1.03), vec2(0.1, 1)))
+
+  // The diary goes back to the last eruption or throw. A q is a quiet tick inside, with ice.
+  var diary = ""
+  quiet_spell = "q".repeat(90 * 8)
+  while world.now().tick < 7000 {
+    (then, shed) = (world.now().tick, world.flight.comet.trail.total.mass())
+    had_ice = world.flight.comet.nucleus.surface_ice() > 0
+    world.advance(1.0 / 200.0)
+    if world.now().tick == then { continue }
+
+    diary.add(if had_ice and world.flight.body().at.length() <= frost_line { "q" } else { "-" })
+    if world.flight.comet.trail.total.mass() > shed { diary.clear() }
+    expect (caption(world) == too_cold) == diary.contains(quiet_spell)
+  }
 }
