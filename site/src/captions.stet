@@ -39,6 +39,14 @@ pub fn caption(world: World) -> Text {
     }
   }
 
+  if world.flight.stays_frozen() {
+    return "This orbit never crosses the frost line, so nothing will thaw. Try a throw nearer the star."
+  }
+
+  if has_ice and world.flight.is_too_cold() {
+    return "These patches are too cold to erupt. Try a throw nearer the star."
+  }
+
   if world.flight.comet.nucleus.is_dug_out() {
     return "The core is down to bare rock, so these patches are its last."
   }

@@ -68,9 +68,9 @@ fn captions_in_turn(world: World) -> List<Text> {
   lines
 }
 
-fn scrape_bare(edit world: World) {
+fn paint_all_over(edit world: World, brush: Brush) {
   for x in -6..=6 {
-    for y in -6..=6 { world.paint(vec2(F32(x), F32(y)) * 0.2, :rock) }
+    for y in -6..=6 { world.paint(vec2(F32(x), F32(y)) * 0.2, brush) }
   }
 }
 
@@ -80,7 +80,7 @@ test "a comet that has both tails gets every hint in turn" {
 
 test "the hints about a tail go on while it can be seen, and stop when it has faded" {
   var world = World.new()
-  scrape_bare(edit world)
+  paint_all_over(edit world, :rock)
   for tenths in 0..260 {
     // A copy is given some ice, or the caption would only ask for that.
     var repainted = copy world
@@ -165,6 +165,8 @@ test "the caption says that an orbit never crosses the frost line just when that
   sideways: i8,
   tenths: u8,
 ) {
+  set_time_limit(2m)
+
   // The first throw takes it farther out, so that the second starts from all sorts of places.
   var world = thrown_with_dab(brush)
   throw_by(edit world, vec2(0, 1.1))
@@ -200,4 +202,46 @@ test "the caption says that the patches are too cold just when a diary of every 
     if world.flight.comet.trail.total.mass() > shed { diary.clear() }
     expect (caption(world) == too_cold) == diary.contains(quiet_spell)
   }
+}
+
+test "a cold comet that's scraped bare asks for ice, and one that erupts is no longer too cold" {
+  var world = thrown_from_the_chill(vec2(0, 1))
+  world.advance(13)
+  expect caption(world) == too_cold
+  paint_all_over(edit world, :rock)
+  expect caption(world).starts_with("There's no ice")
+
+  // Slowly turned, the very edge of the comet has time to thaw.
+  paint_all_over(edit world, :ice)
+  world.set_spin(0.1)
+  for _ in 0..600 {
+    expect (caption(world) == too_cold) == (world.flight.comet.trail.total.gas == 0)
+    if world.flight.comet.trail.total.gas > 0 { break }
+    world.advance(1.0 / 60.0)
+  }
+
+  expect world.flight.comet.trail.total.gas > 0
+}
+
+test "the cold captions come before the one for a dug-out core, and after aiming and a highlight" {
+  set_time_limit(3m)
+  var world = World.new()
+  while not world.flight.comet.nucleus.is_dug_out() {
+    world.advance(1)
+    paint_all_over(edit world, :dust)
+  }
+
+  expect caption(world).starts_with("The core is down to bare rock")
+  (distance, cold_caption) = each((1.81, too_cold), (1.85, never_crosses))
+  throw_by(edit world, vec2(0, 2))
+  while world.comet_at().length() < F32(distance) { world.advance(1.0 / 200.0) }
+  throw_by(edit world, vec2(0, 1))
+  while caption(world) != cold_caption and world.has_fan() { world.advance(0.1) }
+  expect caption(world) == cold_caption
+
+  grain = grain_near(world.comet_at(), 99, world.flight.comet.trail.puffs, world.now())
+  world.touch_dust(world.camera.to_window(grain?.at else panic("the fan hasn't faded yet")))
+  expect caption(world).starts_with("This dust all left")
+  world.catch_comet(world.camera.to_window(world.comet_at()))
+  expect caption(world).starts_with("Drag the way")
 }

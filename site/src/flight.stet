@@ -5,7 +5,7 @@ import shading { Vec2, direction, fract, sqrt, vec2 }
 import ./physics/kepler { Body }
 import ./physics/orbit { Orbit }
 import ./physics/shape { Ground, Shape }
-import ./physics/time { days_in, ticks_per_second }
+import ./physics/time { days_in, ticks_per_day, ticks_per_second }
 import ./rules/comet { Comet, is_same_moment }
 import ./rules/nucleus { Brush, erupts_by_the_rule, patch_count, starting_mass }
 import ./rules/patch { Light, brightest, earth_light, thaw_point }
@@ -14,8 +14,12 @@ import ./rules/trail { Source }
 // Beyond this distance, not even the noon sun can thaw a patch.
 pub const frost_line: F32 = sqrt(F32(earth_light) / F32(thaw_point))
 
+// Patches are taken to be too cold once they've had this long inside the frost line to erupt.
+const quiet_spell = 90 * ticks_per_day
+
 // A comet with no orbit hangs where it is, and waits to be thrown. `spin` is in turns per second.
-// `activity` is how much each patch shed in the last tick.
+// `activity` is how much each patch shed in the last tick, and `quiet_ticks` is how much of a quiet
+// spell has passed.
 pub type Flight {
   pub readonly comet: Comet = Comet.new(),
   pub readonly shape: Shape,
@@ -25,6 +29,7 @@ pub type Flight {
   pub spin: F32 = 0.5,
   start: Vec2,
   ticks_flown: Int = 0,
+  quiet_ticks: Int = 0,
   turns: F32 = 0,
 }
   claim @sites.size == @activity.size == patch_count
@@ -48,6 +53,14 @@ pub fn Flight.is_frozen(self, ahead: F32 = 0) -> Bool {
   @orbit is not none and @body(ahead).at.length() > frost_line
 }
 
+// Whether its orbit never comes inside the frost line.
+pub fn Flight.stays_frozen(self) -> Bool {
+  @orbit is some(orbit) and orbit.perihelion() > frost_line
+}
+
+// Whether it has had a whole quiet spell since it last erupted or was thrown.
+pub fn Flight.is_too_cold(self) -> Bool { @quiet_ticks >= quiet_spell }
+
 // Rotating by this takes a place on the comet to its direction in the sky.
 pub fn Flight.facing(self, ahead: F32 = 0) -> Vec2 {
   direction((@turns + ahead * @spin / F32(ticks_per_second)) * tau)
@@ -60,8 +73,11 @@ pub fn Flight.size(self) -> F32 { (F32(@comet.nucleus.mass()) / F32(starting_mas
 pub fn unturned(in_sky: Vec2, facing: Vec2) -> Vec2 { in_sky.rotate(vec2(facing.x, -facing.y)) }
 
 pub fn Flight.throw(edit self, velocity: Vec2) {
+  claim not @is_too_cold()
+
   @orbit = Orbit.thrown(@body().at, velocity)
   @ticks_flown = 0
+  @quiet_ticks = 0
 }
 
 // Paints the patches that are near a place on the comet.
@@ -104,13 +120,29 @@ pub fn Flight.tick(edit self) {
   claim identical(@comet.trail.newest().source.comet, @body())
   claim @comet.trail.carries_on_from(old @comet.trail)
 
+  // A comet that's erupting is never called too cold.
+  claim if @comet.trail.newest().plume.mass() > 0 { not @is_too_cold() }
+
   @ticks_flown += 1
   @turns = fract(@turns + @spin / F32(ticks_per_second))
   body = @body()
   masses = @comet.nucleus.patches.map(patch => patch.mass())
+  shed = @comet.trail.total.mass()
   @comet.tick(@lights(body.at), Source { comet: body, jet: @jet() })
 
   for id, patch in @comet.nucleus.patches { @activity[id] = F32(masses[id] - patch.mass()) }
+  @count_quiet_tick(has_erupted: @comet.trail.total.mass() > shed)
+}
+
+// A quiet spell has to be spent inside the frost line with ice, without a break. Once it's whole,
+// it stands wherever the comet goes.
+fn Flight.count_quiet_tick(edit self, has_erupted: Bool) {
+  if has_erupted {
+    @quiet_ticks = 0
+  } else if not @is_too_cold() {
+    could_erupt = not @is_frozen() and @comet.nucleus.surface_ice() > 0
+    @quiet_ticks = if could_erupt { @quiet_ticks + 1 } else { 0 }
+  }
 }
 
 // The way to the star, as the turning comet sees it from this place in the sky.

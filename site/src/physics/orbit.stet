@@ -19,6 +19,11 @@ pub fn Orbit.thrown(at: Vec2, velocity: Vec2) -> Orbit {
 // Where the comet is this long after the throw.
 pub fn Orbit.after(self, days: F32) -> Body { @start.after(modulo(days, @period)) }
 
+// How near it comes to the star. It's fastest there, and is moving straight sideways.
+pub fn Orbit.perihelion(self) -> F32 {
+  @start.at.cross(@start.velocity).abs() / @start.top_speed(gravity)
+}
+
 // Keeps the orbit between the two limits. It turns the throw only if no speed would do in that
 // direction, and then changes its speed no more than it has to.
 fn tamed(at: Vec2, velocity: Vec2) -> Vec2 {
