@@ -176,6 +176,44 @@ test "the brush paints the comet under it, and the figures for its mass add up" 
   expect tab.texts(css(".mass dd"))[0] == "97.0%" and tab.value("Spin") == "12"
 }
 
+// With no GPU the clock doesn't run, so the comet doesn't turn. Its caption says if it has paint.
+fn open_new_comet() -> BrowserTab {
+  tab = open_tab("/")
+  tab.click("New comet")
+  tab.click("Pause")
+  tab
+}
+
+fn has_paint(tab: BrowserTab) -> Bool { tab.is_visible("Now drag from the ring to throw it.") }
+
+fn point_at_close_up(tab: BrowserTab, at: Vec2) {
+  (x, y) = in_close_up(tab, at)
+  tab.point_at(css("canvas.close-up"), x, y)
+}
+
+// Presses at the first place, goes to each of the others in a single move, and lets go.
+fn drag_brush(tab: BrowserTab, places: [Vec2]) {
+  point_at_close_up(tab, places[0])
+  tab.pointer_down()
+  for place in places[1..] { point_at_close_up(tab, place) }
+  tab.pointer_up()
+}
+
+const left_end = vec2(-0.75, 0)
+const right_end = vec2(0.85, -0.1)
+const middle = vec2(0.05, -0.05)
+
+test "a quick stroke scrapes the middle of the comet, and two presses at its ends don't" {
+  tab = open_new_comet()
+  drag_brush(tab, [middle])
+  tab.click("Scrape")
+  drag_brush(tab, [left_end])
+  drag_brush(tab, [right_end])
+  expect has_paint(tab)
+  drag_brush(tab, [left_end, right_end])
+  expect not has_paint(tab)
+}
+
 test "a new comet waits, shows the orbit that's being aimed, and follows it once it's let go" {
   set_time_limit(5m)
   tab = open_sky()
