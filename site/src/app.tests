@@ -214,6 +214,46 @@ test "a quick stroke scrapes the middle of the comet, and two presses at its end
   expect not has_paint(tab)
 }
 
+test "a stroke reaches all that presses along its path would, however it runs" {
+  set_time_limit(5m)
+  tab = open_new_comet()
+  path: List<Vec2> = each(
+    [vec2(-0.3, -0.9), vec2(-0.3, 0.9)],
+    [vec2(0.9, -0.6), vec2(-0.8, 0.6)],
+    [left_end, vec2(-0.2, -0.5), vec2(-0.2, 0.5), right_end],
+    [vec2(-1.3, 0.2), vec2(4, -0.6)],
+  )
+
+  for k in 1..path.size {
+    for step in 0..=8 {
+      place = path[k - 1].mix(path[k], F32(step) / 8)
+      if place.length() < close_up_reach { drag_brush(tab, [place]) }
+    }
+  }
+
+  expect has_paint(tab)
+  tab.click("Scrape")
+  drag_brush(tab, path)
+  expect not has_paint(tab)
+}
+
+test "two fingers on the close-up each make their own stroke, and aren't joined" {
+  tab = open_new_comet()
+  drag_brush(tab, [middle])
+  tab.click("Scrape")
+  (left, right) = (in_close_up(tab, left_end), in_close_up(tab, right_end))
+  tab.finger_down(css("canvas.close-up"), left.0, left.1, finger: 1)
+  tab.finger_down(css("canvas.close-up"), right.0, right.1, finger: 2)
+  tab.finger_move(css("canvas.close-up"), left.0, left.1 + 20.0, finger: 1)
+  tab.finger_move(css("canvas.close-up"), right.0, right.1 - 20.0, finger: 2)
+  tab.finger_move(css("canvas.close-up"), left.0, left.1, finger: 1)
+  tab.finger_up(finger: 2)
+  expect has_paint(tab)
+
+  tab.finger_move(css("canvas.close-up"), right.0, right.1, finger: 1)
+  expect not has_paint(tab)
+}
+
 test "a new comet waits, shows the orbit that's being aimed, and follows it once it's let go" {
   set_time_limit(5m)
   tab = open_sky()
