@@ -1,7 +1,7 @@
 // A comet in flight. This works out where it is and how the light falls on it, and leaves what
 // follows from that to the rules.
 import math { tau }
-import shading { Vec2, direction, fract, sqrt, vec2 }
+import shading { Vec2, direction, fract, saturate, sqrt, vec2 }
 import ./physics/kepler { Body }
 import ./physics/orbit { Orbit }
 import ./physics/shape { Ground, Shape }
@@ -93,6 +93,25 @@ pub fn Flight.paint_bare_rock(edit self, at: Vec2, brush: Brush, radius: F32) {
     is_bare = @comet.nucleus.patches[id].mass() == 0
     if is_bare and (site.at - at).length() < radius { @comet.paint(id, brush) }
   }
+}
+
+// Paints the patches that are near the line between two places on the comet. Those nearest to its
+// start come first, in case the core runs out.
+pub fn Flight.stroke(edit self, from: Vec2, to: Vec2, brush: Brush, radius: F32) {
+  var reached = List<Int>()
+  for id, site in @sites {
+    if distance_to_line(site.at, from, to) < radius { reached.push(id) }
+  }
+
+  reached.sort_with((a, b) => (@sites[a].at - from).length() < (@sites[b].at - from).length())
+  for id in reached { @comet.paint(id, brush) }
+}
+
+// The line stops at its two ends, which may be the same place.
+fn distance_to_line(at: Vec2, from: Vec2, to: Vec2) -> F32 {
+  line = to - from
+  along = if from == to { 0 } else { saturate((at - from).dot(line) / line.length_squared()) }
+  (at - from - line * along).length()
 }
 
 // The ground faces away from the star, or a lobe hides all of the star from it.

@@ -1,4 +1,5 @@
-import ./physics/time { ticks_per_day }
+import ./rules/nucleus { rock_mass }
+import ./rules/patch { full_patch }
 
 fn fly(edit flight: Flight, ticks: Int) {
   for _ in 0..ticks { flight.tick() }
@@ -136,4 +137,21 @@ test "a comet waits until it's thrown, and each puff records where it then was" 
   fly(edit flight, 91 * ticks_per_day)
   expect (flight.body().at - vec2(0, 1)).length() < 0.01
   expect flight.comet.trail.puffs.last()?.source.comet == flight.body()
+}
+
+test "a stroke runs dry from its far end when the core can spare no more" {
+  set_time_limit(2m)
+  var flight = Flight.new(1, vec2(0.3, 0))
+  while flight.comet.nucleus.mass() > rock_mass + 10 * full_patch {
+    flight.paint(Vec2.zero(), :ice, radius: 2)
+    fly(edit flight, 20)
+    flight.paint(Vec2.zero(), :rock, radius: 2)
+  }
+
+  start = vec2(each(-0.8, 0.9), 0)
+  flight.stroke(start, start * -1, :ice, radius: 0.16)
+  expect flight.comet.nucleus.is_dug_out() and flight.comet.nucleus.surface_ice() >= 9 * full_patch
+  for id, site in flight.sites {
+    if flight.comet.nucleus.patches[id].ice > 0 { expect site.at.dot(start) > 0 }
+  }
 }

@@ -19,7 +19,9 @@ pub var is_fast = false
 
 // Where the pointer is in the close-up, measured from the comet's axis.
 pub var brush_at: Vec2? = none
-var is_painting = false
+
+// Where each pointer that's painting last was, by its id.
+var strokes = Map<Int, Vec2>()
 
 // How the pointer has moved over the sky since the last frame.
 data Sweep { from: Vec2, to: Vec2 }
@@ -42,7 +44,7 @@ pub fn advance(seconds: F32, window: Vec2) {
     @sweep = Sweep { from: seen.to, to: seen.to }
   }
 
-  paint()
+  for _, at in @strokes { @world.paint(at, @brush) }
   @world.advance(seconds, pace())
 }
 
@@ -125,25 +127,31 @@ pub fn leave_sky() { @sweep = none }
 
 // ## The close-up
 
+fn place_in_close_up(event: PointerEvent) -> Vec2 {
+  (place_of(event) / F32(max(event.width, 1.0)) * 2 - 1) * close_up_reach
+}
+
 pub fn press_close_up(event: PointerEvent) {
-  @is_painting = event.button == main_button
+  lift_brush(event)
+  if event.button == main_button { @strokes[event.id] = place_in_close_up(event) }
   move_over_close_up(event)
 }
 
 pub fn move_over_close_up(event: PointerEvent) {
-  @brush_at = (place_of(event) / F32(max(event.width, 1.0)) * 2 - 1) * close_up_reach
-  paint()
+  at = place_in_close_up(event)
+  @brush_at = at
+  if edit @strokes.get(event.id) is some(last) {
+    @world.stroke(last, at, @brush)
+    last = at
+  }
 }
 
-pub fn lift_brush() { @is_painting = false }
+pub fn lift_brush(event: PointerEvent) { _ = @strokes.swap_remove(event.id) }
 
-pub fn leave_close_up() {
-  @is_painting = false
-  @brush_at = none
-}
-
-fn paint() {
-  if @is_painting and @brush_at is some(at) { @world.paint(at, @brush) }
+// Time stays slow if another finger is still painting.
+pub fn leave_close_up(event: PointerEvent) {
+  lift_brush(event)
+  @brush_at = @strokes.values().last()
 }
 
 pub fn choose_brush(choice: Brush) { @brush = choice }

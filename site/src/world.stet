@@ -196,9 +196,13 @@ pub fn World.stir(edit self, from: Vec2, to: Vec2, seconds: F32) {
 }
 
 // Paints under a place in the close-up.
-pub fn World.paint(edit self, at: Vec2, brush: Brush) {
-  size = @flight.size()
-  @flight.paint(unturned(at, @flight.facing(@ahead)) / size, brush, brush_radius / size)
+pub fn World.paint(edit self, at: Vec2, brush: Brush) { @stroke(at, at, brush) }
+
+// Paints all along the line between two places in the close-up.
+pub fn World.stroke(edit self, from: Vec2, to: Vec2, brush: Brush) {
+  (facing, size) = (@flight.facing(@ahead), @flight.size())
+  (start, end) = (unturned(from, facing) / size, unturned(to, facing) / size)
+  @flight.stroke(start, end, brush, brush_radius / size)
   @weathering.hold_off()
 }
 

@@ -34,13 +34,38 @@ test "paint lands under the brush on a comet that has shrunk" {
   expect size.is_near(0.79, 0.01)
   in_view = vec2(0.5, 0)
   world.paint(in_view, :rock)
-  for id, site in world.flight.sites {
-    seen_at = site.at.rotate(world.flight.facing(world.ahead)) * size
+  for id in 0..world.flight.sites.size {
     is_bare = world.flight.comet.nucleus.patches[id].mass() == 0
-    expect is_bare == ((seen_at - in_view).length() < brush_radius)
+    expect is_bare == ((seen_at(world, id) - in_view).length() < brush_radius)
   }
 
   expect world.flight.comet.nucleus.patches.any(patch => patch.mass() == 0)
+}
+
+// Where a patch is in the close-up.
+fn seen_at(world: World, id: Int) -> Vec2 {
+  world.flight.sites[id].at.rotate(world.flight.facing(world.ahead)) * world.flight.size()
+}
+
+test "a stroke paints the patches within reach of its line, and scraping it leaves the comet bare" (
+  from: (i8, i8),
+  to: (i8, i8),
+  turn: u8,
+) {
+  var world = World { flight: arrivals.bare(1) }
+  world.advance(F32(turn) / 128)
+  (start, end) = (vec2(F32(from.0), F32(from.1)) / 90, vec2(F32(to.0), F32(to.1)) / 90)
+  world.stroke(start, end, :ice)
+
+  line = List.filled_by(801, k => start.mix(end, F32(k) / 800))
+  for id, patch in world.flight.comet.nucleus.patches {
+    place = seen_at(world, id)
+    if line.any(at => (at - place).length() < brush_radius - 0.0001) { expect patch.ice > 0 }
+    if line.all(at => (at - place).length() > brush_radius + 0.0001) { expect patch.ice == 0 }
+  }
+
+  world.stroke(start, end, :rock)
+  expect world.flight.comet.nucleus.core == starting_mass
 }
 
 // Runs the clock until the comet has spent this long inside the frost line.

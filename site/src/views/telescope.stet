@@ -13,9 +13,9 @@ pub view Telescope(on.ready: HTMLCanvasElement) {
       on.mount={on.ready(element)}
       on.pointerdown={session.press_close_up(event)}
       on.pointermove={session.move_over_close_up(event)}
-      on.pointerup={session.lift_brush()}
-      on.pointercancel={session.leave_close_up()}
-      on.pointerleave={session.leave_close_up()}
+      on.pointerup={session.lift_brush(event)}
+      on.pointercancel={session.leave_close_up(event)}
+      on.pointerleave={session.leave_close_up(event)}
     ></canvas>
     <div class="panel">
       <div class="segmented" role="group" aria-label="Brush">
