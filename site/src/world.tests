@@ -68,6 +68,18 @@ test "a stroke paints the patches within reach of its line, and scraping it leav
   expect world.flight.comet.nucleus.core == starting_mass
 }
 
+test "a press on the tip of the first new comet's head paints, and one in the haze above doesn't" {
+  var world = World.new()
+  world.start_over()
+  world.paint(vec2(0, -1.3), :ice)
+  expect world.flight.comet.nucleus.surface_ice() == 0
+
+  tip = vec2(1.005, -0.1)
+  expect world.flight.shape.ground_at(tip).bulk > 0
+  world.paint(tip, :ice)
+  expect world.flight.comet.nucleus.surface_ice() > 0
+}
+
 // Runs the clock until the comet has spent this long inside the frost line.
 fn run_in_the_warm(edit world: World, seconds: Int) {
   var ticks = 0
