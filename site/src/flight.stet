@@ -17,6 +17,9 @@ pub const frost_line: F32 = sqrt(F32(earth_light) / F32(thaw_point))
 // Patches are taken to be too cold once they've had this long inside the frost line to erupt.
 const quiet_spell = 90 * ticks_per_day
 
+// A stroke looks for the rock at intervals of this much, which is about a pixel of the close-up.
+const stroke_step: F32 = 0.01
+
 // A comet with no orbit hangs where it is, and waits to be thrown. `spin` is in turns per second.
 // `activity` is how much each patch shed in the last tick, and `quiet_ticks` is how much of a quiet
 // spell has passed.
@@ -95,16 +98,40 @@ pub fn Flight.paint_bare_rock(edit self, at: Vec2, brush: Brush, radius: F32) {
   }
 }
 
-// Paints the patches that are near the line between two places on the comet. Those nearest to its
-// start come first, in case the core runs out.
+// Paints along the line between two places on the comet. The patches nearest to its start come
+// first, in case the core runs out.
 pub fn Flight.stroke(edit self, from: Vec2, to: Vec2, brush: Brush, radius: F32) {
+  var reached = @patches_under(from, to, radius)
+  reached.sort_with((a, b) => (@sites[a].at - from).length() < (@sites[b].at - from).length())
+  for id in reached { @comet.paint(id, brush) }
+}
+
+// The patches within this radius of the line. A brush could fall between them, so wherever the line
+// is on the rock, the nearest one counts too.
+fn Flight.patches_under(self, from: Vec2, to: Vec2, radius: F32) -> List<Int> {
   var reached = List<Int>()
   for id, site in @sites {
     if distance_to_line(site.at, from, to) < radius { reached.push(id) }
   }
 
-  reached.sort_with((a, b) => (@sites[a].at - from).length() < (@sites[b].at - from).length())
-  for id in reached { @comet.paint(id, brush) }
+  steps = ((to - from).length() / stroke_step).to_int_clamped(0) + 1
+  for step in 0..=steps {
+    at = from.mix(to, F32(step) / F32(steps))
+    if not @shape.covers(at) { continue }
+    nearest = @nearest_patch(at)
+    if not reached.has(nearest) { reached.push(nearest) }
+  }
+
+  reached
+}
+
+fn Flight.nearest_patch(self, at: Vec2) -> Int {
+  var nearest = 0
+  for id, site in @sites {
+    if (site.at - at).length() < (@sites[nearest].at - at).length() { nearest = id }
+  }
+
+  nearest
 }
 
 // The line stops at its two ends, which may be the same place.

@@ -57,11 +57,17 @@ test "a stroke paints the patches within reach of its line, and scraping it leav
   (start, end) = (vec2(F32(from.0), F32(from.1)) / 90, vec2(F32(to.0), F32(to.1)) / 90)
   world.stroke(start, end, :ice)
 
+  places = List.filled_by(world.flight.sites.size, id => seen_at(world, id))
   line = List.filled_by(801, k => start.mix(end, F32(k) / 800))
   for id, patch in world.flight.comet.nucleus.patches {
-    place = seen_at(world, id)
+    place = places[id]
     if line.any(at => (at - place).length() < brush_radius - 0.0001) { expect patch.ice > 0 }
-    if line.all(at => (at - place).length() > brush_radius + 0.0001) { expect patch.ice == 0 }
+    if patch.ice > 0 and line.all(at => (at - place).length() > brush_radius + 0.0001) {
+      // One that's out of reach has to be the nearest to some part of the line.
+      expect line.any(
+        at => places.all(other => (at - other).length() > (at - place).length() - 0.005)
+      )
+    }
   }
 
   world.stroke(start, end, :rock)

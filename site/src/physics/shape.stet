@@ -53,6 +53,9 @@ pub fn Shape.ground_at(self, at: Vec2) -> Ground {
   Ground { at, bulk, normal: Vec3.of(at - center / total, sqrt(max(bulk, 0))).normalize_or_zero() }
 }
 
+// The close-up draws a ragged outline, which strays a little beyond the smooth one.
+pub fn Shape.covers(self, at: Vec2) -> Bool { @ground_at(at).bulk > -0.045 }
+
 // How much of the star the ground can see past the lobes that stand in the way, from 0 to 1.
 pub fn Shape.clearance(self, ground: Ground, sunward: Vec2) -> F32 {
   var ridge: F32 = -1
