@@ -1,12 +1,13 @@
 // These tests open the page on a GPU, and look at what it draws. To know where to look, they keep a
 // World of their own, which begins as the page's does.
+import math { tau }
 import shading { Vec2, direction }
 import test_tabs { BrowserTab, TestColor, css, open_blank_tab, open_tab, wait }
 import ./flight { frost_line }
 import ./physics/dust
 import ./physics/time { days_in }
 import ./rules/trail { Puff }
-import ./world { World, close_up_reach }
+import ./world { World, brush_radius, close_up_reach }
 
 with test_tabs
 
@@ -202,6 +203,27 @@ fn drag_brush(tab: BrowserTab, places: [Vec2]) {
 const left_end = vec2(-0.75, 0)
 const right_end = vec2(0.85, -0.1)
 const middle = vec2(0.05, -0.05)
+
+// The close-up's brightness at eight places on a circle the size of the brush.
+fn around_brush(tab: BrowserTab, center: Vec2) -> List<Int> {
+  List.filled_by(8, k => {
+    brightness(close_up_color(tab, center + direction(F32(k) * tau / 8) * brush_radius))
+  })
+}
+
+test "the brush's outline is drawn round the pointer, and not across from it" {
+  set_time_limit(5m)
+  (tab, upper_left) = (open_sky(), vec2(-0.45, -0.95))
+  tab.click("Pause")
+  (here, across) = (around_brush(tab, upper_left), around_brush(tab, upper_left * -1))
+  inside = close_up_color(tab, upper_left)
+
+  point_at_close_up(tab, upper_left)
+  take_picture(tab)
+  for k, outlined in around_brush(tab, upper_left) { expect outlined > here[k] + 200 }
+  expect close_up_color(tab, upper_left) == inside
+  expect around_brush(tab, upper_left * -1) == across
+}
 
 test "a quick stroke scrapes the middle of the comet, and two presses at its ends don't" {
   tab = open_new_comet()
