@@ -91,6 +91,23 @@ test "the dust is a golden fan, with a stripe for each burst" {
   expect burst.r > lull.r + 30
 }
 
+test "the fan has glints, which are small points that outshine the haze on both sides" {
+  set_time_limit(5m)
+  tab = open_sky()
+
+  // These rows of the window are in the thick of the fan, and run along its stripes.
+  var glints = 0
+  for y in 110..150 by 5 {
+    row = List.filled_by(80, k => brightness(tab.color_at(css("canvas.sky"), F64(300 + k), F64(y))))
+    expect row.all(seen => seen > 120)
+    for k in 2..row.size - 2 {
+      if row[k] > max(row[k - 2], row[k + 2]) + 30 { glints += 1 }
+    }
+  }
+
+  expect glints >= 10
+}
+
 fn is_blue(color: TestColor) -> Bool { color.b > 110 and color.b > color.r + 50 }
 
 // A place that's this far from the comet straight away from the star, and then this far sideways.
