@@ -487,6 +487,60 @@ fn mass_shown(tab: BrowserTab) -> F64 {
   tab.texts(css(".mass dd"))[0].replace("%", "").to_float() else panic("it should be a percentage")
 }
 
+// The brightness of the star in the sky, and the average over the close-up.
+fn light_in_both(tab: BrowserTab, world: World) -> (Int, Int) {
+  places = List.filled_by(49, k => vec2(F32(k % 7 - 3), F32(k / 7 - 3)) * 0.3)
+  (
+    brightness(sky_color(tab, world, Vec2.zero())),
+    places.sum(at => brightness(close_up_color(tab, at))) / places.size,
+  )
+}
+
+// Runs the page and its twin on for this many frames, at ten a second and fast forward.
+fn hurry_both(edit world: World, frames: Int) {
+  for _ in 0..frames { world.advance(0.1, pace: 3) }
+  wait(100ms * frames)
+}
+
+fn take_slow_picture(tab: BrowserTab, edit world: World) {
+  tab.set_gpu_drawing(true)
+  hurry_both(edit world, 1)
+  tab.set_gpu_drawing(false)
+}
+
+test "a spent comet fades to black, in the sky and in the close-up, before the next one comes" {
+  set_time_limit(60m)
+  tab = open_sky()
+  var world = world_after(first_picture)
+  tab.click("Fast forward")
+  tab.set_frame_rate(10)
+
+  var scout = copy world, frames_to_fade = 0
+  while scout.curtain == 0 {
+    scout.advance(0.1, pace: 3)
+    frames_to_fade += 1
+  }
+
+  hurry_both(edit world, frames_to_fade - 4)
+  take_slow_picture(tab, edit world)
+  (sky_before, close_up_before) = light_in_both(tab, world)
+  expect sky_before > 740 and close_up_before > 60
+
+  // The fade takes 20 frames, and this is the tenth.
+  hurry_both(edit world, 11)
+  take_slow_picture(tab, edit world)
+  (sky_halfway, close_up_halfway) = light_in_both(tab, world)
+  expect sky_before * 3 / 10 < sky_halfway < sky_before * 7 / 10
+  expect close_up_before / 5 < close_up_halfway < close_up_before * 7 / 10
+  expect world.curtain.is_near(0.5, 0.01) and mass_shown(tab) < 25.0
+
+  hurry_both(edit world, 9)
+  take_slow_picture(tab, edit world)
+  expect world.curtain == 1 and light_in_both(tab, world) == (0, 0)
+  hurry_both(edit world, 2)
+  expect mass_shown(tab) > 90.0
+}
+
 test "the comet carries on where it was after the GPU is lost and found" {
   set_time_limit(5m)
   tab = open_sky()
