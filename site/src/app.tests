@@ -431,6 +431,29 @@ test "the controls fit on a phone either way up, and don't overlap" {
   set_time_limit(5m)
   tab = open_tab("/")
   tab.click("New comet")
+  expect_to_fit_phones(tab)
+}
+
+test "a throw that stays outside the frost line gets a caption that says so, and fits on a phone" {
+  set_time_limit(5m)
+  tab = open_blank_tab()
+  tab.resize(960, 600)
+  tab.visit("/")
+  var world = World.new()
+  tab.click("New comet")
+  world.start_over()
+
+  comet = world.comet_at()
+  point_at_sky(tab, world, comet)
+  tab.pointer_down()
+  sideways = comet.normalize_or_zero().perpendicular()
+  point_at_sky(tab, world, comet + sideways * (126 * world.camera.pixel()))
+  tab.pointer_up()
+  expect tab.texts(css(".caption"))[0].starts_with("This orbit never crosses the frost line")
+  expect_to_fit_phones(tab)
+}
+
+fn expect_to_fit_phones(tab: BrowserTab) {
   for (width, height) in [(360, 720), (740, 360), (660, 800)] {
     tab.resize(width, height)
     boxes = tab.bounding_boxes(css("header, .close-up, .panel"))
