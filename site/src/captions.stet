@@ -14,6 +14,7 @@ table Hint | line: Str {
   spin     | "Each stripe is one patch bursting at dawn. Try changing the spin."
 }
 
+// The claims know a hint about a tail by these words.
 fn mentions_dust(line: Str) -> Bool { line.contains("fan") or line.contains("stripe") }
 
 fn mentions_gas(line: Str) -> Bool { line.contains("tail") }
