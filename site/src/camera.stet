@@ -13,22 +13,24 @@ pub type Camera {
 
 pub fn Camera.new() -> Camera { Camera {} }
 
-pub fn Camera.jump_to(edit self, comet: Vec2) {
+pub fn Camera.jump_to(edit self, comet: Vec2, is_waiting: Bool = false) {
   @comet = comet
-  @center = framed_center(comet)
+  @center = framed_center(comet, is_waiting)
   @span = framed_span(comet)
 }
 
-// The tails lie beyond the comet, so that side gets more room.
-fn framed_center(comet: Vec2) -> Vec2 { comet * 0.85 }
+// The tails lie beyond the comet, so that side gets more room. A comet that's waiting has no tails
+// yet, so the room goes to the orbits that it might take.
+fn framed_center(comet: Vec2, is_waiting: Bool) -> Vec2 {
+  if is_waiting { comet * 0.3 } else { comet * 0.85 }
+}
 
 fn framed_span(comet: Vec2) -> F32 { 1.3 + comet.length() * 1.7 }
 
-// A comet that's waiting has no tails yet, so the room goes to the orbits that it might take.
 pub fn Camera.follow(edit self, comet: Vec2, is_waiting: Bool, seconds: F32) {
   @comet = comet
   ease = 1 - exp(seconds * -1.2)
-  @center = @center.mix(if is_waiting { comet * 0.3 } else { framed_center(comet) }, ease)
+  @center = @center.mix(framed_center(comet, is_waiting), ease)
   @span = mix(@span, framed_span(comet), ease)
 }
 

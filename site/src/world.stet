@@ -8,10 +8,11 @@ import ./flight { Flight, unturned }
 import ./highlight { Highlight, Kinship, grain_near }
 import ./physics/dust { Grain }
 import ./physics/gas { GasTail }
-import ./physics/time { Instant, day_of, ticks_per_second }
+import ./physics/time { Instant, day_of, last_tick_of, ticks_per_second }
 import ./physics/wind { Wind }
 import ./rules/comet { is_same_moment }
 import ./rules/nucleus { Brush }
+import ./timeline { Scene, Timeline, wants_scene }
 import ./weathering { Weathering }
 
 // A comet that arrives by itself has been flying for this long, so it has tails from the start.
@@ -30,8 +31,12 @@ const touch_radius: F32 = 16
 pub const close_up_reach: F32 = 1.45
 pub const brush_radius: F32 = 0.16
 
-// `ahead` is how far the clock has run past the last tick, as a fraction of one, and `pace` is how
-// fast it runs. `curtain` goes from 0 to 1 as the picture fades out on a spent comet.
+// The latest moment reached, which is put aside while an earlier one is shown.
+data Present { scene: Scene, ahead: F32 }
+
+// The flight, the gas, the wind and the weathering are those of the moment shown. `ahead` is how
+// far the clock has run past the last tick, as a fraction of one, and `pace` is how fast it runs.
+// `curtain` goes from 0 to 1 as the picture fades out on a spent comet.
 pub type World {
   pub readonly flight: Flight,
   pub readonly gas: GasTail = GasTail.new(),
@@ -44,6 +49,8 @@ pub type World {
   pub readonly curtain: F32 = 0,
   pub readonly seconds_watched: F32 = 0,
   weathering: Weathering = Weathering.new(),
+  timeline: Timeline = Timeline.new(),
+  present: Present? = none,
   pace: F32 = 1,
   comets_seen: Int = 0,
 }
@@ -101,7 +108,7 @@ pub fn World.advance(edit self, seconds: F32, pace: F32 = 1) {
   }
 
   @seconds_watched += seconds
-  if @highlight?.is_in_sky(@flight.comet.trail.puffs) == false { @highlight = none }
+  @drop_lost_highlight()
   @camera.follow(@comet_at(), @flight.orbit is none, seconds)
 }
 
@@ -110,16 +117,74 @@ fn World.run_clock(edit self, seconds: F32, pace: F32) {
   @pace = mix(wanted, @pace, exp(seconds * -14))
   @ahead += seconds * @pace * F32(ticks_per_second)
   while @ahead >= 1 {
-    @tick()
     @ahead -= 1
+    if @is_in_past() { @replay_tick() } else { @tick() }
   }
 }
 
+// The present moves on.
 fn World.tick(edit self) {
+  if wants_scene(@now().tick) { @timeline.keep(@scene()) }
+  @move_sky()
+  @timeline.reach(@now().tick)
+}
+
+fn World.move_sky(edit self) {
   @flight.tick()
   @weathering.tick(edit @flight)
   @wind.tick()
   if @flight.comet.trail.puffs.last() is some(newest) { @gas.tick(newest, @wind) }
+}
+
+// ## Looking back
+
+pub fn World.is_in_past(self) -> Bool { @present is not none }
+
+// The day shown.
+pub fn World.day(self) -> Int { day_of(@now().tick) }
+
+// The timeline has a stop for each day from the first to the last.
+pub fn World.first_day(self) -> Int { @timeline.first_day }
+
+pub fn World.last_day(self) -> Int { day_of(@present?.scene.tick() else @now().tick) }
+
+// Shows a day's stop, which is the end of that day, or the present if it's the last.
+pub fn World.go_to(edit self, day: Int) {
+  require @first_day() <= day <= @last_day()
+
+  if day == @last_day() { @return_to_present() } else { @wind_back_to(last_tick_of(day)) }
+  @aim = none
+  @drop_lost_highlight()
+  @camera.jump_to(@comet_at(), is_waiting: @flight.orbit is none)
+}
+
+fn World.wind_back_to(edit self, tick: Int) {
+  if @present is none { @present = Present { scene: @scene(), ahead: @ahead } }
+  @ahead = 0
+  @curtain = 0
+  @show(@timeline.scene_before(tick))
+  while @now().tick < tick { @move_sky() }
+}
+
+fn World.replay_tick(edit self) {
+  @move_sky()
+  if @present?.scene.tick() == @now().tick { @return_to_present() }
+}
+
+// A replay that has already run past the present's fraction of a tick isn't pulled back.
+fn World.return_to_present(edit self) {
+  Present { scene, ahead } = @present.take() else return
+  @ahead = if scene.tick() == @now().tick { max(@ahead, ahead) } else { ahead }
+  @show(scene)
+}
+
+fn World.scene(self) -> Scene {
+  Scene { flight: @flight, gas: @gas, wind: @wind, weathering: @weathering }
+}
+
+fn World.show(edit self, take scene: Scene) {
+  Scene { flight, gas, wind, weathering } = take scene
+  (@flight, @gas, @wind, @weathering) = (flight, gas, wind, weathering)
 }
 
 // ## Comets that come and go
@@ -128,7 +193,7 @@ fn World.tick(edit self) {
 pub fn World.start_over(edit self) { @welcome(arrivals.bare(@comets_seen + 1)) }
 
 fn World.replace_spent_comet(edit self, seconds: F32) {
-  if not @weathering.is_spent(@flight) { return @lift_curtain(seconds) }
+  if @is_in_past() or not @weathering.is_spent(@flight) { return @lift_curtain(seconds) }
 
   @curtain = saturate(@curtain + seconds / fade_seconds)
   if @curtain < 1 { return }
@@ -146,6 +211,8 @@ fn World.welcome(edit self, take flight: Flight) {
   @flight = flight
   @gas = GasTail.new()
   @weathering = Weathering.new()
+  @timeline = Timeline.new()
+  @present = none
   @aim = none
   @highlight = none
 }
@@ -172,6 +239,10 @@ pub fn World.touch_dust(edit self, pointer: Vec2) {
   reach = max(touch_radius * @camera.pixel(), 0.04)
   touched = grain_near(@camera.to_sky(pointer), reach, @flight.comet.trail.puffs, @now())
   @highlight = touched.map(grain => Highlight.of(grain, @kinship))
+}
+
+fn World.drop_lost_highlight(edit self) {
+  if @highlight?.is_in_sky(@flight.comet.trail.puffs) == false { @highlight = none }
 }
 
 // Takes back a touch. The highlight that comes back is of the kind that's chosen now.

@@ -370,3 +370,142 @@ test "whatever a skywatcher does, the comet and both of its tails stay in the sk
     }
   }
 }
+
+// ## Looking back
+
+// These figures were taken from the program as it was before it had a timeline.
+test "someone who never goes back sees the same comet as before there was a timeline" {
+  var world = World.new()
+  for frame in 0..2000 {
+    if frame == 100 { world.stir(vec2(300, 100), vec2(600, 200), 0.1) }
+    if frame == 300 { world.stroke(vec2(-0.5, 0), vec2(0.5, 0), :dust) }
+    if frame == 500 { world.set_spin(1.2) }
+    if frame == 700 { world.throw_anywhere() }
+    world.advance(0.05)
+  }
+
+  comet = world.flight.comet
+  expect world.now().tick == 7080 and comet.nucleus.core == 153_785_970
+  expect comet.trail.total.gas == 35_664_012 and comet.trail.total.dust == 32_784_748
+}
+
+// These frames are short enough to see every tick, even while the clock hurries.
+fn run_one_tick(edit world: World) {
+  then = world.now().tick
+  while world.now().tick == then { world.advance(1.0 / 200.0) }
+}
+
+fn run_to_tick(edit world: World, tick: Int) {
+  while world.now().tick < tick { run_one_tick(edit world) }
+}
+
+fn run_to_day(edit world: World, day: Int) { run_to_tick(edit world, day * 8) }
+
+test "each stop of the opening comet's first 135 days shows the end of that day, as it was" {
+  var world = World.new(), first_time = World { flight: arrivals.opening() }
+  expect (world.first_day(), world.last_day()) == (0, 135) and not world.is_in_past()
+  for day in 0..135 {
+    run_to_tick(edit first_time, day * 8 + 7)
+    world.go_to(day)
+    expect world.is_in_past() and world.day() == day and world.scene() == first_time.scene()
+  }
+}
+
+test "the last stop is the present as it was left, even between two ticks" {
+  var world = World.new()
+  world.advance(0.31)
+  left = copy world
+  world.go_to(each(0, 100, 136))
+  world.advance(each(0, 0.025))
+  world.go_to(world.last_day())
+  expect left.ahead > 0.1 and world.now() == left.now() and world.scene() == left.scene()
+  expect not world.is_in_past()
+}
+
+test "a replay runs on into the present without a break, at any pace" {
+  var world = World.new(), first_time = World { flight: arrivals.opening() }
+  pace: F32 = each(1, 3)
+  world.go_to(100)
+  for _ in 0..807 { first_time.tick() }
+  for _ in 0..60 {
+    world.advance(0.1, pace)
+    first_time.advance(0.1, pace)
+    expect world.now() == first_time.now() and world.scene() == first_time.scene()
+    expect world.is_in_past() == (world.now().tick < 1080)
+  }
+
+  expect world.last_day() > 140
+}
+
+test "the comet stays in view at every stop, and the zoom stays" {
+  var world = World.new(), unzoomed = World.new()
+  world.resize(each(vec2(360, 720), vec2(960, 600)))
+  unzoomed.resize(world.camera.window)
+  world.zoom_by(4)
+  for day in [0, 70, 135, 20] {
+    world.go_to(day)
+    unzoomed.go_to(day)
+    seen = world.camera.to_window(world.comet_at()) / world.camera.window
+    expect 0.3 < seen.x < 0.7 and 0.3 < seen.y < 0.7
+    expect world.camera.pixel() * 4 == unzoomed.camera.pixel()
+  }
+}
+
+test "going to another moment drops a throw that's being aimed" {
+  var world = World.new()
+  drag_comet(edit world, vec2(-60, -100))
+  world.go_to(50)
+  world.let_go()
+  expect world.flight.orbit == arrivals.opening().orbit and world.last_day() == 135
+}
+
+test "the timeline holds the last 1,000 days, wherever the present falls between kept scenes" {
+  set_time_limit(3m)
+  var world = World.new(), lagging = World { flight: arrivals.opening() }
+  run_to_day(edit world, 995)
+  for day in 995..1045 {
+    run_to_tick(edit world, day * 8 + day % 8)
+    expect (world.first_day(), world.last_day()) == (max(day - 1000, 0), day)
+    world.go_to(world.first_day())
+    run_to_tick(edit lagging, world.first_day() * 8 + 7)
+    expect world.scene() == lagging.scene()
+    world.go_to(day)
+  }
+}
+
+// Case 8.
+test "going back during a fade brings the comet back, and it's only replaced in the present" {
+  set_time_limit(3m)
+  var world = World.new()
+  burn_out_until(edit world, seen => seen.curtain > 0)
+  while world.curtain < 0.5 { world.advance(0.1) }
+  last_day = world.last_day()
+  world.go_to(last_day - 100)
+  expect world.curtain == 0
+  run_for(edit world, 300, pace: 0)
+  expect world.curtain == 0 and world.comets_seen == 0 and world.day() == last_day - 100
+
+  // The comet is already spent in the last days of this replay.
+  world.go_to(last_day - 3)
+  expect world.weathering.is_spent(world.flight)
+  run_to_day(edit world, last_day - 1)
+  expect world.curtain == 0
+
+  world.go_to(last_day)
+  run_for(edit world, 1)
+  expect world.curtain.is_near(0.5, 0.01) and world.comets_seen == 0
+  while world.comets_seen == 0 { world.advance(0.1) }
+  expect (world.first_day(), world.last_day()) == (0, 135)
+  world.go_to(0)
+  expect world.flight.shape == arrivals.stray(10).shape and world.flight.comet.shares().comet > 995
+}
+
+test "a new comet starts a new timeline, even in the past" {
+  var world = World.new()
+  world.go_to(50)
+  world.start_over()
+  expect (world.first_day(), world.last_day()) == (0, 0) and not world.is_in_past()
+  run_to_day(edit world, 60)
+  world.go_to(50)
+  expect world.flight.orbit is none and world.flight.comet.trail.total.mass() == 0
+}

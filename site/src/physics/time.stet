@@ -11,4 +11,6 @@ pub fn Instant.ticks_since(self, earlier: Int) -> F32 { F32(@tick -% earlier) + 
 
 pub fn day_of(tick: Int) -> Int { tick / ticks_per_day }
 
+pub fn last_tick_of(day: Int) -> Int { (day + 1) * ticks_per_day - 1 }
+
 pub fn days_in(ticks: F32) -> F32 { ticks / F32(ticks_per_day) }

@@ -1,0 +1,42 @@
+// The record of one comet's last 1,000 days. A tick always turns out the same way, so it's enough
+// to keep a whole scene now and then, and to work out the ones between again.
+import ./flight { Flight }
+import ./physics/gas { GasTail }
+import ./physics/time { day_of, ticks_per_day }
+import ./physics/wind { Wind }
+import ./weathering { Weathering }
+
+const days_kept = 1000
+
+// A shorter gap would make the slider quicker, and take more memory.
+const scene_gap = 10 * ticks_per_day
+const most_scenes = days_kept * ticks_per_day / scene_gap + 1
+
+// All that there is in the sky at one moment, and all that settles what happens next.
+pub data Scene { flight: Flight, gas: GasTail, wind: Wind, weathering: Weathering }
+
+pub fn Scene.tick(self) -> Int { @flight.comet.trail.now }
+
+// `scenes` runs from the oldest to the newest. Each is as it was just before the next tick.
+pub type Timeline { pub readonly first_day: Int = 0, scenes: List<Frozen<Scene>> = [] }
+
+pub fn Timeline.new() -> Timeline { Timeline {} }
+
+pub fn wants_scene(tick: Int) -> Bool { tick % scene_gap == 0 }
+
+pub fn Timeline.keep(edit self, take scene: Scene) {
+  if @scenes.size == most_scenes { _ = @scenes.remove(0) }
+  @scenes.push(Frozen.of(scene))
+}
+
+// The present has come to this tick.
+pub fn Timeline.reach(edit self, tick: Int) {
+  @first_day = max(@first_day, day_of(tick) - days_kept)
+}
+
+// The scene to start from, to work out this tick of the past.
+pub fn Timeline.scene_before(self, tick: Int) -> Scene {
+  found = @scenes.last_where(scene => scene.value.tick() <= tick)
+    else panic("a scene is kept from before the first day's end")
+  found.value
+}
