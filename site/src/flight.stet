@@ -7,7 +7,7 @@ import ./physics/orbit { Orbit }
 import ./physics/shape { Ground, Shape }
 import ./physics/time { days_in, ticks_per_day, ticks_per_second }
 import ./rules/comet { Comet, is_same_moment }
-import ./rules/nucleus { Brush, erupts_by_the_rule, patch_count, starting_mass }
+import ./rules/nucleus { Brush, PatchId, erupts_by_the_rule, patch_count, starting_mass }
 import ./rules/patch { Light, brightest, earth_light, thaw_point }
 import ./rules/trail { Source }
 
@@ -78,10 +78,17 @@ pub fn unturned(in_sky: Vec2, facing: Vec2) -> Vec2 { in_sky.rotate(vec2(facing.
 pub fn Flight.throw(edit self, velocity: Vec2) {
   claim not @is_too_cold()
 
-  @orbit = Orbit.thrown(@body().at, velocity)
+  @set_off_on(Orbit.thrown(@body().at, velocity))
+}
+
+// The orbit has to start where the comet is.
+pub fn Flight.set_off_on(edit self, orbit: Orbit) {
+  @orbit = orbit
   @ticks_flown = 0
   @quiet_ticks = 0
 }
+
+pub fn Flight.paint_patch(edit self, id: PatchId, brush: Brush) { @comet.paint(id, brush) }
 
 // Paints the patches that are near a place on the comet.
 pub fn Flight.paint(edit self, at: Vec2, brush: Brush, radius: F32) {
@@ -98,12 +105,26 @@ pub fn Flight.paint_bare_rock(edit self, at: Vec2, brush: Brush, radius: F32) {
   }
 }
 
-// Paints along the line between two places on the comet. The patches nearest to its start come
-// first, in case the core runs out.
-pub fn Flight.stroke(edit self, from: Vec2, to: Vec2, brush: Brush, radius: F32) {
+// Paints along the line between two places on the comet, and returns the patches that have changed.
+// Those nearest to its start come first, in case the core runs out.
+pub fn Flight.stroke(
+  edit self,
+  from: Vec2,
+  to: Vec2,
+  brush: Brush,
+  radius: F32,
+) -> ignorable List<Int> {
   var reached = @patches_under(from, to, radius)
   reached.sort_with((a, b) => (@sites[a].at - from).length() < (@sites[b].at - from).length())
-  for id in reached { @comet.paint(id, brush) }
+
+  var changed = List<Int>()
+  for id in reached {
+    before = copy @comet.nucleus.patches[id]
+    @comet.paint(id, brush)
+    if @comet.nucleus.patches[id] != before { changed.push(id) }
+  }
+
+  changed
 }
 
 // The patches within this radius of the line. A brush could fall between them, so wherever the line

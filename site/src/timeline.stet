@@ -1,5 +1,6 @@
 // The record of one comet's last 1,000 days. A tick always turns out the same way, so it's enough
-// to keep a whole scene now and then, and to work out the ones between again.
+// to keep a whole scene now and then, and the skywatcher's changes, and to work the rest out again.
+import ./changes { Changes }
 import ./flight { Flight }
 import ./physics/gas { GasTail }
 import ./physics/time { day_of, ticks_per_day }
@@ -18,7 +19,12 @@ pub data Scene { flight: Flight, gas: GasTail, wind: Wind, weathering: Weatherin
 pub fn Scene.tick(self) -> Int { @flight.comet.trail.now }
 
 // `scenes` runs from the oldest to the newest. Each is as it was just before the next tick.
-pub type Timeline { pub readonly first_day: Int = 0, scenes: List<Frozen<Scene>> = [] }
+// `changes` has what was done after each tick, if anything was.
+pub type Timeline {
+  pub readonly first_day: Int = 0,
+  scenes: List<Frozen<Scene>> = [],
+  changes: Map<Int, Changes> = Map(),
+}
 
 pub fn Timeline.new() -> Timeline { Timeline {} }
 
@@ -27,7 +33,16 @@ pub fn wants_scene(tick: Int) -> Bool { tick % scene_gap == 0 }
 pub fn Timeline.keep(edit self, take scene: Scene) {
   if @scenes.size == most_scenes { _ = @scenes.remove(0) }
   @scenes.push(Frozen.of(scene))
+  oldest = @scenes[0].value.tick()
+  @changes.retain((tick, _) => tick > oldest)
 }
+
+// Adds to what has been done since this tick.
+pub fn Timeline.note(edit self, tick: Int, add: fn(edit Changes)) {
+  add(edit @changes.get_or_insert(tick, Changes {}))
+}
+
+pub fn Timeline.changes_after(self, tick: Int) -> read Changes? { @changes.get(tick) }
 
 // The present has come to this tick.
 pub fn Timeline.reach(edit self, tick: Int) {

@@ -4,6 +4,7 @@ import shading { Vec2, exp, mix, saturate }
 import ./aim { Aim, catch_radius }
 import ./arrivals
 import ./camera { Camera }
+import ./changes { Changes }
 import ./flight { Flight, unturned }
 import ./highlight { Highlight, Kinship, grain_near }
 import ./physics/dust { Grain }
@@ -163,11 +164,18 @@ fn World.wind_back_to(edit self, tick: Int) {
   @ahead = 0
   @curtain = 0
   @show(@timeline.scene_before(tick))
-  while @now().tick < tick { @move_sky() }
+  while @now().tick < tick { @relive_tick() }
+}
+
+fn World.relive_tick(edit self) {
+  @move_sky()
+  if @timeline.changes_after(@now().tick) is some(done) {
+    done.redo(edit @flight, edit @wind, edit @weathering)
+  }
 }
 
 fn World.replay_tick(edit self) {
-  @move_sky()
+  @relive_tick()
   if @present?.scene.tick() == @now().tick { @return_to_present() }
 }
 
@@ -261,9 +269,16 @@ pub fn World.choose_kinship(edit self, kinship: Kinship) {
 
 // ## Stirring and painting
 
+// Puts what the skywatcher has just done on the timeline.
+fn World.note(edit self, add: fn(edit Changes)) { @timeline.note(@now().tick, add) }
+
 // The pointer has swept between these places in this many seconds.
 pub fn World.stir(edit self, from: Vec2, to: Vec2, seconds: F32) {
+  if @is_in_past() { return }
+
   @wind.sweep(@camera.to_sky(from), @camera.to_sky(to), seconds)
+  sweep = copy @wind.stroke
+  @note((edit changes) => changes.sweep = sweep)
 }
 
 // Paints under a place in the close-up.
@@ -273,11 +288,20 @@ pub fn World.paint(edit self, at: Vec2, brush: Brush) { @stroke(at, at, brush) }
 pub fn World.stroke(edit self, from: Vec2, to: Vec2, brush: Brush) {
   (facing, size) = (@flight.facing(@ahead), @flight.size())
   (start, end) = (unturned(from, facing) / size, unturned(to, facing) / size)
-  @flight.stroke(start, end, brush, brush_radius / size)
-  @weathering.hold_off()
+  changed = @flight.stroke(start, end, brush, brush_radius / size)
+  for id in changed { @note((edit changes) => changes.paint[id] = brush) }
+  @hold_off_cracks()
 }
 
-pub fn World.set_spin(edit self, turns_per_second: F32) { @flight.spin = turns_per_second }
+fn World.hold_off_cracks(edit self) {
+  @weathering.hold_off()
+  @note((edit changes) => changes.holds_off_cracks = true)
+}
+
+pub fn World.set_spin(edit self, turns_per_second: F32) {
+  @flight.spin = turns_per_second
+  @note((edit changes) => changes.spin = turns_per_second)
+}
 
 // ## Throwing
 
@@ -304,5 +328,7 @@ pub fn World.throw_anywhere(edit self) { @throw(arrivals.good_throw(@comet_at(),
 
 fn World.throw(edit self, velocity: Vec2) {
   @flight.throw(velocity)
-  @weathering.hold_off()
+  orbit = copy @flight.orbit
+  @note((edit changes) => changes.thrown = orbit)
+  @hold_off_cracks()
 }

@@ -509,3 +509,81 @@ test "a new comet starts a new timeline, even in the past" {
   world.go_to(50)
   expect world.flight.orbit is none and world.flight.comet.trail.total.mass() == 0
 }
+
+fn biggest_kink(world: World) -> F32 {
+  world.gas.wisps.map(wisp => wisp.offset.y.abs()).max() else 0
+}
+
+fn sweep_the_tail(edit world: World) {
+  outward = world.comet_at().normalize_or_zero()
+  middle = world.camera.to_window(world.comet_at() + outward * 0.5)
+  world.stir(middle - outward.perpendicular() * 60, middle + outward.perpendicular() * 60, 0.05)
+}
+
+// Case 2.
+test "a replay has each sweep, stroke, change of spin and throw at its own moment" {
+  set_time_limit(2m)
+  var world = World.new(), diary = Map<Int, Scene>()
+  while world.day() < 400 {
+    match world.now().tick {
+      1603 => sweep_the_tail(edit world)
+      1700 => world.stroke(vec2(-0.6, 0), vec2(0.6, 0), :dust)
+      1807 => world.set_spin(1.2)
+      1921 => {
+        drag_comet(edit world, vec2(-60, -100))
+        world.let_go()
+      }
+      else => {}
+    }
+
+    diary[world.now().tick] = world.scene()
+    run_one_tick(edit world)
+  }
+
+  left = world.scene()
+  world.go_to(201)
+  expect biggest_kink(world) > 0.03 and left.flight.spin == 1.2
+  expect world.flight.spin == 0.5 and world.flight.orbit == arrivals.opening().orbit
+  while world.is_in_past() {
+    sweep_the_tail(edit world)
+    expect world.scene() == diary[world.now().tick]
+    run_one_tick(edit world)
+  }
+
+  expect world.scene() == left
+  run_for(edit world, 1)
+  expect world.day() > 400 and world.last_day() == world.day()
+}
+
+test "paint that's moved about while the core is dug out is replayed as it ended up" {
+  set_time_limit(3m)
+  var world = World.new()
+  burn_out_until(edit world, seen => seen.flight.comet.nucleus.is_dug_out())
+  run_to_tick(edit world, (world.day() + 11) * 8 + 7)
+
+  // All of it is scraped, which pays for fresh ice from the top down, until the core runs dry.
+  for brush in [Brush.rock, Brush.ice] {
+    for y in -4..=4 {
+      world.stroke(vec2(-1, F32(y) * 0.2), vec2(1, F32(y) * 0.2), brush)
+    }
+  }
+
+  solid = copy world.flight.comet.nucleus
+  expect solid.is_dug_out() and solid.patches.any(patch => patch.mass() == 0)
+
+  (day, painted) = (world.day(), world.scene())
+  run_for(edit world, 1)
+  world.go_to(day)
+  expect world.scene() == painted
+}
+
+test "a press that changed no patch still holds off the cracks when it's replayed" {
+  var world = World.new()
+  run_to_tick(edit world, 1101)
+  world.paint(vec2(0, -1.3), :ice)
+  run_to_tick(edit world, 1111)
+  held_off = world.scene()
+  run_for(edit world, 1)
+  world.go_to(138)
+  expect world.scene() == held_off and world.weathering != World.new().weathering
+}

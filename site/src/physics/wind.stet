@@ -11,9 +11,9 @@ const most_gusts = 32
 pub data Gust { at: Vec2, velocity: Vec2 }
 
 // How the pointer has moved since the last tick, and where it has got to.
-data Stroke { end: Vec2, moved: Vec2, seconds: F32 }
+pub data Stroke { end: Vec2, moved: Vec2, seconds: F32 }
 
-pub type Wind { pub readonly gusts: List<Gust> = [], stroke: Stroke? = none }
+pub type Wind { pub readonly gusts: List<Gust> = [], pub readonly stroke: Stroke? = none }
 
 pub fn Wind.new() -> Wind { Wind {} }
 
@@ -27,6 +27,9 @@ pub fn Wind.sweep(edit self, from: Vec2, to: Vec2, seconds: F32) {
   so_far = @stroke else Stroke { end: from, moved: Vec2.zero(), seconds: 0 }
   @stroke = Stroke { end: to, moved: so_far.moved + (to - from), seconds: so_far.seconds + seconds }
 }
+
+// Takes up sweeps that were gathered before, in a replay.
+pub fn Wind.restore(edit self, stroke: Stroke) { @stroke = stroke }
 
 // Stirs up gusts all along the stroke, so that a quick one doesn't skip over the tail.
 fn Wind.stir_along(edit self, stroke: Stroke) {

@@ -1,0 +1,27 @@
+// What a skywatcher changed between one tick and the next, kept so that it can be replayed. Only the
+// outcome is kept, so it stays small however long they work on a comet that's paused.
+import ./flight { Flight }
+import ./physics/orbit { Orbit }
+import ./physics/wind { Stroke, Wind }
+import ./rules/nucleus { Brush }
+import ./weathering { Weathering }
+
+// `paint` has the last brush that changed each patch, by its id.
+pub data Changes {
+  paint: Map<Int, Brush> = Map(),
+  spin: F32? = none,
+  thrown: Orbit? = none,
+  sweep: Stroke? = none,
+  holds_off_cracks: Bool = false,
+}
+
+pub fn Changes.redo(self, edit flight: Flight, edit wind: Wind, edit weathering: Weathering) {
+  // The patches are all scraped first, so that the core can spare the paint in any order.
+  for id, _ in @paint { flight.paint_patch(id, :rock) }
+  for id, brush in @paint { flight.paint_patch(id, brush) }
+
+  if @spin is some(spin) { flight.spin = spin }
+  if @thrown is some(orbit) { flight.set_off_on(orbit) }
+  if @sweep is some(stroke) { wind.restore(stroke) }
+  if @holds_off_cracks { weathering.hold_off() }
+}
