@@ -37,6 +37,12 @@ pub fn Timeline.keep(edit self, take scene: Scene) {
   @changes.retain((tick, _) => tick > oldest)
 }
 
+// This tick becomes the present, with all that had been done in it.
+pub fn Timeline.discard_after(edit self, present: Int) {
+  @scenes.retain(scene => scene.value.tick() < present)
+  @changes.retain((tick, _) => tick <= present)
+}
+
 // Adds to what has been done since this tick.
 pub fn Timeline.note(edit self, tick: Int, add: fn(edit Changes)) {
   add(edit @changes.get_or_insert(tick, Changes {}))

@@ -269,8 +269,11 @@ pub fn World.choose_kinship(edit self, kinship: Kinship) {
 
 // ## Stirring and painting
 
-// Puts what the skywatcher has just done on the timeline.
-fn World.note(edit self, add: fn(edit Changes)) { @timeline.note(@now().tick, add) }
+// Puts what the skywatcher has just done on the timeline. In the past, it replaces what came after.
+fn World.note(edit self, add: fn(edit Changes)) {
+  if @present.take() is not none { @timeline.discard_after(@now().tick) }
+  @timeline.note(@now().tick, add)
+}
 
 // The pointer has swept between these places in this many seconds.
 pub fn World.stir(edit self, from: Vec2, to: Vec2, seconds: F32) {
@@ -289,6 +292,8 @@ pub fn World.stroke(edit self, from: Vec2, to: Vec2, brush: Brush) {
   (facing, size) = (@flight.facing(@ahead), @flight.size())
   (start, end) = (unturned(from, facing) / size, unturned(to, facing) / size)
   changed = @flight.stroke(start, end, brush, brush_radius / size)
+  if changed.is_empty() and @is_in_past() { return }
+
   for id in changed { @note((edit changes) => changes.paint[id] = brush) }
   @hold_off_cracks()
 }
@@ -299,6 +304,8 @@ fn World.hold_off_cracks(edit self) {
 }
 
 pub fn World.set_spin(edit self, turns_per_second: F32) {
+  if turns_per_second == @flight.spin { return }
+
   @flight.spin = turns_per_second
   @note((edit changes) => changes.spin = turns_per_second)
 }

@@ -587,3 +587,157 @@ test "a press that changed no patch still holds off the cracks when it's replaye
   world.go_to(138)
   expect world.scene() == held_off and world.weathering != World.new().weathering
 }
+
+// ## Trying something else
+
+fn touch_dust_of(edit world: World, day: Int) {
+  puffs = world.flight.comet.trail.puffs.filter(puff => puff.released_at / 8 == day)
+  puff = puffs.max_by(one => one.plume.dust) else panic("that day's puffs are in the sky")
+  world.touch_dust(world.camera.to_window(Grain.of(puff, 20, world.now()).at))
+  expect world.highlight?.day == day
+}
+
+// Case 3.
+test "touching, zooming, a canceled throw and a press that changes no patch discard nothing" {
+  var world = World.new()
+  run_to_day(edit world, 400)
+  (left, timeline) = (world.scene(), copy world.timeline)
+  world.go_to(100)
+  shown = world.scene()
+
+  touch_dust_of(edit world, 60)
+  world.choose_kinship(:size)
+  world.zoom_by(2)
+  drag_comet(edit world, vec2(-60, -100))
+  world.cancel_throw()
+  drag_comet(edit world, vec2(2, 1))
+  world.let_go()
+  world.paint(vec2(0, -1.3), :ice)
+  world.paint(seen_at(world, 0), :rock)  // The middle is bare already.
+  world.set_spin(0.5)
+  expect world.scene() == shown and world.last_day() == 400 and world.timeline == timeline
+
+  world.go_to(400)
+  expect world.scene() == left
+}
+
+// Case 4.
+test "scraping in the past makes it the present, and what had been shed by then stays" {
+  var world = World.new()
+  world.go_to(50)
+  day_50 = world.scene()
+  world.go_to(135)
+  run_to_day(edit world, 400)
+  world.go_to(100)
+  shed = copy world.flight.comet.trail
+
+  for y in -6..=6 {
+    world.stroke(vec2(-1.3, F32(y) * 0.2), vec2(1.3, F32(y) * 0.2), :rock)
+  }
+
+  expect not world.is_in_past() and world.last_day() == 100 and world.flight.comet.trail == shed
+
+  run_to_day(edit world, 135)
+  trail = copy world.flight.comet.trail
+  expect trail.total == shed.total and trail.puffs[..807] == shed.puffs
+  world.go_to(50)
+  expect world.scene() == day_50
+  world.go_to(120)
+  expect world.flight.comet.trail.total == shed.total
+}
+
+test "trying something else doesn't bring back the days that have been forgotten" {
+  set_time_limit(2m)
+  var world = World.new()
+  run_to_day(edit world, 1300)
+  world.go_to(300)
+  world.set_spin(1)
+  expect (world.first_day(), world.last_day()) == (300, 300)
+
+  changed = world.scene()
+  run_to_day(edit world, 1300)
+  expect world.first_day() == 300
+  world.go_to(300)
+  expect world.scene() == changed
+}
+
+type Move =
+  | play(ticks: u8)
+  | go_to(stop: u8)
+  | step_back(days: u8)
+  | stroke(x: i8, y: i8, brush: Brush)
+  | spin(u8)
+  | drag(x: i8, y: i8)
+  | throw_anywhere
+  | sweep(x: i8, y: i8)
+  | start_over
+
+type Moves = List<Move> where it.size <= 24
+
+// The plain model is a diary with a whole scene for every tick, which is cut short by a change.
+test "every moment shown is the one in a diary of every tick, whatever is done" (moves: Moves) {
+  set_time_limit(3m)
+  var world = World { flight: arrivals.opening() }, tick = 0
+  var diary: List<Scene> = [world.scene()]
+  for move in [Move.play(100)] + moves + [:go_to(0), :play(255), :play(255)] {
+    (before, last_day, is_past) = (world.scene(), (diary.size - 1) / 8, tick < diary.size - 1)
+    var is_change = not is_past
+    match move {
+      :play(ticks) => for _ in 0..ticks {
+        run_one_tick(edit world)
+        tick += 1
+        if tick == diary.size { diary.push(world.scene()) }
+        expect world.scene() == diary[tick]
+      }
+      :go_to(count) | :step_back(count) => {
+        day = if move is :go_to(_) {
+          Int(count) % (last_day + 1)
+        } else {
+          max(tick / 8 - count % 3, 0)
+        }
+
+        world.go_to(day)
+        tick = min(day * 8 + 7, diary.size - 1)
+      }
+      :stroke(x, y, brush) => {
+        world.stroke(vec2(F32(x), F32(y)) / 90, vec2(F32(y), F32(x)) / 90, brush)
+        if world.flight.comet.nucleus != before.flight.comet.nucleus { is_change = true }
+      }
+      :spin(notch) => {
+        world.set_spin(F32(notch % 15 + 1) / 10)
+        if world.flight.spin != before.flight.spin { is_change = true }
+      }
+      :drag(x, y) => {
+        drag_comet(edit world, vec2(F32(x), F32(y)) * 2)
+        if world.aim?.velocity() is not none { is_change = true }
+        world.let_go()
+      }
+      :throw_anywhere => {
+        world.throw_anywhere()
+        is_change = true
+      }
+      :sweep(x, y) => {
+        head = world.camera.to_window(world.comet_at())
+        world.stir(head, head + vec2(F32(x), F32(y)) * 4, seconds: 0.02)
+      }
+      :start_over => {
+        world.start_over()
+        (tick, is_change) = (0, true)
+      }
+    }
+
+    if is_change and move is not (:play(_) | :go_to(_) | :step_back(_)) {
+      diary.truncate(tick)
+      diary.push(world.scene())
+    }
+
+    expect world.scene() == diary[tick] and world.now().tick == tick
+    expect world.is_in_past() == (tick < diary.size - 1)
+    expect (world.first_day(), world.last_day()) == (0, (diary.size - 1) / 8)
+  }
+
+  for day in 0..world.last_day() {
+    world.go_to(day)
+    expect world.scene() == diary[day * 8 + 7]
+  }
+}
