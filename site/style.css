@@ -71,10 +71,21 @@ h1 { margin: 0; font-size: 1.7rem; font-weight: normal; letter-spacing: 0.01em }
 .toolbar { position: fixed; right: var(--edge); bottom: var(--edge); display: flex; gap: 0.5rem; pointer-events: none }
 .panel.buttons { display: flex; align-items: center; gap: 0.2rem; padding: 0.45rem }
 
+/* Buttons come and go as the slider moves, so its size and place mustn't depend on them. */
+.panel.timeline { position: absolute; right: 0; bottom: calc(100% + 0.5rem); gap: 0; width: min(24rem, 100vw - 19rem); padding-block: 0.35rem }
+.timeline .above { display: flex; align-items: center; gap: 0.35rem; height: 1.9rem }
+.timeline .readout { margin-right: auto; line-height: 1.1; font-variant-numeric: tabular-nums }
+.timeline button { flex: none; min-height: 0; height: 100%; padding: 0 0.5rem; font-size: 0.8rem }
+.timeline input { width: 100%; margin: 0; touch-action: none }
+
 .guide { background: #10152a }
 .guide dt { margin-top: 1rem; font-weight: 600; color: var(--foreground) }
 .guide dt .swatch { margin-right: 0.5rem }
 .guide dd { margin: 0.2rem 0 0; color: #bcc6de }
+
+@media (min-width: 1240px) and (min-height: 501px) {
+  .panel.timeline { position: fixed; inset: auto 31.5rem var(--edge) 18rem; width: auto }
+}
 
 @media (max-width: 880px) {
   .toolbar { flex-direction: column; align-items: end }
@@ -99,4 +110,15 @@ h1 { margin: 0; font-size: 1.7rem; font-weight: normal; letter-spacing: 0.01em }
   .panel.buttons button { min-width: 0; padding-inline: 0.3rem; font-size: 0.75rem }
   .panel.buttons button.icon { width: 1.7rem }
   .toolbar .swatch { display: none }
+}
+
+@media (max-width: 600px) and (min-height: 501px) {
+  .telescope { bottom: 8.7rem }
+  .panel.timeline { bottom: calc(100% + 0.25rem); width: 100% }
+}
+
+/* On a phone that's on its side, the timeline goes at the top, or it would hide the comet. */
+@media (max-height: 500px) {
+  header { right: 19.5rem }
+  .panel.timeline { position: fixed; inset: var(--edge) var(--edge) auto auto; width: 18.5rem }
 }

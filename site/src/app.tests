@@ -419,6 +419,112 @@ test "a finger that has slid across the fan keeps its highlight when another joi
   expect tab.texts(css(".caption"))[0].starts_with("This dust all left 48 days ago.")
 }
 
+fn readout(tab: BrowserTab) -> Text { tab.texts(css(".readout"))[0] }
+
+fn figures(tab: BrowserTab) -> List<Text> { tab.texts(css(".mass dd")) }
+
+fn caption_of(tab: BrowserTab) -> Text { tab.texts(css(".caption"))[0] }
+
+fn is_paused(tab: BrowserTab) -> Bool { tab.attribute("Pause", "aria-pressed") == "true" }
+
+// The days at the two ends of the slider.
+fn ends(tab: BrowserTab) -> Text {
+  "{tab.attribute("Timeline", "min") else "?"} to {tab.attribute("Timeline", "max") else "?"}"
+}
+
+const past_caption =
+  "This is the past. Painting, throwing or changing the spin will replace what came after."
+
+// Case 1.
+test "the slider pauses, and shows a day with its distance and its figures" {
+  tab = open_tab("/")
+  expect ends(tab) == "0 to 135" and not is_paused(tab) and not tab.is_visible("Now")
+
+  tab.type("Timeline", "50")
+  expect is_paused(tab) and tab.is_visible("Now") and caption_of(tab) == past_caption
+  expect readout(tab) == "Day 50 · 0.69 AU" and figures(tab) == ["99.1%", "0.6%", "0.3%"]
+  tab.type("Timeline", "100")
+  expect readout(tab) == "Day 100 · 0.60 AU" and figures(tab) == ["97.7%", "1.5%", "0.8%"]
+  tab.type("Timeline", "0")
+  expect readout(tab) == "Day 0 · 1.03 AU" and figures(tab) == ["100.0%", "0.0%", "0.0%"]
+  tab.press_in("Timeline", "right")
+  expect readout(tab).starts_with("Day 1 · ") and ends(tab) == "0 to 135"
+
+  tab.click("Now")
+  expect readout(tab).starts_with("Day 135 · ") and figures(tab) == ["97.0%", "2.0%", "1.0%"]
+  expect not is_paused(tab) and not tab.is_visible("Now") and caption_of(tab) != past_caption
+}
+
+test "the page draws an earlier day, and replays from there into the present" {
+  set_time_limit(5m)
+  tab = open_sky()
+  var world = world_after(first_picture)
+  tab.type("Spin", "12")
+  tab.click("Dust")
+  tab.type("Timeline", "100")
+  world.go_to(100)
+  take_picture(tab)
+  expect tab.value("Spin") == "5" and tab.attribute("Dust", "aria-pressed") == "true"
+  expect brightness(sky_color(tab, world, Vec2.zero())) > 740
+  expect is_blue(sky_color(tab, world, downwind(world, 0.5)))
+
+  // It's 35 days to the present, which takes under two seconds at this pace.
+  tab.set_frame_rate(10)
+  tab.click("Fast forward")
+  tab.click("Pause")
+  wait(1s)
+  expect tab.is_visible("Now") and ends(tab) == "0 to 135" and tab.value("Spin") == "5"
+  expect 115 < (tab.value("Timeline").to_int() else 0) < 125
+  wait(1s)
+  expect not tab.is_visible("Now") and tab.value("Spin") == "12"
+  expect ends(tab) == "0 to {tab.value("Timeline")}" and ends(tab) != "0 to 135"
+}
+
+// Cases 3 and 4, on the page.
+test "a press in the haze discards nothing, and a scrape makes that day the present" {
+  tab = open_tab("/")
+  tab.click("Pause")
+  left = tab.screen()
+  tab.type("Timeline", "100")
+  drag_brush(tab, [vec2(0, -1.3)])
+  tab.type("Timeline", "135")
+  expect tab.screen() == left
+
+  tab.type("Timeline", "100")
+  tab.click("Scrape")
+  drag_brush(tab, [vec2(0, -1.3), vec2(0, 1.3)])
+  expect ends(tab) == "0 to 100" and not tab.is_visible("Now") and is_paused(tab)
+  expect figures(tab) == ["97.7%", "1.5%", "0.8%"]
+  tab.type("Timeline", "50")
+  expect readout(tab) == "Day 50 · 0.69 AU" and figures(tab) == ["99.1%", "0.6%", "0.3%"]
+
+  tab.click("New comet")
+  expect ends(tab) == "0 to 0" and readout(tab).starts_with("Day 0 · ")
+  expect not tab.is_visible("Now")
+}
+
+test "a brush that's held down while the slider moves doesn't replace the days after" {
+  tab = open_tab("/")
+  point_at_close_up(tab, middle)
+  tab.pointer_down()
+  tab.press_in("Timeline", "left")
+  point_at_close_up(tab, left_end)
+  expect tab.is_visible("Now") and ends(tab) == "0 to 135"
+}
+
+test "the slider follows a drag, and keeps its size and place as it does" {
+  set_time_limit(5m)
+  tab = open_tab("/")
+  box = tab.bounding_box("Timeline")
+  tab.point_at("Timeline", box.width - 5.0, box.height / 2.0)
+  tab.pointer_down()
+  tab.point_at("Timeline", box.width / 2.0, box.height / 2.0)
+  expect readout(tab).starts_with("Day 67 ") or readout(tab).starts_with("Day 68 ")
+  expect tab.is_visible("Now") and tab.bounding_box("Timeline") == box
+  tab.point_at("Timeline", 1.0, box.height / 2.0)
+  expect readout(tab) == "Day 0 · 1.03 AU"
+}
+
 test "the guide opens and closes" {
   tab = open_tab("/")
   tab.click("How it works")
@@ -454,7 +560,7 @@ test "a throw that stays outside the frost line gets a caption that says so, and
 }
 
 fn expect_to_fit_phones(tab: BrowserTab) {
-  for (width, height) in [(360, 720), (740, 360), (660, 800)] {
+  for (width, height) in [(360, 720), (740, 360), (660, 800), (1240, 700)] {
     tab.resize(width, height)
     boxes = tab.bounding_boxes(css("header, .close-up, .panel"))
     for k, box in boxes {

@@ -1,7 +1,6 @@
 // The line of text that says what's going on, or suggests what to try.
 import ./highlight { Highlight }
 import ./physics/dust
-import ./physics/time { day_of }
 import ./world { World }
 
 const seconds_per_hint: F32 = 9
@@ -31,7 +30,11 @@ pub fn caption(world: World) -> Text {
 
   has_ice = world.flight.comet.nucleus.surface_ice() > 0
   if world.aim is not none { return "Drag the way that you want it to go, and let go." }
-  if world.highlight is some(chosen) { return describe(chosen, day_of(world.now().tick)) }
+  if world.highlight is some(chosen) { return describe(chosen, world.day()) }
+  if world.is_in_past() {
+    return "This is the past. Painting, throwing or changing the spin will replace what came after."
+  }
+
   if world.flight.orbit is none {
     return if has_ice {
       "Now drag from the ring to throw it."

@@ -245,3 +245,19 @@ test "the cold captions come before the one for a dug-out core, and after aiming
   world.catch_comet(world.camera.to_window(world.comet_at()))
   expect caption(world).starts_with("Drag the way")
 }
+
+test "only the captions for aiming and for a highlight come before the one for the past" {
+  var world = thrown_with_dab(:dust)
+  world.advance(15)
+
+  // Each of these days had a caption of its own, and the last had a hint.
+  world.go_to(each(0, 5, world.last_day() - 1))
+  expect caption(world).starts_with("This is the past.")
+
+  world.go_to(world.last_day() - 1)
+  grain = grain_near(world.comet_at(), 99, world.flight.comet.trail.puffs, world.now())
+  world.touch_dust(world.camera.to_window(grain?.at else panic("it has a fan by now")))
+  expect caption(world).starts_with("This dust all left")
+  world.catch_comet(world.camera.to_window(world.comet_at()))
+  expect caption(world).starts_with("Drag the way")
+}

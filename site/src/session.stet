@@ -66,6 +66,24 @@ pub fn start_over() { @world.start_over() }
 
 pub fn throw_anywhere() { @world.throw_anywhere() }
 
+// ## The timeline
+
+pub fn go_to(day: Int) {
+  // Time runs on until the first move, so the slider's ends may be a frame out of date.
+  @world.go_to(day.clamp(@world.first_day(), @world.last_day()))
+  @is_paused = true
+
+  // A press was meant for the moment that it began in. Left there, a brush would replace the rest.
+  @strokes.clear()
+  @unsettled_touch = none
+  @is_touching_dust = false
+}
+
+pub fn go_to_now() {
+  go_to(@world.last_day())
+  @is_paused = false
+}
+
 // ## The sky
 
 pub live can_catch = @sweep is some(seen) and @world.is_on_comet(seen.to)

@@ -3,11 +3,13 @@ import icons { Icon }
 import ../highlight { Kinship }
 import ../session
 import ./guide { Guide }
+import ./time_slider { TimeSlider }
 
 pub view Toolbar() {
   var shows_guide = false
 
   <div class="toolbar">
+    <TimeSlider/>
     <div class="panel buttons">
       <div class="segmented" role="group" aria-label="What a touch on the fan highlights">
         for kinship in Kinship.all {

@@ -1,0 +1,25 @@
+// The timeline, for going back to an earlier day.
+import ../session
+
+pub view TimeSlider() {
+  live day = session.world.day()
+  live readout = "Day {@day.with_commas()} · {session.world.comet_at().length().to_fixed(2)} AU"
+
+  <section class="panel timeline" aria-label="Time">
+    <div class="above">
+      <span class="readout">{@readout}</span>
+      if session.world.is_in_past() {
+        <button class="primary" on.click={session.go_to_now()}>"Now"</button>
+      }
+    </div>
+    <input
+      type="range"
+      aria-label="Timeline"
+      aria-valuetext={@readout}
+      min={session.world.first_day()}
+      max={session.world.last_day()}
+      value={@day}
+      on.input={session.go_to(value)}
+    />
+  </section>
+}
