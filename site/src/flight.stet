@@ -5,10 +5,11 @@ import shading { Vec2, direction, fract, saturate, sqrt, vec2 }
 import ./physics/kepler { Body }
 import ./physics/orbit { Orbit }
 import ./physics/shape { Ground, Shape }
-import ./physics/time { days_in, ticks_per_day, ticks_per_second }
+import ./physics/time { day_of, days_in, ticks_per_day, ticks_per_second }
 import ./rules/comet { Comet, is_same_moment }
 import ./rules/nucleus { Brush, PatchId, erupts_by_the_rule, patch_count, starting_mass }
 import ./rules/patch { Light, brightest, earth_light, thaw_point }
+import ./rules/tally { Tally }
 import ./rules/trail { Source }
 
 // Beyond this distance, not even the noon sun can thaw a patch.
@@ -29,6 +30,7 @@ pub type Flight {
   pub readonly sites: List<Ground>,
   pub readonly orbit: Orbit? = none,
   pub readonly activity: List<F32> = List.filled(patch_count, 0),
+  pub readonly tally: Tally = Tally.new(),
   pub spin: F32 = 0.5,
   start: Vec2,
   ticks_flown: Int = 0,
@@ -194,10 +196,13 @@ pub fn Flight.tick(edit self) {
   @turns = fract(@turns + @spin / F32(ticks_per_second))
   body = @body()
   masses = @comet.nucleus.patches.map(patch => patch.mass())
+  dust = @comet.nucleus.patches.map(patch => patch.dust)
   shed = @comet.trail.total.mass()
   @comet.tick(@lights(body.at), Source { comet: body, jet: @jet() })
 
   for id, patch in @comet.nucleus.patches { @activity[id] = F32(masses[id] - patch.mass()) }
+  dust_lost = List.filled_by(patch_count, id => Int(dust[id]) - @comet.nucleus.patches[id].dust)
+  @tally.add(day_of(@comet.trail.now), dust_lost)
   @count_quiet_tick(has_erupted: @comet.trail.total.mass() > shed)
 }
 

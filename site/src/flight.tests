@@ -155,3 +155,25 @@ test "a stroke runs dry from its far end when the core can spare no more" {
     if flight.comet.nucleus.patches[id].ice > 0 { expect site.at.dot(start) > 0 }
   }
 }
+
+test "the tally has the dust that each patch lost on each day whose puffs are in the sky" {
+  var flight = Flight.new(1, vec2(1, 0)), lost = List.filled(200, List.filled(patch_count, 0))
+  flight.paint(vec2(-0.7, 0), :dust, radius: 0.3)
+  flight.paint(vec2(0.7, 0), :ice, radius: 0.3)
+  for tick in 1..each(1590, 1591, 1592, 1593) {
+    // Dust that's scraped off or painted over hasn't been shed.
+    if tick % 300 == 3 { flight.paint(vec2(-0.9, 0), :rock, radius: 0.3) }
+    if tick % 300 == 150 { flight.paint(vec2(-0.9, 0), :dust, radius: 0.3) }
+    before = copy flight.comet.nucleus.patches
+    flight.tick()
+    for id, patch in flight.comet.nucleus.patches {
+      lost[tick / 8][id] += before[id].dust - patch.dust
+    }
+  }
+
+  puffs = flight.comet.trail.puffs
+  expect lost[puffs[0].released_at / 8].sum() > 0
+  for day in puffs[0].released_at / 8..200 {
+    expect List.filled_by(patch_count, id => flight.tally.dust_shed(day, id)) == lost[day]
+  }
+}
