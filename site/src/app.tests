@@ -525,6 +525,43 @@ test "the slider follows a drag, and keeps its size and place as it does" {
   expect readout(tab) == "Day 0 · 1.03 AU"
 }
 
+// Touches the middle of this day's stripe, on the page.
+fn touch_dust_of(tab: BrowserTab, world: World, day: Int) {
+  puffs = world.flight.comet.trail.puffs.filter(puff => puff.released_at / 8 == day)
+  puff = puffs.max_by(one => one.plume.dust) else panic("that day's puffs are in the sky")
+  point_at_sky(tab, world, dust.Grain.of(puff, 20, world.now()).at)
+  tab.pointer_down()
+  tab.pointer_up()
+}
+
+fn is_marked(color: TestColor) -> Bool { color.r > color.g + 80 and color.b > color.g + 30 }
+
+test "the close-up marks the patches that shed the highlighted dust, by day and by night" {
+  set_time_limit(5m)
+  tab = open_sky()
+  var world = world_after(first_picture)
+  tab.type("Timeline", "100")
+  world.go_to(100)
+  touch_dust_of(tab, world, 60)
+  shed = List.filled_by(120, id => world.flight.tally.dust_shed(60, id))
+
+  // A turn takes 15 days, so these patches face the star on the first day and away on the second.
+  for day in [60, 67] {
+    tab.type("Timeline", "{day}")
+    world.go_to(day)
+    take_picture(tab)
+    seen = world.flight.sites.map(site => close_up_color(tab, turned(world, site.at)))
+    expect seen.map(color => is_marked(color)) == shed.map(dust => dust > 0)
+
+    marked = List.filled_by(120, id => (shed[id], seen[id].r)).filter(pair => pair.0 > 0).sorted()
+    expect marked[marked.size - 1].1 > marked[0].1 + 30
+  }
+
+  tab.click("Same size")
+  take_picture(tab)
+  expect not world.flight.sites.any(site => is_marked(close_up_color(tab, turned(world, site.at))))
+}
+
 test "the guide opens and closes" {
   tab = open_tab("/")
   tab.click("How it works")

@@ -8,6 +8,7 @@ import shading {
 import ../world { World, brush_radius, close_up_reach }
 import ./jets
 import ./light { developed, draw_curtain, starlight }
+import ./marks
 import ./terrain { Spot, Terrain }
 
 pub fn draw(canvas: HTMLCanvasElement, world: World, brush_at: Vec2?) {
@@ -27,7 +28,9 @@ pub fn draw(canvas: HTMLCanvasElement, world: World, brush_at: Vec2?) {
   })
 
   frame.render_to_screen(black, (edit pass) => {
+    pass.camera = area
     pass.fill(pixel => developed(pixel.sample(scene, pixel.uv).rgb()))
+    marks.draw(edit pass, world)
     draw_curtain(edit pass, world.curtain)
   })
 }
