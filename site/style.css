@@ -38,6 +38,7 @@ h1 { margin: 0; font-size: 1.7rem; font-weight: normal; letter-spacing: 0.01em }
 .rock { background: #7d7775 }
 .moment { background: #ff5fb0 }
 .size { background: #4ff0b0 }
+.time { background: #e6ecfa }
 
 /* The sky can still be touched in the gaps around the close-up. */
 .telescope {
@@ -79,6 +80,7 @@ h1 { margin: 0; font-size: 1.7rem; font-weight: normal; letter-spacing: 0.01em }
 .timeline input { width: 100%; margin: 0; touch-action: none }
 
 .guide { background: #10152a }
+.guide h2 { outline: none }
 .guide dt { margin-top: 1rem; font-weight: 600; color: var(--foreground) }
 .guide dt .swatch { margin-right: 0.5rem }
 .guide dd { margin: 0.2rem 0 0; color: #bcc6de }

@@ -525,11 +525,11 @@ test "the slider follows a drag, and keeps its size and place as it does" {
   expect readout(tab) == "Day 0 · 1.03 AU"
 }
 
-// Touches the middle of this day's stripe, on the page.
+// Touches this day's stripe near its tip, since a press near its root would catch the comet.
 fn touch_dust_of(tab: BrowserTab, world: World, day: Int) {
   puffs = world.flight.comet.trail.puffs.filter(puff => puff.released_at / 8 == day)
   puff = puffs.max_by(one => one.plume.dust) else panic("that day's puffs are in the sky")
-  point_at_sky(tab, world, dust.Grain.of(puff, 20, world.now()).at)
+  point_at_sky(tab, world, dust.Grain.of(puff, 40, world.now()).at)
   tab.pointer_down()
   tab.pointer_up()
 }
@@ -562,12 +562,80 @@ test "the close-up marks the patches that shed the highlighted dust, by day and 
   expect not world.flight.sites.any(site => is_marked(close_up_color(tab, turned(world, site.at))))
 }
 
+// Case 5.
+test "Watch it leave goes to the day of the highlighted dust, and keeps the highlight" {
+  set_time_limit(5m)
+  tab = open_sky()
+  var world = world_after(first_picture)
+  tab.type("Timeline", "100")
+  world.go_to(100)
+  expect not tab.is_visible("Watch it leave")
+  touch_dust_of(tab, world, 60)
+  expect caption_of(tab).starts_with("This dust all left 40 days ago.")
+  tab.click("Same size")
+  expect not tab.is_visible("Watch it leave")
+  tab.click("Same moment")
+
+  tab.click("Pause")
+  tab.click("Watch it leave")
+  expect readout(tab) == "Day 60 · 0.62 AU" and is_paused(tab) and ends(tab) == "0 to 135"
+  expect caption_of(tab).starts_with("This dust all left today.")
+
+  tab.click("Pause")
+  wait(1s)
+  expect caption_of(tab).starts_with("This dust all left 7 days ago.")
+  tab.type("Timeline", "59")
+  expect caption_of(tab) == past_caption and not tab.is_visible("Watch it leave")
+}
+
+// Case 7.
+test "Watch it leave is disabled for dust that left before the timeline's start" {
+  set_time_limit(20m)
+  tab = open_sky()
+  var world = world_after(first_picture)
+  tab.click("Fast forward")
+  tab.set_frame_rate(10)
+  var frames = 0
+  while world.day() < 1300 {
+    world.advance(0.1, pace: 3)
+    frames += 1
+  }
+
+  wait(100ms * frames)
+  tab.click("Pause")
+  start = world.day() - 1000
+  expect ends(tab) == "{start} to {world.day()}" and readout(tab).starts_with("Day 1,30")
+
+  tab.type("Timeline", "{start}")
+  world.go_to(start)
+  touch_dust_of(tab, world, 250)
+  expect caption_of(tab).starts_with("This dust all left {start - 250} days ago.")
+  expect tab.is_disabled("Watch it leave")
+
+  tab.type("Timeline", "{start + 40}")
+  world.go_to(start + 40)
+  touch_dust_of(tab, world, start)
+  expect tab.is_enabled("Watch it leave")
+  expect_to_fit_phones(tab)
+
+  tab.click("New comet")
+  expect ends(tab) == "0 to 0" and not tab.is_visible("Now")
+}
+
 test "the guide opens and closes" {
   tab = open_tab("/")
   tab.click("How it works")
-  expect tab.texts(css("dialog dt")) == ["The comet", "The dust tail", "The gas tail"]
+  expect tab.texts(css("dialog dt"))
+    == ["The comet", "The dust tail", "The gas tail", "Going back", "Where a stripe came from"]
   tab.click("Back to the sky")
   expect tab.count(css("dialog")) == 0
+}
+
+test "the guide opens at its top on a phone, where it has to scroll" {
+  tab = open_tab("/")
+  tab.resize(360, 640)
+  tab.click("How it works")
+  expect tab.bounding_box(css("dialog h2")).y > 0.0
 }
 
 test "the controls fit on a phone either way up, and don't overlap" {
@@ -597,8 +665,9 @@ test "a throw that stays outside the frost line gets a caption that says so, and
 }
 
 fn expect_to_fit_phones(tab: BrowserTab) {
-  for (width, height) in [(360, 720), (740, 360), (660, 800), (1240, 700)] {
+  for (width, height) in [(360, 720), (740, 360), (660, 800), (601, 800), (568, 320), (1240, 700)] {
     tab.resize(width, height)
+    expect not tab.overflows_horizontally(css(".timeline"))
     boxes = tab.bounding_boxes(css("header, .close-up, .panel"))
     for k, box in boxes {
       expect 0.0 <= box.x and box.x + box.width <= F64(width)
@@ -705,6 +774,7 @@ test "a spent comet fades to black, in the sky and in the close-up, before the n
   expect world.curtain == 1 and light_in_both(tab, world) == (0, 0)
   hurry_both(edit world, 2)
   expect mass_shown(tab) > 90.0
+  expect ends(tab) == "0 to {world.day()}" and tab.value("Timeline") == "{world.day()}"
 }
 
 test "the comet carries on where it was after the GPU is lost and found" {

@@ -249,6 +249,12 @@ pub fn World.touch_dust(edit self, pointer: Vec2) {
   @highlight = touched.map(grain => Highlight.of(grain, @kinship))
 }
 
+// The day on which the highlighted dust left, if it's all of one moment.
+pub fn World.highlighted_day(self) -> Int? {
+  chosen = try @highlight
+  if chosen.kinship == :moment { chosen.day } else { none }
+}
+
 fn World.drop_lost_highlight(edit self) {
   if @highlight?.is_in_sky(@flight.comet.trail.puffs) == false { @highlight = none }
 }

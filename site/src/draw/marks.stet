@@ -27,11 +27,9 @@ pub fn draw(edit pass: RenderPass, world: World) {
 }
 
 fn marks_of(world: World) -> List<Mark> {
-  chosen = world.highlight else return []
-  if chosen.kinship != :moment { return [] }
-
+  day = world.highlighted_day() else return []
   (flight, facing) = (world.flight, world.flight.facing(world.ahead))
-  shed = List.filled_by(patch_count, id => flight.tally.dust_shed(chosen.day, id))
+  shed = List.filled_by(patch_count, id => flight.tally.dust_shed(day, id))
   most = shed.max() else panic("a comet has patches")
   var marks = List<Mark>()
   for id, dust in shed {

@@ -3,7 +3,8 @@ import widgets/dialog
 
 pub view Guide(on.close) {
   <dialog.Dialog class="guide" aria-label="How it works" on.close={on.close()}>
-    <h2>"How it works"</h2>
+    // The focus starts here, or a small screen would open at the button at the end.
+    <h2 tabindex="-1" autofocus>"How it works"</h2>
     <dl>
       <dt><span class="swatch rock"></span>"The comet"</dt>
       <dd>
@@ -16,6 +17,14 @@ pub view Guide(on.close) {
       <dt><span class="swatch ice"></span>"The gas tail"</dt>
       <dd>
         "The solar wind carries gas straight away from the star. Sweep across the tail to stir up a gust, and watch the kink travel. Scroll or pinch to look closer."
+      </dd>
+      <dt><span class="swatch time"></span>"Going back"</dt>
+      <dd>
+        "Drag the timeline, or use its arrow keys, to see any of this comet's last 1,000 days as it was. Unpause to replay all that happened, or press “Now” to return to the present. Looking changes nothing, and nor does sweeping the sky. But paint, scrape, throw or change the spin in the past, and that moment becomes the present: everything after it is gone. A new comet starts a new timeline."
+      </dd>
+      <dt><span class="swatch moment"></span>"Where a stripe came from"</dt>
+      <dd>
+        "Touch the fan with “Same moment”, and the close-up marks the patches that shed that day's dust, more strongly where they shed more. “Watch it leave” goes back to that day, if it's still on the timeline. Unpause, and see the dust spread into its stripe."
       </dd>
     </dl>
     <footer><button class="primary" on.click={on.close()}>"Back to the sky"</button></footer>

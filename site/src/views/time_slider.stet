@@ -11,6 +11,11 @@ pub view TimeSlider() {
       if session.world.is_in_past() {
         <button class="primary" on.click={session.go_to_now()}>"Now"</button>
       }
+      if session.world.highlighted_day() is some(left_on) {
+        <button disabled={left_on < session.world.first_day()} on.click={session.go_to(left_on)}>
+          "Watch it leave"
+        </button>
+      }
     </div>
     <input
       type="range"
