@@ -9,9 +9,10 @@ import ./weathering { Weathering }
 
 const days_kept = 1000
 
-// A shorter gap would make the slider quicker, and take more memory.
-const scene_gap = 10 * ticks_per_day
-const most_scenes = days_kept * ticks_per_day / scene_gap + 1
+// A shorter gap takes more memory. With this one, a day can be worked out within a frame even if
+// the wind was full of gusts.
+const scene_gap = 4 * ticks_per_day
+const most_scenes = (days_kept * ticks_per_day).ceil_div(scene_gap) + 1
 
 // All that there is in the sky at one moment, and all that settles what happens next.
 pub data Scene { flight: Flight, gas: GasTail, wind: Wind, weathering: Weathering }

@@ -1,6 +1,6 @@
 import ./arrivals
 
-test "no more than 1,010 days are kept, though something is changed in every tick" {
+test "no more than 1,004 days are kept, though something is changed in every tick" {
   set_time_limit(3m)
   var timeline = Timeline.new(), flight = arrivals.bare(1)
   for tick in 0..3000 * 8 {
@@ -15,6 +15,6 @@ test "no more than 1,010 days are kept, though something is changed in every tic
     }
 
     flight.tick()
-    expect timeline.scenes.size <= 101 and timeline.changes.size <= 1010 * 8
+    expect timeline.scenes.size <= 251 and timeline.changes.size <= 1004 * 8
   }
 }
