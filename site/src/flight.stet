@@ -40,6 +40,8 @@ pub type Flight {
   claim @sites.size == @activity.size == patch_count
   // Painting and throwing shed nothing, warm nothing, and leave both tails' puffs as they are.
   claim every method except [tick] { is_same_moment(old @comet, @comet) }
+  // Nor do they change the record of which patches shed the dust.
+  claim every method except [tick] { identical(@tally, old @tally) }
 
 // A bare comet, which is waiting at this place.
 pub fn Flight.new(seed: Int, at: Vec2) -> Flight {
@@ -116,17 +118,14 @@ pub fn Flight.stroke(
   brush: Brush,
   radius: F32,
 ) -> ignorable List<Int> {
+  claim result.is_empty() == (@comet.nucleus.patches == old @comet.nucleus.patches)
+  claim if result.is_empty() { identical(self, old self) }
+
   var reached = @patches_under(from, to, radius)
   reached.sort_with((a, b) => (@sites[a].at - from).length() < (@sites[b].at - from).length())
-
-  var changed = List<Int>()
-  for id in reached {
-    before = copy @comet.nucleus.patches[id]
-    @comet.paint(id, brush)
-    if @comet.nucleus.patches[id] != before { changed.push(id) }
-  }
-
-  changed
+  before = copy @comet.nucleus.patches
+  for id in reached { @comet.paint(id, brush) }
+  List.filled_by(patch_count, id => Int(id)).filter(id => @comet.nucleus.patches[id] != before[id])
 }
 
 // The patches within this radius of the line. A brush could fall between them, so wherever the line
@@ -188,6 +187,21 @@ pub fn Flight.tick(edit self) {
   claim @comet.trail.now == old @comet.trail.now + 1
   claim identical(@comet.trail.newest().source.comet, @body())
   claim @comet.trail.carries_on_from(old @comet.trail)
+
+  // The dust that each patch loses is added to today's tally, and to no other day's whose dust is
+  // still in the sky.
+  spec today = ((old @comet).trail.now + 1) / ticks_per_day
+  claim every id in 0..patch_count {
+    @tally.dust_shed(today, id)
+      == (old @tally).dust_shed(today, id) + before[id].dust - @comet.nucleus.patches[id].dust
+  }
+
+  claim every puff in @comet.trail.puffs {
+    day = day_of(puff.released_at)
+    every id in 0..patch_count {
+      day == today or @tally.dust_shed(day, id) == (old @tally).dust_shed(day, id)
+    }
+  }
 
   // A comet that's erupting is never called too cold.
   claim if @comet.trail.newest().plume.mass() > 0 { not @is_too_cold() }

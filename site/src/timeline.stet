@@ -26,6 +26,7 @@ pub type Timeline {
   scenes: List<Frozen<Scene>> = [],
   changes: Map<Int, Changes> = Map(),
 }
+  claim @scenes.size <= most_scenes
 
 pub fn Timeline.new() -> Timeline { Timeline {} }
 
@@ -58,6 +59,8 @@ pub fn Timeline.reach(edit self, tick: Int) {
 
 // The scene to start from, to work out this tick of the past.
 pub fn Timeline.scene_before(self, tick: Int) -> Scene {
+  claim result.tick() <= tick
+
   found = @scenes.last_where(scene => scene.value.tick() <= tick)
     else panic("a scene is kept from before the first day's end")
   found.value

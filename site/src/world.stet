@@ -9,10 +9,11 @@ import ./flight { Flight, unturned }
 import ./highlight { Highlight, Kinship, grain_near }
 import ./physics/dust { Grain }
 import ./physics/gas { GasTail }
-import ./physics/time { Instant, day_of, last_tick_of, ticks_per_second }
+import ./physics/time { Instant, day_of, last_tick_of, ticks_per_day, ticks_per_second }
 import ./physics/wind { Wind }
 import ./rules/comet { is_same_moment }
 import ./rules/nucleus { Brush }
+import ./rules/trail { Trail }
 import ./timeline { Scene, Timeline, wants_scene }
 import ./weathering { Weathering }
 
@@ -57,16 +58,53 @@ pub type World {
 }
   // The highlight is always of the kind whose button is pressed.
   claim if @highlight is some(chosen) { chosen.kinship == @kinship }
-  // Whatever a skywatcher does, the puffs in the sky stay as they were until a new comet comes.
-  claim every method {
+  // Whatever a skywatcher does, the present's puffs stay as they were until a new comet comes, or
+  // until a moment of the past becomes the present with just the puffs that it had.
+  claim every method except [show] {
     @comets_seen > old @comets_seen
       or (@comets_seen == old @comets_seen
-        and @flight.comet.trail.carries_on_from(old @flight.comet.trail))
+        and (@latest_trail().carries_on_from((old self).latest_trail())
+          or (old @is_in_past()
+            and not @is_in_past()
+            and identical(@flight.comet.trail, old @flight.comet.trail))))
   }
-  // Nothing is shed or warmed but by the clock.
-  claim every pub method except [advance, start_over] {
+  // Nothing is shed or warmed but by the clock, or by going to another moment.
+  claim every pub method except [advance, start_over, go_to] {
     is_same_moment(old @flight.comet, @flight.comet)
   }
+  // Looking back changes nothing. The timeline and the present stay for as long as it's the past,
+  // and nothing but time changes the moment shown.
+  claim every pub method {
+    if @is_in_past() { keeps_history(old self, self) }
+  }
+  claim every pub method except [advance, go_to] {
+    if @is_in_past() { identical(@scene(), old @scene()) }
+  }
+  // Only these can end a look at the past.
+  claim every pub method except [
+    advance,
+    go_to,
+    start_over,
+    paint,
+    stroke,
+    set_spin,
+    let_go,
+    throw_anywhere,
+  ] { @is_in_past() == old @is_in_past() }
+  // No comet fades in the past.
+  claim if @present is not none { @curtain == 0 }
+
+// The present, whether it's being shown or has been put aside.
+spec fn World.latest(self) -> Present { @present else Present { scene: @scene(), ahead: @ahead } }
+
+spec fn World.latest_trail(self) -> Trail { @latest().scene.flight.comet.trail }
+
+// It's the same comet, with the same past and the same present.
+spec fn keeps_history(before: World, after: World) -> Bool {
+  after.comets_seen == before.comets_seen
+    and identical(after.timeline, before.timeline)
+    and identical(after.latest(), before.latest())
+}
 
 pub fn World.new() -> World {
   var world = World { flight: arrivals.opening() }
@@ -100,12 +138,9 @@ pub fn World.advance(edit self, seconds: F32, pace: F32 = 1) {
 
   if @aim is not none { return }
 
-  if pace == 0 {
-    @pace = 0
-    @lift_curtain(seconds)
-  } else {
-    @run_clock(seconds, pace)
-    @replace_spent_comet(seconds)
+  if pace == 0 { @pace = 0 } else { @run_clock(seconds, pace) }
+  if not @is_in_past() {
+    if pace == 0 { @lift_curtain(seconds) } else { @replace_spent_comet(seconds) }
   }
 
   @seconds_watched += seconds
@@ -114,10 +149,18 @@ pub fn World.advance(edit self, seconds: F32, pace: F32 = 1) {
 }
 
 fn World.run_clock(edit self, seconds: F32, pace: F32) {
+  claim if @is_in_past() { old @is_in_past() and keeps_history(old self, self) }
+  claim @comets_seen == old @comets_seen
+    and @latest_trail().carries_on_from((old self).latest_trail())
+
   wanted = if @is_frozen() { pace * frozen_pace } else { pace }
   @pace = mix(wanted, @pace, exp(seconds * -14))
   @ahead += seconds * @pace * F32(ticks_per_second)
   while @ahead >= 1 {
+    invariant if @is_in_past() { old @is_in_past() and keeps_history(old self, self) }
+    invariant @comets_seen == old @comets_seen
+      and @latest_trail().carries_on_from((old self).latest_trail())
+
     @ahead -= 1
     if @is_in_past() { @replay_tick() } else { @tick() }
   }
@@ -152,6 +195,17 @@ pub fn World.last_day(self) -> Int { day_of(@present?.scene.tick() else @now().t
 // Shows a day's stop, which is the end of that day, or the present if it's the last.
 pub fn World.go_to(edit self, day: Int) {
   require @first_day() <= day <= @last_day()
+  claim keeps_history(old self, self)
+  claim @is_in_past() == (day < @last_day())
+  claim if @is_in_past() { @now().tick == day * ticks_per_day + ticks_per_day - 1 }
+
+  // A highlight lasts just while any of its dust is in the sky shown.
+  claim @highlight
+    == if old @highlight is some(chosen) and chosen.is_in_sky(@flight.comet.trail.puffs) {
+      old @highlight
+    } else {
+      none
+    }
 
   if day == @last_day() { @return_to_present() } else { @wind_back_to(last_tick_of(day)) }
   @aim = none
@@ -175,14 +229,21 @@ fn World.relive_tick(edit self) {
 }
 
 fn World.replay_tick(edit self) {
+  // A replay ends in the present as it was left.
+  claim if old @is_in_past() { identical(@latest().scene, (old self).latest().scene) }
+
   @relive_tick()
-  if @present?.scene.tick() == @now().tick { @return_to_present() }
+  if @present?.scene.tick() != @now().tick { return }
+
+  // The clock may have run on past the present's fraction of a tick, and isn't pulled back.
+  run_on = @ahead
+  @return_to_present()
+  @ahead = max(@ahead, run_on)
 }
 
-// A replay that has already run past the present's fraction of a tick isn't pulled back.
 fn World.return_to_present(edit self) {
   Present { scene, ahead } = @present.take() else return
-  @ahead = if scene.tick() == @now().tick { max(@ahead, ahead) } else { ahead }
+  @ahead = ahead
   @show(scene)
 }
 
@@ -201,7 +262,9 @@ fn World.show(edit self, take scene: Scene) {
 pub fn World.start_over(edit self) { @welcome(arrivals.bare(@comets_seen + 1)) }
 
 fn World.replace_spent_comet(edit self, seconds: F32) {
-  if @is_in_past() or not @weathering.is_spent(@flight) { return @lift_curtain(seconds) }
+  proved require not @is_in_past()
+
+  if not @weathering.is_spent(@flight) { return @lift_curtain(seconds) }
 
   @curtain = saturate(@curtain + seconds / fade_seconds)
   if @curtain < 1 { return }
@@ -211,6 +274,8 @@ fn World.replace_spent_comet(edit self, seconds: F32) {
 }
 
 fn World.lift_curtain(edit self, seconds: F32) {
+  proved require not @is_in_past()
+
   @curtain = saturate(@curtain - seconds / fade_seconds)
 }
 
@@ -295,6 +360,10 @@ pub fn World.paint(edit self, at: Vec2, brush: Brush) { @stroke(at, at, brush) }
 
 // Paints all along the line between two places in the close-up.
 pub fn World.stroke(edit self, from: Vec2, to: Vec2, brush: Brush) {
+  // It discards what came after just if it changes a patch.
+  claim @is_in_past()
+    == (old @is_in_past() and @flight.comet.nucleus.patches == old @flight.comet.nucleus.patches)
+
   (facing, size) = (@flight.facing(@ahead), @flight.size())
   (start, end) = (unturned(from, facing) / size, unturned(to, facing) / size)
   changed = @flight.stroke(start, end, brush, brush_radius / size)
@@ -310,6 +379,8 @@ fn World.hold_off_cracks(edit self) {
 }
 
 pub fn World.set_spin(edit self, turns_per_second: F32) {
+  claim @is_in_past() == (old @is_in_past() and turns_per_second == old @flight.spin)
+
   if turns_per_second == @flight.spin { return }
 
   @flight.spin = turns_per_second
@@ -332,6 +403,8 @@ pub fn World.take_aim(edit self, pointer: Vec2) {
 }
 
 pub fn World.let_go(edit self) {
+  claim @is_in_past() == (old @is_in_past() and (old @aim)?.velocity() is none)
+
   if @aim.take()?.velocity() is some(velocity) { @throw(velocity) }
 }
 

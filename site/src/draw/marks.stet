@@ -27,6 +27,14 @@ pub fn draw(edit pass: RenderPass, world: World) {
 }
 
 fn marks_of(world: World) -> List<Mark> {
+  // A patch is marked just if it shed dust on the day of a "Same moment" highlight.
+  claim every id in 0..patch_count {
+    (any mark in result { mark.id == id })
+      == (world.highlight is some(chosen)
+        and chosen.kinship == :moment
+        and world.flight.tally.dust_shed(chosen.day, id) > 0)
+  }
+
   day = world.highlighted_day() else return []
   (flight, facing) = (world.flight, world.flight.facing(world.ahead))
   shed = List.filled_by(patch_count, id => flight.tally.dust_shed(day, id))
