@@ -86,7 +86,8 @@ h1 { margin: 0; font-size: 1.7rem; font-weight: normal; letter-spacing: 0.01em }
 .guide dd { margin: 0.2rem 0 0; color: #bcc6de }
 
 @media (min-width: 1240px) and (min-height: 501px) {
-  .panel.timeline { position: fixed; inset: auto 31.5rem var(--edge) 18rem; width: auto }
+  .toolbar { left: 18rem; align-items: end }
+  .panel.timeline { position: static; width: calc(100vw - 54rem); margin-right: auto }
 }
 
 @media (max-width: 880px) {
@@ -114,13 +115,13 @@ h1 { margin: 0; font-size: 1.7rem; font-weight: normal; letter-spacing: 0.01em }
   .toolbar .swatch { display: none }
 }
 
-@media (max-width: 600px) and (min-height: 501px) {
+@media (max-width: 600px) and (min-height: 501px), (max-width: 519px) {
   .telescope { bottom: 8.7rem }
   .panel.timeline { bottom: calc(100% + 0.25rem); width: 100% }
 }
 
 /* On a phone that's on its side, the timeline goes at the top, or it would hide the comet. */
-@media (max-height: 500px) {
+@media (max-height: 500px) and (min-width: 520px) {
   header { right: 19.5rem }
   .panel.timeline { position: fixed; inset: var(--edge) var(--edge) auto auto; width: 18.5rem }
 }

@@ -588,6 +588,30 @@ test "Watch it leave goes to the day of the highlighted dust, and keeps the high
   expect caption_of(tab) == past_caption and not tab.is_visible("Watch it leave")
 }
 
+test "switching to the moment of dust that hasn't left yet ends the highlight at once" {
+  tab = open_tab("/")
+  tab.click("Same size")
+  finger_on_sky(tab, on_the_fan)
+  tab.finger_up()
+  tab.type("Timeline", "60")
+  expect caption_of(tab).starts_with("These grains are all about")
+  tab.click("Same moment")
+  expect caption_of(tab) == past_caption and not tab.is_visible("Watch it leave")
+}
+
+test "the timeline and both its buttons fit a phone that has a touch screen" {
+  set_time_limit(5m)
+  tab = open_blank_tab()
+  tab.add_touch_screen()
+  tab.resize(960, 600)
+  tab.visit("/")
+  finger_on_sky(tab, on_the_fan)
+  tab.finger_up()
+  tab.type("Timeline", "130")
+  expect tab.is_visible("Now") and tab.is_visible("Watch it leave")
+  expect_to_fit_phones(tab)
+}
+
 // Case 7.
 test "Watch it leave is disabled for dust that left before the timeline's start" {
   set_time_limit(20m)
@@ -665,7 +689,9 @@ test "a throw that stays outside the frost line gets a caption that says so, and
 }
 
 fn expect_to_fit_phones(tab: BrowserTab) {
-  for (width, height) in [(360, 720), (740, 360), (660, 800), (601, 800), (568, 320), (1240, 700)] {
+  for (width, height) in [
+    (360, 720), (740, 360), (660, 800), (601, 800), (568, 320), (360, 480), (1240, 700),
+  ] {
     tab.resize(width, height)
     expect not tab.overflows_horizontally(css(".timeline"))
     boxes = tab.bounding_boxes(css("header, .close-up, .panel"))

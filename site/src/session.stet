@@ -60,7 +60,12 @@ pub fn toggle_pause() { @is_paused = not @is_paused }
 
 pub fn toggle_fast() { @is_fast = not @is_fast }
 
-pub fn choose_kinship(choice: Kinship) { @world.choose_kinship(choice) }
+pub fn choose_kinship(choice: Kinship) {
+  @world.choose_kinship(choice)
+
+  // Dust of the touched grain's size may be in the sky before that grain's day has come.
+  @world.drop_lost_highlight()
+}
 
 pub fn start_over() { @world.start_over() }
 

@@ -320,7 +320,7 @@ pub fn World.highlighted_day(self) -> Int? {
   if chosen.kinship == :moment { chosen.day } else { none }
 }
 
-fn World.drop_lost_highlight(edit self) {
+pub fn World.drop_lost_highlight(edit self) {
   if @highlight?.is_in_sky(@flight.comet.trail.puffs) == false { @highlight = none }
 }
 
