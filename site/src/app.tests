@@ -717,8 +717,8 @@ test "the frost line is drawn, and the wind shines where it's stirred" {
 
   row = List.filled_by(50, k => vec2(1.4, F32(k) * 0.005 - 0.1))
   calm = brightest_of(tab, world, row)
-  point_at_sky(tab, world, vec2(1.3, -0.4))
-  point_at_sky(tab, world, vec2(1.3, 0.4))
+  point_at_sky(tab, world, vec2(1.3, -0.5))
+  point_at_sky(tab, world, vec2(1.3, 0.3))
   take_picture(tab)
   expect brightest_of(tab, world, row) > calm + 80
 }
