@@ -214,14 +214,22 @@ pub fn World.go_to(edit self, day: Int) {
 }
 
 fn World.wind_back_to(edit self, tick: Int) {
+  claim @is_in_past() and @now().tick == tick
+
   if @present is none { @present = Present { scene: @scene(), ahead: @ahead } }
   @ahead = 0
   @curtain = 0
   @show(@timeline.scene_before(tick))
-  while @now().tick < tick { @relive_tick() }
+  while @now().tick < tick {
+    invariant @is_in_past() and @now().tick <= tick
+
+    @relive_tick()
+  }
 }
 
 fn World.relive_tick(edit self) {
+  claim @now().tick == old @now().tick + 1
+
   @move_sky()
   if @timeline.changes_after(@now().tick) is some(done) {
     done.redo(edit @flight, edit @wind, edit @weathering)
