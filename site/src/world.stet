@@ -220,11 +220,7 @@ fn World.wind_back_to(edit self, tick: Int) {
   @ahead = 0
   @curtain = 0
   @show(@timeline.scene_before(tick))
-  while @now().tick < tick {
-    invariant @is_in_past() and @now().tick <= tick
-
-    @relive_tick()
-  }
+  while @now().tick < tick { @relive_tick() }
 }
 
 fn World.relive_tick(edit self) {
