@@ -41,3 +41,17 @@ test "the share that's shown as gas doesn't fall while the comet sheds gas and d
 
   expect comet.shares().gas > 0 and comet.shares().dust > 1
 }
+
+test "an outburst leaves in one puff, from just the patches that are lit" {
+  var comet = Comet.new()
+  for id in 0..5 { comet.paint(id, :dust) }
+  lights = List<Light>.filled_by(patch_count, id => if id < 3 { 4 * earth_light } else { 0 })
+  for tick in 1..=20 { comet.tick(lights, nowhere, is_outburst: tick == 10) }
+
+  for puff in comet.trail.puffs {
+    (gas, dust) = if puff.released_at == 10 { (60_000, 240_000) } else { (0, 0) }
+    expect gas < puff.plume.gas < gas + 150 and dust < puff.plume.dust < dust + 600
+  }
+
+  expect comet.nucleus.patches[3..5].all(patch => patch.mass() == 1_000_000)
+}

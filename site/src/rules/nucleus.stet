@@ -69,7 +69,7 @@ pub spec fn erupts_by_the_rule(before: Patch, after: Patch, light: Light) -> Boo
 }
 
 // Leaves each patch in its own light for one tick, and returns all that they shed.
-pub fn Nucleus.bask(edit self, lights: [Light]) -> Plume {
+pub fn Nucleus.bask(edit self, lights: [Light], is_outburst: Bool = false) -> Plume {
   require lights.size == patch_count
   claim @mass() + result.mass() == old @mass()
   claim result.gas == old @surface_ice() - @surface_ice()
@@ -84,7 +84,7 @@ pub fn Nucleus.bask(edit self, lights: [Light]) -> Plume {
     // Whatever has left the patches so far is in the plume.
     invariant @mass() + total.mass() == old @mass()
 
-    total.add(@patches[id].bask(lights[id]))
+    total.add(@patches[id].bask(lights[id], is_outburst))
   }
 
   total

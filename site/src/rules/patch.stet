@@ -18,6 +18,9 @@ const warming_divisor = 5
 const most_pressure = 600
 type Pressure = Int where 0 <= it <= most_pressure
 
+// A patch that goes off in an outburst blows away this fraction of its ice, and of its dust.
+const outburst_divisor = 10
+
 pub data Patch { ice: Layer = 0, dust: Layer = 0, warmth: Light = 0, pressure: Pressure = 0 }
 
 // What leaves the comet. Ice leaves as gas, and carries dust with it.
@@ -40,8 +43,8 @@ pub spec fn warms_by_the_light(before: Patch, after: Patch, light: Light) -> Boo
 }
 
 // Leaves the patch in this light for one tick, and returns what it sheds.
-pub fn Patch.bask(edit self, light: Light) -> Plume {
-  // It erupts exactly when it's lit, is warm enough and still has ice.
+pub fn Patch.bask(edit self, light: Light, is_outburst: Bool = false) -> Plume {
+  // It erupts exactly when it's lit, is warm enough and still has ice, even in an outburst.
   claim (result.mass() > 0) == (light > 0 and @warmth >= thaw_point and old @ice > 0)
   claim @ice == old @ice - result.gas and @dust == old @dust - result.dust
 
@@ -55,11 +58,20 @@ pub fn Patch.bask(edit self, light: Light) -> Plume {
     return Plume {}
   }
 
+  // The outburst comes first, so that the last of the ice still takes the last of the dust.
+  blown = if is_outburst { @go_off() } else { Plume {} }
   gas = (@vigor() * @ice / @mass()).clamp(1, @ice)
   dust = @dust * gas / @ice
   @ice -= gas
   @dust -= dust
   @pressure = @pressure * 7 / 8
+  Plume { gas: blown.gas + gas, dust: blown.dust + dust }
+}
+
+fn Patch.go_off(edit self) -> Plume {
+  (gas, dust) = (@ice / outburst_divisor, @dust / outburst_divisor)
+  @ice -= gas
+  @dust -= dust
   Plume { gas, dust }
 }
 
