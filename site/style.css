@@ -38,6 +38,7 @@ h1 { margin: 0; font-size: 1.7rem; font-weight: normal; letter-spacing: 0.01em }
 .rock { background: #7d7775 }
 .moment { background: #ff5fb0 }
 .size { background: #4ff0b0 }
+.flare { background: #ffe9a8 }
 .time { background: #e6ecfa }
 
 /* The sky can still be touched in the gaps around the close-up. */
@@ -59,6 +60,13 @@ h1 { margin: 0; font-size: 1.7rem; font-weight: normal; letter-spacing: 0.01em }
   cursor: crosshair;
   pointer-events: auto;
   touch-action: none;
+}
+
+/* In a low window the button shares the spin's row, so that the panel hides no more of the sky. */
+.nudges { display: grid; gap: inherit; align-items: center }
+@media (max-height: 639px) {
+  .nudges { grid-template-columns: auto 1fr }
+  .nudges button { min-height: 0; height: 1.9rem; padding: 0 0.4rem; font-size: 0.8rem }
 }
 
 .spin { display: flex; align-items: center; gap: 0.7rem; font-weight: normal; color: var(--muted-foreground) }

@@ -7,7 +7,7 @@ import ./flight { frost_line }
 import ./physics/dust
 import ./physics/time { days_in }
 import ./rules/trail { Puff }
-import ./world { World, brush_radius, close_up_reach }
+import ./world { World, brush_radius, close_up_reach, dab_place, dabbed }
 
 with test_tabs
 
@@ -432,8 +432,7 @@ fn ends(tab: BrowserTab) -> Text {
   "{tab.attribute("Timeline", "min") else "?"} to {tab.attribute("Timeline", "max") else "?"}"
 }
 
-const past_caption =
-  "This is the past. Painting, throwing or changing the spin will replace what came after."
+const past_caption = "This is the past. Painting, throwing, an outburst or changing the spin will replace what came after."
 
 // Case 1.
 test "the slider pauses, and shows a day with its distance and its figures" {
@@ -646,11 +645,63 @@ test "Watch it leave is disabled for dust that left before the timeline's start"
   expect ends(tab) == "0 to 0" and not tab.is_visible("Now")
 }
 
+// Goes to day 100, scrapes the comet bare and gives it one dab, as `dabbed` does to a World.
+fn dab_on_day_100(tab: BrowserTab, brush: Str) {
+  tab.type("Timeline", "100")
+  tab.click("Scrape")
+  drag_brush(tab, List.filled_by(21, k => vec2(F32(k % 2) * 2 - 1, F32(k - 10) / 10)))
+  tab.click(brush)
+  drag_brush(tab, [dab_place(dabbed(:dust))])
+}
+
+fn is_primed(tab: BrowserTab) -> Bool { tab.attribute("Outburst", "aria-pressed") == "true" }
+
+test "Outburst stays pressed while the page is paused, and three presses make one outburst" {
+  set_time_limit(5m)
+  tab = open_sky()
+  (brush, after) = each(("Dust", "97.6% 1.5% 0.9%"), ("Ice", "97.5% 1.7% 0.8%"))
+  dab_on_day_100(tab, brush)
+  expect not is_primed(tab)
+  for _ in 0..3 {
+    tab.click("Outburst")
+    wait(50ms)
+    expect is_paused(tab) and is_primed(tab) and figures(tab) == ["97.7%", "1.5%", "0.8%"]
+  }
+
+  tab.click("Pause")
+  wait(200ms)
+  expect not is_primed(tab) and figures(tab).join(" ") == after
+}
+
+test "Outburst works from the keyboard, and in the past it makes that day the present" {
+  tab = open_tab("/")
+  tab.type("Timeline", "101")
+  tab.press_in("Scrape", "tab")
+  tab.press(each("enter", "space"))
+  expect is_primed(tab) and tab.is_focused("Outburst") and is_paused(tab)
+  expect ends(tab) == "0 to 101" and not tab.is_visible("Now")
+}
+
+test "New comet lets the Outburst button up" {
+  set_time_limit(5m)
+  tab = open_tab("/")
+  dab_on_day_100(tab, "Dust")
+  tab.click("Outburst")
+  tab.click("New comet")
+  expect not is_primed(tab) and figures(tab) == ["100.0%", "0.0%", "0.0%"]
+}
+
 test "the guide opens and closes" {
   tab = open_tab("/")
   tab.click("How it works")
-  expect tab.texts(css("dialog dt"))
-    == ["The comet", "The dust tail", "The gas tail", "Going back", "Where a stripe came from"]
+  expect tab.texts(css("dialog dt")) == [
+    "The comet",
+    "The dust tail",
+    "The gas tail",
+    "An outburst",
+    "Going back",
+    "Where a stripe came from",
+  ]
   tab.click("Back to the sky")
   expect tab.count(css("dialog")) == 0
 }
@@ -694,6 +745,9 @@ fn expect_to_fit_phones(tab: BrowserTab) {
   ] {
     tab.resize(width, height)
     expect not tab.overflows_horizontally(css(".timeline"))
+    expect not tab.overflows_horizontally(css(".telescope .panel"))
+    (button, spin) = (tab.bounding_box("Outburst"), tab.bounding_box(css(".spin input")))
+    expect button.height >= 24.0 and spin.width >= 60.0 and not button.overlaps(spin)
     boxes = tab.bounding_boxes(css("header, .close-up, .panel"))
     for k, box in boxes {
       expect 0.0 <= box.x and box.x + box.width <= F64(width)

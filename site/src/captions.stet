@@ -32,7 +32,7 @@ pub fn caption(world: World) -> Text {
   if world.aim is not none { return "Drag the way that you want it to go, and let go." }
   if world.highlight is some(chosen) { return describe(chosen, world.day()) }
   if world.is_in_past() {
-    return "This is the past. Painting, throwing or changing the spin will replace what came after."
+    return "This is the past. Painting, throwing, an outburst or changing the spin will replace what came after."
   }
 
   if world.flight.orbit is none {

@@ -13,6 +13,7 @@ pub data Changes {
   thrown: Orbit? = none,
   sweep: Stroke? = none,
   holds_off_cracks: Bool = false,
+  primes_outburst: Bool = false,
 }
 
 pub fn Changes.redo(self, edit flight: Flight, edit wind: Wind, edit weathering: Weathering) {
@@ -24,4 +25,5 @@ pub fn Changes.redo(self, edit flight: Flight, edit wind: Wind, edit weathering:
   if @thrown is some(orbit) { flight.set_off_on(orbit) }
   if @sweep is some(stroke) { wind.restore(stroke) }
   if @holds_off_cracks { weathering.hold_off() }
+  if @primes_outburst { flight.prime() }
 }

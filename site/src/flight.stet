@@ -23,7 +23,7 @@ const stroke_step: F32 = 0.01
 
 // A comet with no orbit hangs where it is, and waits to be thrown. `spin` is in turns per second.
 // `activity` is how much each patch shed in the last tick, and `quiet_ticks` is how much of a quiet
-// spell has passed.
+// spell has passed. A comet that's primed has an outburst in its next tick.
 pub type Flight {
   pub readonly comet: Comet = Comet.new(),
   pub readonly shape: Shape,
@@ -31,6 +31,7 @@ pub type Flight {
   pub readonly orbit: Orbit? = none,
   pub readonly activity: List<F32> = List.filled(patch_count, 0),
   pub readonly tally: Tally = Tally.new(),
+  pub readonly is_primed: Bool = false,
   pub spin: F32 = 0.5,
   start: Vec2,
   ticks_flown: Int = 0,
@@ -91,6 +92,8 @@ pub fn Flight.set_off_on(edit self, orbit: Orbit) {
   @ticks_flown = 0
   @quiet_ticks = 0
 }
+
+pub fn Flight.prime(edit self) { @is_primed = true }
 
 pub fn Flight.paint_patch(edit self, id: PatchId, brush: Brush) { @comet.paint(id, brush) }
 
@@ -212,7 +215,8 @@ pub fn Flight.tick(edit self) {
   masses = @comet.nucleus.patches.map(patch => patch.mass())
   dust = @comet.nucleus.patches.map(patch => patch.dust)
   shed = @comet.trail.total.mass()
-  @comet.tick(@lights(body.at), Source { comet: body, jet: @jet() })
+  @comet.tick(@lights(body.at), Source { comet: body, jet: @jet() }, is_outburst: @is_primed)
+  @is_primed = false
 
   for id, patch in @comet.nucleus.patches { @activity[id] = F32(masses[id] - patch.mass()) }
   dust_lost = List.filled_by(patch_count, id => Int(dust[id]) - @comet.nucleus.patches[id].dust)

@@ -180,3 +180,5 @@ pub fn leave_close_up(event: PointerEvent) {
 pub fn choose_brush(choice: Brush) { @brush = choice }
 
 pub fn set_spin(turns_per_second: F32) { @world.set_spin(turns_per_second) }
+
+pub fn prime_outburst() { @world.prime_outburst() }

@@ -88,6 +88,7 @@ pub type World {
     paint,
     stroke,
     set_spin,
+    prime_outburst,
     let_go,
     throw_anywhere,
   ] { @is_in_past() == old @is_in_past() }
@@ -389,6 +390,12 @@ pub fn World.set_spin(edit self, turns_per_second: F32) {
 
   @flight.spin = turns_per_second
   @note((edit changes) => changes.spin = turns_per_second)
+}
+
+// The outburst comes in the clock's next tick.
+pub fn World.prime_outburst(edit self) {
+  @flight.prime()
+  @note((edit changes) => changes.primes_outburst = true)
 }
 
 // ## Throwing

@@ -335,6 +335,7 @@ type Deed =
   | zoom(u8)
   | start_over
   | throw_anywhere
+  | outburst
 
 type Deeds = List<Deed> where it.size <= 12
 
@@ -351,6 +352,7 @@ fn carry_out(edit world: World, deed: Deed) {
     :zoom(factor) => world.zoom_by(F32(factor) / 50)
     :start_over => world.start_over()
     :throw_anywhere => if world.flight.orbit is none { world.throw_anywhere() }
+    :outburst => world.prime_outburst()
   }
 }
 
@@ -671,6 +673,7 @@ type Move =
   | throw_anywhere
   | sweep(x: i8, y: i8)
   | start_over
+  | outburst
 
 type Moves = List<Move> where it.size <= 24
 
@@ -724,6 +727,10 @@ test "every moment shown is the one in a diary of every tick, whatever is done" 
         world.start_over()
         (tick, is_change) = (0, true)
       }
+      :outburst => {
+        world.prime_outburst()
+        is_change = true
+      }
     }
 
     if is_change and move is not (:play(_) | :go_to(_) | :step_back(_)) {
@@ -740,4 +747,160 @@ test "every moment shown is the one in a diary of every tick, whatever is done" 
     world.go_to(day)
     expect world.scene() == diary[day * 8 + 7]
   }
+}
+
+// ## Outbursts
+
+// Where the dab goes in the close-up: 55% of the way to its rim, straight toward the star.
+pub fn dab_place(world: World) -> Vec2 {
+  world.comet_at().normalize_or_zero() * (close_up_reach * -0.55)
+}
+
+// The opening comet on day 100, scraped bare and given one dab.
+pub fn dabbed(brush: Brush) -> World {
+  var world = World.new()
+  world.go_to(100)
+  for y in -6..=6 {
+    world.stroke(vec2(-1.3, F32(y) * 0.2), vec2(1.3, F32(y) * 0.2), :rock)
+  }
+
+  world.paint(dab_place(world), brush)
+  world
+}
+
+// What the five patches of a dab of dust hold, as shares of what was painted: ice and then dust.
+fn shares_left(world: World) -> List<F64> {
+  dab = world.flight.comet.nucleus.patches.filter(patch => patch.mass() > 0)
+  expect dab.size == 5
+  dab.map(patch => F64(patch.ice) / 200_000.0) + dab.map(patch => F64(patch.dust) / 800_000.0)
+}
+
+// The ticks whose puffs have far more in them than the comet could shed by itself.
+fn outburst_ticks(world: World) -> List<Int> {
+  world.flight.comet.trail.puffs
+    .filter(puff => puff.plume.mass() > 100_000)
+    .map(puff => puff.released_at)
+}
+
+test "three presses wait for the clock, and then blow away a tenth once" {
+  var world = dabbed(:dust)
+  before = copy world.flight.comet
+  for _ in 0..3 {
+    world.prime_outburst()
+    run_for(edit world, 1, pace: 0)
+  }
+
+  expect world.flight.is_primed and world.flight.comet == before
+
+  run_one_tick(edit world)
+  left = shares_left(world)
+  expect left.all(share => 0.899 < share < 0.9) and not world.flight.is_primed
+  run_one_tick(edit world)
+  for k, share in shares_left(world) { expect left[k] * 0.999 < share < left[k] }
+
+  run_to_day(edit world, 141)
+  expect outburst_ticks(world) == [808]
+}
+
+test "a second press, a day later or at once, blows away a tenth of what's left" {
+  var world = dabbed(:dust)
+  world.prime_outburst()
+  pressed_again = each(808, 815, 816)
+  run_to_tick(edit world, pressed_again)
+  world.prime_outburst()
+  run_one_tick(edit world)
+  expect shares_left(world).all(share => 0.8 < share < 0.81)
+  expect outburst_ticks(world) == [808, pressed_again + 1]
+}
+
+test "an outburst of ice makes a knot that travels down the gas tail, and no stripe" {
+  var world = dabbed(:ice), calm = dabbed(:ice), reached: F32 = 0
+  dust = copy world.flight.comet.trail.total.dust
+  world.prime_outburst()
+  for day in [105, 108, 111, 114, 117] {
+    run_to_day(edit world, day)
+    run_to_day(edit calm, day)
+    knot = world.gas.wisps.max_by(wisp => wisp.density()) else panic("the comet has a tail")
+    usual = calm.gas.wisps.first_where(wisp => wisp.age == knot.age) else panic("it's as long")
+    expect knot.density() > usual.density() * 2
+    expect knot.offset.x > reached
+    reached = knot.offset.x
+  }
+
+  expect reached > 0.5
+  expect world.flight.comet.trail.total.dust == dust and world.flight.comet.shares().dust == 8
+}
+
+test "a press in the past makes it the present, and the outburst comes when the clock moves" {
+  var world = dabbed(:dust)
+  run_to_day(edit world, 135)
+  world.go_to(101)
+  world.prime_outburst()
+  expect not world.is_in_past() and world.last_day() == 101 and outburst_ticks(world).is_empty()
+  run_to_day(edit world, 135)
+  expect outburst_ticks(world) == [816]
+}
+
+test "a replay has the outburst once, and a press where it's waiting is a change but adds none" {
+  var world = dabbed(:dust)
+  world.prime_outburst()
+  run_to_day(edit world, 110)
+  first_time = world.scene()
+  world.go_to(100)
+  expect world.flight.is_primed
+  if each(false, true) {
+    world.prime_outburst()
+    expect world.last_day() == 100
+  }
+
+  run_to_day(edit world, 109)
+  expect outburst_ticks(world) == [808]
+  run_to_day(edit world, 110)
+  expect world.scene() == first_time
+}
+
+test "a waiting outburst stays with the present, and is discarded with it" {
+  var world = dabbed(:dust)
+  world.prime_outburst()
+  world.go_to(90)
+  is_discarded = each(false, true)
+  if is_discarded { world.set_spin(1) }
+  expect not world.flight.is_primed
+  run_to_day(edit world, 110)
+  expect outburst_ticks(world) == if is_discarded { List<Int>() } else { [808] }
+}
+
+test "a new comet drops an outburst that's waiting" {
+  var world = dabbed(:dust), calm = dabbed(:dust)
+  world.prime_outburst()
+  world.start_over()
+  calm.start_over()
+  expect not world.flight.is_primed and world == calm
+}
+
+test "an outburst that finds the patches in the dark is spent, and isn't saved for the dawn" {
+  var world = dabbed(:dust), calm = dabbed(:dust)
+  run_to_day(edit world, 108)
+  world.prime_outburst()
+  for tick in [865, 1000] {
+    run_to_tick(edit world, tick)
+    run_to_tick(edit calm, tick)
+    expect world.scene() == calm.scene()
+  }
+}
+
+test "an outburst doesn't change the orbit or the spin, or put off the cracks" {
+  var world = World.new(), calm = World.new()
+  world.prime_outburst()
+  run_one_tick(edit world)
+  run_one_tick(edit calm)
+  expect outburst_ticks(world) == [1081]
+  expect world.flight.body() == calm.flight.body() and world.flight.orbit == calm.flight.orbit
+  expect world.flight.facing() == calm.flight.facing() and world.flight.spin == calm.flight.spin
+  expect world.weathering == calm.weathering
+
+  core = copy calm.flight.comet.nucleus.core
+  while calm.flight.comet.nucleus.core == core { run_one_tick(edit calm) }
+  run_to_tick(edit world, calm.now().tick)
+  expect world.flight.comet.nucleus.core < core
 }

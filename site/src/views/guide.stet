@@ -18,9 +18,13 @@ pub view Guide(on.close) {
       <dd>
         "The solar wind carries gas straight away from the star. Sweep across the tail to stir up a gust, and watch the kink travel. Scroll or pinch to look closer."
       </dd>
+      <dt><span class="swatch flare"></span>"An outburst"</dt>
+      <dd>
+        "Press “Outburst”, and every patch that's erupting blows away a tenth of its ice and dust in one instant. The dust makes a bright stripe in the fan, and the gas a knot that travels down the blue tail. A patch that's dark or cold doesn't go off, so press while there are jets. If time is paused, the outburst waits for it."
+      </dd>
       <dt><span class="swatch time"></span>"Going back"</dt>
       <dd>
-        "Drag the timeline, or use its arrow keys, to see any of this comet's last 1,000 days as it was. Unpause to replay all that happened, or press “Now” to return to the present. Looking changes nothing, and nor does sweeping the sky. But paint, scrape, throw or change the spin in the past, and that moment becomes the present: everything after it is gone. A new comet starts a new timeline."
+        "Drag the timeline, or use its arrow keys, to see any of this comet's last 1,000 days as it was. Unpause to replay all that happened, or press “Now” to return to the present. Looking changes nothing, and nor does sweeping the sky. But paint, scrape, throw, change the spin or press “Outburst” in the past, and that moment becomes the present: everything after it is gone. A new comet starts a new timeline."
       </dd>
       <dt><span class="swatch moment"></span>"Where a stripe came from"</dt>
       <dd>

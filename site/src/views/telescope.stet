@@ -1,4 +1,4 @@
-// The close-up of the comet, with the controls for painting and spinning it.
+// The close-up of the comet, with the controls for painting it, spinning it and setting it off.
 import browser
 import ../rules/comet { Shares }
 import ../rules/nucleus { Brush }
@@ -26,16 +26,19 @@ pub view Telescope(on.ready: HTMLCanvasElement) {
           </button>
         }
       </div>
-      <label class="spin">
-        "Spin"
-        <input
-          type="range"
-          min="1"
-          max="15"
-          value={(session.world.flight.spin * 10).round().to_int_clamped()}
-          on.input={session.set_spin(F32(value) / 10)}
-        />
-      </label>
+      <div class="nudges">
+        <button aria-pressed={session.world.flight.is_primed} on.click={session.prime_outburst()}>"Outburst"</button>
+        <label class="spin">
+          "Spin"
+          <input
+            type="range"
+            min="1"
+            max="15"
+            value={(session.world.flight.spin * 10).round().to_int_clamped()}
+            on.input={session.set_spin(F32(value) / 10)}
+          />
+        </label>
+      </div>
       <MassBar shares={session.world.flight.comet.shares()}/>
     </div>
   </section>
