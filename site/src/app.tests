@@ -6,8 +6,9 @@ import test_tabs { BrowserTab, TestColor, css, open_blank_tab, open_tab, wait }
 import ./flight { frost_line }
 import ./physics/dust
 import ./physics/time { days_in }
+import ./rules/nucleus { Brush }
 import ./rules/trail { Puff }
-import ./world { World, brush_radius, close_up_reach, dab_place, dabbed }
+import ./world { World, brush_radius, close_up_reach, dab_place, dabbed, run_to_day }
 
 with test_tabs
 
@@ -671,6 +672,45 @@ test "Outburst stays pressed while the page is paused, and three presses make on
   tab.click("Pause")
   wait(200ms)
   expect not is_primed(tab) and figures(tab).join(" ") == after
+}
+
+// Presses Outburst on a dab and runs on past day 141. It returns the page's twin.
+fn watch_outburst(tab: BrowserTab, brush: Brush) -> World {
+  dab_on_day_100(tab, brush.label)
+  tab.click("Outburst")
+  tab.click("Pause")
+  tab.set_frame_rate(10)
+  wait(6s)
+  tab.set_frame_rate(60)
+  wait(100ms)
+
+  var world = dabbed(brush)
+  world.prime_outburst()
+  run_to_day(edit world, 145)
+  world
+}
+
+test "Outburst leaves a bright stripe, which can be touched and watched as it leaves" {
+  set_time_limit(5m)
+  tab = open_sky()
+  var world = watch_outburst(tab, :dust)
+  tab.type("Timeline", "141")
+  world.go_to(141)
+  take_picture(tab)
+
+  // It outshines the fan on both sides of it, at the same distance from the comet.
+  stripe = dust_of(world, world.flight.comet.trail.puffs[807])
+  beside = [-0.6, -0.45, -0.3, 0.3, 0.45, 0.6].map(
+    turn => world.comet_at() + (stripe - world.comet_at()).rotate(direction(F32(turn)))
+  )
+  expect brightness(sky_color(tab, world, stripe)) > brightest_of(tab, world, beside) + 80
+
+  point_at_sky(tab, world, stripe)
+  tab.pointer_down()
+  tab.pointer_up()
+  expect caption_of(tab).starts_with("This dust all left 40 days ago.")
+  tab.click("Watch it leave")
+  expect readout(tab) == "Day 101 · 0.60 AU"
 }
 
 test "Outburst works from the keyboard, and in the past it makes that day the present" {

@@ -215,7 +215,7 @@ pub fn Flight.tick(edit self) {
   masses = @comet.nucleus.patches.map(patch => patch.mass())
   dust = @comet.nucleus.patches.map(patch => patch.dust)
   shed = @comet.trail.total.mass()
-  @comet.tick(@lights(body.at), Source { comet: body, jet: @jet() }, is_outburst: @is_primed)
+  @comet.tick(@lights(body.at), Source { comet: body, jet: @jet(), is_outburst: @is_primed })
   @is_primed = false
 
   for id, patch in @comet.nucleus.patches { @activity[id] = F32(masses[id] - patch.mass()) }

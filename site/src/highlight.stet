@@ -1,6 +1,6 @@
 // Finding the grain under a finger, and all the other dust that has something in common with it.
 import shading { Vec2 }
-import ./physics/dust { Grain, grade_count }
+import ./physics/dust { Grain, grade_count, smudge_of }
 import ./physics/sieve { Sieve }
 import ./physics/time { Instant, day_of, ticks_per_day }
 import ./rules/trail { Puff }
@@ -62,6 +62,26 @@ spec fn is_in_fan(grain: Grain, puffs: [Puff], now: Instant) -> Bool {
 }
 
 spec fn is_within(grain: Grain, at: Vec2, reach: F32) -> Bool { (grain.at - at).length() < reach }
+
+// An outburst's stripe has no more grains than any other tick's, but it outshines the days of dust
+// that lie under it. So a touch on that stripe finds it, even if a fainter grain is nearer.
+pub fn grain_touched(at: Vec2, reach: F32, puffs: [Puff], now: Instant) -> Grain? {
+  claim if result is some(grain) { is_in_fan(grain, puffs, now) and is_within(grain, at, reach) }
+
+  outburst_at(at, reach, puffs, now) else grain_near(at, reach, puffs, now)
+}
+
+// The nearest grain of any outburst, if it's drawn over this place.
+fn outburst_at(at: Vec2, reach: F32, puffs: [Puff], now: Instant) -> Grain? {
+  outbursts = puffs.filter(puff => puff.source.is_outburst)
+  grain = try grain_near(at, reach, outbursts, now)
+  own_puff = outbursts.first_where(puff => puff.released_at == grain.released_at)
+    else panic("a grain bears its puff's time")
+  (smudge, offset) = (smudge_of(own_puff, grain), at - grain.at)
+  along = offset.dot(smudge.across) / smudge.across.length_squared()
+  aside = offset.dot(smudge.down) / smudge.down.length_squared()
+  if along * along + aside * aside < 1 { grain } else { none }
+}
 
 // A first look at one puff in this many finds a near grain early, so the sieve stops more of the
 // rest.

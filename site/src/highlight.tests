@@ -3,7 +3,7 @@ import ./physics/orbit { Orbit }
 import ./physics/time { days_in, ticks_per_day }
 import ./rules/patch { Plume }
 import ./rules/trail { Source }
-import ./world { World }
+import ./world { World, dabbed, run_to_day }
 
 test "touching a grain finds that grain's own day and size, all over the fan" {
   world = World.new()
@@ -114,4 +114,36 @@ test "a moment is every size from one day, and a size is one grain from every ti
     grains.filter(grain => Highlight.of(touched, :size).includes(grain.released_at, grain.grade))
   expect same_size.size == puffs.size
   expect same_size.all(grain => grain.lift.is_near(touched.lift, 0.02))
+}
+
+test "a touch anywhere on an outburst's stripe finds it, and one beside it finds the nearest grain" {
+  var world = dabbed(:dust)
+  world.prime_outburst()
+  run_to_day(edit world, each(120, 141, 200))
+  (puffs, now) = (world.flight.comet.trail.puffs, world.now())
+  burst = puffs.first_where(puff => puff.released_at == 808) else panic("it's still in the sky")
+  for grade in 4..40 {
+    // The touch falls between two of its grains.
+    (from, to) = (Grain.of(burst, grade, now).at, Grain.of(burst, grade + 1, now).at)
+    (middle, sideways) = (from.mix(to, 0.4), (to - from).normalize_or_zero().perpendicular())
+    for aside in [-0.01, -0.005, 0, 0.005, 0.01] {
+      expect grain_touched(middle + sideways * F32(aside), 0.08, puffs, now)?.released_at == 808
+    }
+
+    for aside in [-0.04, 0.04] {
+      beside = middle + sideways * F32(aside)
+      expect grain_touched(beside, 0.08, puffs, now) == grain_near(beside, 0.08, puffs, now)
+    }
+  }
+}
+
+test "two outbursts a day apart can each be touched" {
+  var world = dabbed(:dust)
+  world.prime_outburst()
+  run_to_day(edit world, 102)
+  world.prime_outburst()
+  run_to_day(edit world, 141)
+  puffs = world.flight.comet.trail.puffs
+  grain = Grain.of(puffs[each(807, 816)], 30, world.now())
+  expect grain_touched(grain.at, 0.08, puffs, world.now()) == grain
 }

@@ -6,7 +6,7 @@ import ./arrivals
 import ./camera { Camera }
 import ./changes { Changes }
 import ./flight { Flight, unturned }
-import ./highlight { Highlight, Kinship, grain_near }
+import ./highlight { Highlight, Kinship, grain_touched }
 import ./physics/dust { Grain }
 import ./physics/gas { GasTail }
 import ./physics/time { Instant, day_of, last_tick_of, ticks_per_day, ticks_per_second }
@@ -315,7 +315,7 @@ pub fn World.touch_dust(edit self, pointer: Vec2) {
   }
 
   reach = max(touch_radius * @camera.pixel(), 0.04)
-  touched = grain_near(@camera.to_sky(pointer), reach, @flight.comet.trail.puffs, @now())
+  touched = grain_touched(@camera.to_sky(pointer), reach, @flight.comet.trail.puffs, @now())
   @highlight = touched.map(grain => Highlight.of(grain, @kinship))
 }
 

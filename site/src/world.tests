@@ -401,7 +401,7 @@ fn run_to_tick(edit world: World, tick: Int) {
   while world.now().tick < tick { run_one_tick(edit world) }
 }
 
-fn run_to_day(edit world: World, day: Int) { run_to_tick(edit world, day * 8) }
+pub fn run_to_day(edit world: World, day: Int) { run_to_tick(edit world, day * 8) }
 
 test "each stop of the opening comet's first 135 days shows the end of that day, as it was" {
   var world = World.new(), first_time = World { flight: arrivals.opening() }
@@ -885,7 +885,10 @@ test "an outburst that finds the patches in the dark is spent, and isn't saved f
   for tick in [865, 1000] {
     run_to_tick(edit world, tick)
     run_to_tick(edit calm, tick)
-    expect world.scene() == calm.scene()
+    expect world.flight.comet.nucleus == calm.flight.comet.nucleus and not world.flight.is_primed
+    expect world.flight.comet.trail.puffs.map(puff => puff.plume)
+      == calm.flight.comet.trail.puffs.map(puff => puff.plume)
+    expect Scene { ..world.scene(), flight: calm.flight } == calm.scene()
   }
 }
 

@@ -2,9 +2,9 @@
 // that reaches to the next grades in its puff. Some grains glint as well.
 import gpu
 import graphics { RenderPass }
-import shading { Quad, Rgb, Vec2, random, rgb, saturate, sin, sqrt, vec2 }
+import shading { Quad, Rgb, random, rgb, saturate, sin, sqrt }
 import ../highlight { Highlight }
-import ../physics/dust { Grain, grade_count }
+import ../physics/dust { Grain, grade_count, smudge_of }
 import ../physics/time { Instant }
 import ../rules/trail { Puff }
 import ../world { World }
@@ -43,18 +43,6 @@ fn specks_of(in_sky: [Puff], now: Instant, highlight: Highlight?) -> gpu.Buffer<
 // The eye adapts, so a thin tail is brightened and a thick one dimmed.
 fn gain_for(puffs: [Puff]) -> F32 {
   min(sqrt(2_000_000 / F32(puffs.sum(puff => puff.plume.dust))), 3)
-}
-
-fn smudge_of(puff: Puff, grain: Grain) -> Quad {
-  radius = 0.012 + grain.age * 0.0002 * sqrt(grain.lift + 0.1)
-  grade_gap = dust.lift_of(F32(grain.grade) + 1) - dust.lift_of(F32(grain.grade))
-  to_next = dust.drift(puff, grain.lift + grade_gap, grain.age) - grain.at
-  heading = (to_next + vec2(1e-6, 0)).normalize_or_zero()
-  Quad {
-    center: grain.at,
-    across: heading * max(radius, to_next.length() * 2),
-    down: heading.perpendicular() * radius,
-  }
 }
 
 // Young dust is so crowded that it would burn the picture out, and old dust so thin that it would

@@ -1,4 +1,5 @@
 // These run the fan's shader on the CPU, and look at each speck. app.tests looks at the picture.
+import shading { vec2 }
 import ../highlight { Kinship }
 import ../physics/kepler { Body }
 import ../rules/patch { Plume }

@@ -1,5 +1,6 @@
 import shading { vec2 }
 import ../physics/dust { Grain }
+import ../world { dabbed, run_to_day }
 
 fn touch_dust_of(edit world: World, day: Int) {
   puffs = world.flight.comet.trail.puffs.filter(puff => puff.released_at / 8 == day)
@@ -95,4 +96,18 @@ test "the marks turn with the comet" {
   for k, mark in marks_of(world) {
     expect (mark.at - before[k].at.perpendicular()).length() < 0.01
   }
+}
+
+test "an outburst's stripe marks just the five patches, and has ten times any later day's dust" {
+  var world = dabbed(:dust)
+  painted = copy world.flight.comet.nucleus.patches
+  world.prime_outburst()
+  run_to_day(edit world, 141)
+  touch_dust_of(edit world, 101)
+  marks = marks_of(world)
+  expect marks.size == 5 and marks.all(mark => painted[mark.id].dust > 0)
+
+  var by_day = List.filled(142, 0)
+  for puff in world.flight.comet.trail.puffs { by_day[puff.released_at / 8] += puff.plume.dust }
+  expect by_day[102..].all(later => by_day[101] > later * 10)
 }

@@ -1,6 +1,6 @@
 // Grains of dust. A grain has no state of its own, since its puff and its size settle its whole
 // path. So the GPU that draws it and the CPU that finds it under a finger use the same function.
-import shading { Vec2, random, smoothstep, sqrt }
+import shading { Quad, Vec2, random, smoothstep, sqrt, vec2 }
 import ../rules/trail { Puff, puff_lifetime }
 import ./kepler { Body, gravity }
 import ./time { Instant, days_in }
@@ -42,6 +42,19 @@ pub fn Grain.freshness(self) -> F32 { smoothstep(1, 0.4, @age / days_in(F32(puff
 pub fn Grain.visibility(self) -> F32 { @freshness() * smoothstep(1, 0.1, @lift) }
 
 pub fn Grain.can_be_seen(self) -> Bool { @visibility() > 0.03 }
+
+// A grain is drawn as the oval that fills this, which reaches to the next grades in its puff.
+pub fn smudge_of(puff: Puff, grain: Grain) -> Quad {
+  radius = 0.012 + grain.age * 0.0002 * sqrt(grain.lift + 0.1)
+  grade_gap = lift_of(F32(grain.grade) + 1) - lift_of(F32(grain.grade))
+  to_next = drift(puff, grain.lift + grade_gap, grain.age) - grain.at
+  heading = (to_next + vec2(1e-6, 0)).normalize_or_zero()
+  Quad {
+    center: grain.at,
+    across: heading * max(radius, to_next.length() * 2),
+    down: heading.perpendicular() * radius,
+  }
+}
 
 // Where the puff's dust with this lift has got to after so many days.
 pub fn drift(puff: Puff, lift: F32, age: F32) -> Vec2 {

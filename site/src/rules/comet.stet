@@ -41,7 +41,7 @@ pub fn Comet.paint(edit self, id: PatchId, brush: Brush) {
 }
 
 // One tick passes, with each patch in the light that's given for it.
-pub fn Comet.tick(edit self, lights: [Light], source: Source, is_outburst: Bool = false) {
+pub fn Comet.tick(edit self, lights: [Light], source: Source) {
   require lights.size == patch_count
 
   claim every id in 0..patch_count {
@@ -71,7 +71,7 @@ pub fn Comet.tick(edit self, lights: [Light], source: Source, is_outburst: Bool 
     }
   }
 
-  @trail.add(@nucleus.bask(lights, is_outburst), source)
+  @trail.add(@nucleus.bask(lights, source.is_outburst), source)
 }
 
 // Where the starting mass is now, in thousandths.

@@ -46,7 +46,9 @@ test "an outburst leaves in one puff, from just the patches that are lit" {
   var comet = Comet.new()
   for id in 0..5 { comet.paint(id, :dust) }
   lights = List<Light>.filled_by(patch_count, id => if id < 3 { 4 * earth_light } else { 0 })
-  for tick in 1..=20 { comet.tick(lights, nowhere, is_outburst: tick == 10) }
+  for tick in 1..=20 {
+    comet.tick(lights, Source { ..nowhere, is_outburst: tick == 10 })
+  }
 
   for puff in comet.trail.puffs {
     (gas, dust) = if puff.released_at == 10 { (60_000, 240_000) } else { (0, 0) }

@@ -6,8 +6,9 @@ import ./patch { Plume }
 // A puff stays in the sky for this many ticks, by when it has spread too thin to see.
 pub const puff_lifetime = 1440
 
-// Where a puff came from: the comet as it then was, and the way that its jets pointed.
-pub data Source { comet: Body, jet: Vec2 }
+// Where a puff came from: the comet as it then was, the way that its jets pointed, and whether they
+// were set off in an outburst.
+pub data Source { comet: Body, jet: Vec2, is_outburst: Bool = false }
 
 pub data Puff { released_at: Int, plume: Plume, source: Source }
 
