@@ -64,7 +64,7 @@ h1 { margin: 0; font-size: 1.7rem; font-weight: normal; letter-spacing: 0.01em }
 
 /* In a low window the button shares the spin's row, so that the panel hides no more of the sky. */
 .nudges { display: grid; gap: inherit; align-items: center }
-@media (max-height: 639px) {
+@media (max-height: 699px) {
   .nudges { grid-template-columns: auto 1fr }
   .nudges button { min-height: 0; height: 1.9rem; padding: 0 0.4rem; font-size: 0.8rem }
 }

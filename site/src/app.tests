@@ -713,6 +713,25 @@ test "Outburst leaves a bright stripe, which can be touched and watched as it le
   expect readout(tab) == "Day 101 · 0.60 AU"
 }
 
+test "Outburst on a dab of ice sends a bright knot down the blue tail" {
+  set_time_limit(5m)
+  tab = open_sky()
+  var world = watch_outburst(tab, :ice), reached = 0
+  expect figures(tab)[2] == "0.8%"
+  for day in [107, 110, 113] {
+    tab.type("Timeline", "{day}")
+    world.go_to(day)
+    take_picture(tab)
+    tail = List.filled_by(
+      20,
+      k => brightness(sky_color(tab, world, downwind(world, 0.1 + F32(k) * 0.05))),
+    )
+    knot = tail.find(tail.max() else 0) else panic("some part of the tail is the brightest")
+    expect knot > reached and tail[knot] > max(tail[knot - 3], tail[knot + 3]) + 100
+    reached = knot
+  }
+}
+
 test "Outburst works from the keyboard, and in the past it makes that day the present" {
   tab = open_tab("/")
   tab.type("Timeline", "101")

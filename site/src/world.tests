@@ -814,15 +814,13 @@ test "a second press, a day later or at once, blows away a tenth of what's left"
 }
 
 test "an outburst of ice makes a knot that travels down the gas tail, and no stripe" {
-  var world = dabbed(:ice), calm = dabbed(:ice), reached: F32 = 0
+  var world = dabbed(:ice), reached: F32 = 0
   dust = copy world.flight.comet.trail.total.dust
   world.prime_outburst()
   for day in [105, 108, 111, 114, 117] {
     run_to_day(edit world, day)
-    run_to_day(edit calm, day)
-    knot = world.gas.wisps.max_by(wisp => wisp.density()) else panic("the comet has a tail")
-    usual = calm.gas.wisps.first_where(wisp => wisp.age == knot.age) else panic("it's as long")
-    expect knot.density() > usual.density() * 2
+    [knot] = world.gas.wisps.filter(wisp => wisp.knot > 0) else { panic("there's just one knot") }
+    expect world.gas.wisps.all(wisp => knot.knot_density() > wisp.density() * 3)
     expect knot.offset.x > reached
     reached = knot.offset.x
   }

@@ -9,6 +9,9 @@ const vapor_color = rgb(0.2, 0.47, 1)
 const dust_color = rgb(1, 0.62, 0.24)
 const sparks_per_jet = 9
 
+// Only an outburst's jets are held back to this. At their true strength they'd white out the comet.
+const strongest: F32 = 2.6
+
 // `span` goes from the patch to the tip of the jet.
 data Jet { id: Int, base: Vec2, span: Vec2, light: Rgb }
 
@@ -41,7 +44,8 @@ fn jets_of(world: World) -> List<Jet> {
     invariant every jet in jets { flight.comet.nucleus.patches[jet.id].ice > 0 }
 
     // A patch may have been scraped since the tick in which it erupted.
-    (patch, strength) = (flight.comet.nucleus.patches[id], sqrt(flight.activity[id] / 500))
+    (patch, strength) =
+      (flight.comet.nucleus.patches[id], min(sqrt(flight.activity[id] / 500), strongest))
     if patch.ice == 0 or strength < 0.05 { continue }
 
     dustiness = smoothstep(0, 0.7, F32(patch.dust) / F32(patch.mass() + 1))

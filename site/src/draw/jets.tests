@@ -1,3 +1,5 @@
+import ../rules/patch { Patch, brightest, full_patch }
+
 test "a jet stands on each patch that's erupting and no other, in the color of what it sheds" {
   var world = World.new(), dusty = 0, icy = 0
   for _ in 0..120 {
@@ -30,4 +32,13 @@ test "a comet that's scraped bare while it's paused has no jets" {
 
   world.advance(0.1, pace: 0)
   expect world.flight.comet.nucleus.surface_ice() == 0 and jets_of(world).size == 0
+}
+
+test "an outburst's jets are held back, but are stronger than any other can be" {
+  var world = World.new(), fiercest = Patch { ice: full_patch, warmth: brightest, pressure: 600 }
+  usual = sqrt(F32(fiercest.bask(brightest).mass()) / 500)
+  world.prime_outburst()
+  world.advance(1.01 / 60)
+  jets = jets_of(world)
+  expect not jets.is_empty() and jets.all(jet => usual < max(jet.light.r, jet.light.b) < 3)
 }

@@ -1,9 +1,10 @@
-// The gas tail, drawn as a bundle of thin rays inside one wide glow.
+// The gas tail, drawn as a bundle of thin rays inside one wide glow, with a knot for each outburst.
 import gpu
 import graphics { RenderPass }
-import shading { Rgb, Vec2, noise, random, rgb, smoothstep, sqrt, vec2 }
+import shading { Quad, Rgb, Vec2, noise, random, rgb, smoothstep, sqrt, vec2 }
 import ../physics/gas { Wisp }
 import ../world { World }
+import ./glow { Glow }
 import ./light { coma_green, gas_blue }
 
 const ray_count = 26
@@ -30,6 +31,18 @@ pub fn draw(edit pass: RenderPass, world: World) {
     },
     (_, edge, _) => edge.light.with_alpha(max(1 - edge.side * edge.side, 0).powi(3)),
   )
+
+  knots = blown.filter(wisp => wisp.knot > 0).map(wisp => knot_glow(wisp))
+  if not knots.is_empty() { glow.draw(edit pass, knots.size, k => knots[k]) }
+}
+
+// An oval that lies along the tail, and swells as the tail does.
+fn knot_glow(wisp: Wisp) -> Glow {
+  across = wisp.outward() * ray_width(wisp, 0)
+  Glow {
+    quad: Quad { center: wisp.at(), across, down: across.perpendicular() * 0.6 },
+    light: gas_blue * (wisp.knot_density() * 0.6),
+  }
 }
 
 // Ray 0 is the wide glow, and runs down the middle.

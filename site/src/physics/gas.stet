@@ -11,8 +11,15 @@ import ./wind { Wind, gust_at, wind_speed }
 pub const wisp_lifetime = 210
 
 // `anchor` trails a little behind the comet. `offset` is measured from there, with x straight away
-// from the star and y sideways. `age` is in ticks.
-pub data Wisp { released_at: Int, gas: F32, anchor: Vec2, offset: Vec2 = Vec2.zero(), age: F32 = 0 }
+// from the star and y sideways. `age` is in ticks, and `knot` is the gas of an outburst.
+pub data Wisp {
+  released_at: Int,
+  gas: F32,
+  anchor: Vec2,
+  offset: Vec2 = Vec2.zero(),
+  age: F32 = 0,
+  knot: F32 = 0,
+}
 
 pub fn Wisp.outward(self) -> Vec2 { @anchor.normalize_or_zero() }
 
@@ -26,6 +33,8 @@ pub fn Wisp.density(self) -> F32 {
   life = @life()
   sqrt(@gas / 2500) * smoothstep(0, 0.06, life) * smoothstep(1, 0.1, life) / (1 + life * 2)
 }
+
+pub fn Wisp.knot_density(self) -> F32 { Wisp { ..self, gas: @knot }.density() }
 
 // The coma never quite drains, so a wisp may have far too little gas in it to show.
 fn Wisp.can_be_seen(self) -> Bool {
@@ -67,8 +76,10 @@ pub fn GasTail.tick(edit self, puff: Puff, wind: Wind) {
   if @wisps.size == wisp_lifetime { _ = @wisps.remove(0) }
   for edit wisp in @wisps { wisp = wisp.blown(1, comet, wind) }
 
+  // An outburst blows clear of the coma, so its gas stays together.
+  knot: F32 = if puff.source.is_outburst { F32(puff.plume.gas) } else { 0 }
   (newly_charged, gas) = (@coma * 0.05, @charged * 0.12)
-  @coma += F32(puff.plume.gas) - newly_charged
+  @coma += F32(puff.plume.gas) - knot - newly_charged
   @charged += newly_charged - gas
-  @wisps.push(Wisp { released_at: puff.released_at, gas, anchor: comet })
+  @wisps.push(Wisp { released_at: puff.released_at, gas, anchor: comet, knot })
 }

@@ -64,3 +64,16 @@ test "a gust kinks the tail its own way, and the kink travels out and is gone" {
   blow(edit tail, edit wind, 360, 600)
   expect sharpest_bend(tail).1.abs() < 0.05 and wind.gusts.is_empty()
 }
+
+test "all of an outburst's gas stays in the wisp of its own tick" {
+  var tail = GasTail.new()
+  for tick in 0..100 {
+    source = Source { comet: start, jet: Vec2.zero(), is_outburst: tick == 7 }
+    plume = Plume { gas: if tick == 7 { 1000 } else { 0 } }
+    tail.tick(Puff { released_at: tick, plume, source }, Wind.new())
+  }
+
+  for wisp in tail.wisps {
+    expect wisp.gas == 0 and wisp.knot == if wisp.released_at == 7 { 1000 } else { 0 }
+  }
+}
