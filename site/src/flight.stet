@@ -8,7 +8,7 @@ import ./physics/shape { Ground, Shape }
 import ./physics/time { day_of, days_in, ticks_per_day, ticks_per_second }
 import ./rules/comet { Comet, is_same_moment }
 import ./rules/nucleus { Brush, PatchId, erupts_by_the_rule, patch_count, starting_mass }
-import ./rules/patch { Light, brightest, earth_light, thaw_point }
+import ./rules/patch { Light, brightest, earth_light, sheds_its_share, thaw_point }
 import ./rules/tally { Tally }
 import ./rules/trail { Source }
 
@@ -43,6 +43,8 @@ pub type Flight {
   claim every method except [tick] { is_same_moment(old @comet, @comet) }
   // Nor do they change the record of which patches shed the dust.
   claim every method except [tick] { identical(@tally, old @tally) }
+  // Nor do they bring on an outburst, or call one off.
+  claim every method except [tick, prime] { @is_primed == old @is_primed }
 
 // A bare comet, which is waiting at this place.
 pub fn Flight.new(seed: Int, at: Vec2) -> Flight {
@@ -93,7 +95,16 @@ pub fn Flight.set_off_on(edit self, orbit: Orbit) {
   @quiet_ticks = 0
 }
 
-pub fn Flight.prime(edit self) { @is_primed = true }
+pub fn Flight.prime(edit self) {
+  claim is_only_primed(old self, self)
+
+  @is_primed = true
+}
+
+// It's primed, and nothing else about it has changed, so priming it again adds nothing.
+pub spec fn is_only_primed(before: Flight, after: Flight) -> Bool {
+  identical(after, Flight { ..before, is_primed: true })
+}
 
 pub fn Flight.paint_patch(edit self, id: PatchId, brush: Brush) { @comet.paint(id, brush) }
 
@@ -185,6 +196,13 @@ pub fn Flight.tick(edit self) {
       after.ice == before[id].ice and after.dust == before[id].dust
     }
   }
+
+  // An outburst comes just if the comet was primed, and all of it comes in this one tick.
+  claim every id in 0..patch_count {
+    sheds_its_share(before[id], @comet.nucleus.patches[id], old @is_primed)
+  }
+
+  claim @comet.trail.newest().source.is_outburst == old @is_primed and not @is_primed
 
   // The tick adds one puff, which starts where the comet now is.
   claim @comet.trail.now == old @comet.trail.now + 1

@@ -68,6 +68,11 @@ spec fn is_within(grain: Grain, at: Vec2, reach: F32) -> Bool { (grain.at - at).
 pub fn grain_touched(at: Vec2, reach: F32, puffs: [Puff], now: Instant) -> Grain? {
   claim if result is some(grain) { is_in_fan(grain, puffs, now) and is_within(grain, at, reach) }
 
+  // It makes no difference to someone who has had no outburst.
+  claim if puffs.all(puff => not puff.source.is_outburst) {
+    identical(result, grain_near(at, reach, puffs, now))
+  }
+
   outburst_at(at, reach, puffs, now) else grain_near(at, reach, puffs, now)
 }
 

@@ -5,7 +5,7 @@ import ./aim { Aim, catch_radius }
 import ./arrivals
 import ./camera { Camera }
 import ./changes { Changes }
-import ./flight { Flight, unturned }
+import ./flight { Flight, is_only_primed, unturned }
 import ./highlight { Highlight, Kinship, grain_touched }
 import ./physics/dust { Grain }
 import ./physics/gas { GasTail }
@@ -264,7 +264,11 @@ fn World.show(edit self, take scene: Scene) {
 // ## Comets that come and go
 
 // Replaces the comet with a bare one, which waits to be painted and thrown.
-pub fn World.start_over(edit self) { @welcome(arrivals.bare(@comets_seen + 1)) }
+pub fn World.start_over(edit self) {
+  claim not @flight.is_primed
+
+  @welcome(arrivals.bare(@comets_seen + 1))
+}
 
 fn World.replace_spent_comet(edit self, seconds: F32) {
   proved require not @is_in_past()
@@ -394,6 +398,10 @@ pub fn World.set_spin(edit self, turns_per_second: F32) {
 
 // The outburst comes in the clock's next tick.
 pub fn World.prime_outburst(edit self) {
+  // It doesn't move the clock, change the orbit or the spin, or put off the cracks.
+  claim is_only_primed(old @flight, @flight) and identical(@weathering, old @weathering)
+  claim not @is_in_past()
+
   @flight.prime()
   @note((edit changes) => changes.primes_outburst = true)
 }

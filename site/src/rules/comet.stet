@@ -1,7 +1,7 @@
 // The comet together with all that it has shed. Other modules can only change either one through
 // the methods here, so the rules hold whatever the rest of the program does.
 import ./nucleus { Brush, Nucleus, PatchId, erupts_by_the_rule, patch_count, starting_mass }
-import ./patch { Light, thaw_point }
+import ./patch { Light, sheds_its_share, thaw_point }
 import ./trail { Source, Trail }
 
 pub type Comet { pub readonly nucleus: Nucleus, pub readonly trail: Trail }
@@ -46,6 +46,10 @@ pub fn Comet.tick(edit self, lights: [Light], source: Source) {
 
   claim every id in 0..patch_count {
     erupts_by_the_rule((old @nucleus).patches[id], @nucleus.patches[id], lights[id])
+  }
+
+  claim every id in 0..patch_count {
+    sheds_its_share((old @nucleus).patches[id], @nucleus.patches[id], source.is_outburst)
   }
 
   // What the patches lost in this tick is in the puff that bears this tick's time.

@@ -1,5 +1,7 @@
 // The solid part of the comet: a core, with patches all over it.
-import ./patch { Layer, Light, Patch, Plume, full_patch, thaw_point, warms_by_the_light }
+import ./patch {
+  Layer, Light, Patch, Plume, full_patch, sheds_its_share, thaw_point, warms_by_the_light,
+}
 
 pub const patch_count = 120
 pub type PatchId = Int where 0 <= it < patch_count
@@ -77,6 +79,10 @@ pub fn Nucleus.bask(edit self, lights: [Light], is_outburst: Bool = false) -> Pl
   claim @core == old @core
   claim every id in 0..patch_count {
     erupts_by_the_rule((old @patches)[id], @patches[id], lights[id])
+  }
+
+  claim every id in 0..patch_count {
+    sheds_its_share((old @patches)[id], @patches[id], is_outburst)
   }
 
   var total = Plume {}

@@ -42,6 +42,21 @@ pub spec fn warms_by_the_light(before: Patch, after: Patch, light: Light) -> Boo
     and (after.warmth != before.warmth or (light - before.warmth).abs() < earth_light / 1000)
 }
 
+// Besides any outburst, a patch loses less ice than this in a tick.
+const usual_limit = full_patch / 300
+
+// In an outburst an erupting patch loses a tenth of its ice and of its dust. Beyond that it loses
+// only a little ice, and no greater a share of its dust.
+pub spec fn sheds_its_share(before: Patch, after: Patch, is_outburst: Bool) -> Bool {
+  if after.ice == before.ice { return after.dust == before.dust }
+
+  ice = if is_outburst { before.ice - before.ice / 10 } else { before.ice }
+  dust = if is_outburst { before.dust - before.dust / 10 } else { before.dust }
+  ice - usual_limit < after.ice < ice
+    and after.dust <= dust
+    and (dust - after.dust) * ice <= dust * (ice - after.ice)
+}
+
 // Leaves the patch in this light for one tick, and returns what it sheds.
 pub fn Patch.bask(edit self, light: Light, is_outburst: Bool = false) -> Plume {
   // It erupts exactly when it's lit, is warm enough and still has ice, even in an outburst.
@@ -51,6 +66,7 @@ pub fn Patch.bask(edit self, light: Light, is_outburst: Bool = false) -> Plume {
   // Dust never leaves without gas to lift it.
   claim if result.dust > 0 { result.gas > 0 }
   claim warms_by_the_light(old self, self, light)
+  claim sheds_its_share(old self, self, is_outburst)
 
   @warmth += (light - @warmth) / warming_divisor
   if light == 0 or @warmth < thaw_point or @ice == 0 {

@@ -27,7 +27,9 @@ pub view Telescope(on.ready: HTMLCanvasElement) {
         }
       </div>
       <div class="nudges">
-        <button aria-pressed={session.world.flight.is_primed} on.click={session.prime_outburst()}>"Outburst"</button>
+        <button aria-pressed={session.world.flight.is_primed} on.click={session.prime_outburst()}>
+          "Outburst"
+        </button>
         <label class="spin">
           "Spin"
           <input
