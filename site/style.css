@@ -7,7 +7,7 @@ html, body { height: 100%; overflow: hidden; background: #06070f }
 /* The sky fills the window, and everything else floats over it. */
 .sky { position: fixed; inset: 0; width: 100%; height: 100%; touch-action: none }
 .sky.can-catch { cursor: grab }
-.no-gpu { position: fixed; top: 40%; width: 100%; text-align: center }
+.no-gpu { position: fixed; top: 40%; width: 100%; text-align: center; pointer-events: none }
 
 header {
   position: fixed;
