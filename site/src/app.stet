@@ -50,7 +50,7 @@ task play {
 }
 
 view Page() {
-  <main class="dark">
+  <main class="dark" on.mount={session.listen_for_lost_presses()}>
     <canvas
       class="sky"
       class.can-catch={session.can_catch}

@@ -1,4 +1,5 @@
 // The page's one World, and the ways in which the page changes it.
+import browser
 import shading { Vec2, vec2 }
 import extra/gestures
 import ./highlight { Highlight, Kinship }
@@ -29,6 +30,9 @@ data Sweep { from: Vec2, to: Vec2 }
 var sweep: Sweep? = none
 var is_touching_dust = false
 var fingers = gestures.Pointers.new()
+
+// The id of the pointer whose press is on the sky. No other can aim, throw or slide along the fan.
+var sky_press: Int? = none
 
 // Until a finger has moved or lifted, it may be the first of a pinch, and its touch is then undone.
 data Touch { replaced: Highlight? }
@@ -80,13 +84,30 @@ pub fn go_to(day: Int) {
 
   // A press was meant for the moment that it began in. Left there, a brush would replace the rest.
   @strokes.clear()
-  @unsettled_touch = none
-  @is_touching_dust = false
+  end_sky_press()
 }
 
 pub fn go_to_now() {
   go_to(@world.last_day())
   @is_paused = false
+}
+
+// ## Lost presses
+
+// A release may never arrive, as when a menu opens. So a press is also over once its pointer hovers
+// or presses again, anywhere on the page. These hear of that before any element's handler does.
+pub fn listen_for_lost_presses() {
+  window.on_pointerdown(event => drop_press(event.pointer_id), capture: true)
+  window.on_pointermove(
+    event => if event.buttons == 0 { drop_press(event.pointer_id) },
+    capture: true,
+  )
+}
+
+fn drop_press(id: Int) {
+  _ = @strokes.swap_remove(id)
+  @fingers.cancel(PointerEvent { id })
+  if @sky_press == id { end_sky_press() }
 }
 
 // ## The sky
@@ -97,9 +118,10 @@ pub fn press_sky(event: PointerEvent) {
   if event.button != main_button { return }
 
   @fingers.press(event)
-  if @fingers.count() > 1 {
-    drop_everything()
-  } else if @world.is_on_comet(place_of(event)) {
+  if @fingers.count() > 1 { return drop_everything() }
+
+  @sky_press = event.id
+  if @world.is_on_comet(place_of(event)) {
     @world.catch_comet(place_of(event))
   } else {
     @unsettled_touch = Touch { replaced: @world.highlight }
@@ -110,7 +132,16 @@ pub fn press_sky(event: PointerEvent) {
 
 pub fn lift_from_sky(event: PointerEvent) {
   @fingers.lift(event)
+  if @sky_press != event.id { return }
+
   @world.let_go()
+  end_sky_press()
+}
+
+// A throw that's still being aimed is canceled, and a highlight stays.
+fn end_sky_press() {
+  @sky_press = none
+  @world.cancel_throw()
   @unsettled_touch = none
   @is_touching_dust = false
 }
@@ -122,9 +153,8 @@ pub fn cancel_press(event: PointerEvent) {
 
 fn drop_everything() {
   @sweep = none
-  @world.cancel_throw()
-  if @unsettled_touch.take() is some(touch) { @world.restore_highlight(touch.replaced) }
-  @is_touching_dust = false
+  if @unsettled_touch is some(touch) { @world.restore_highlight(touch.replaced) }
+  end_sky_press()
 }
 
 pub fn move_over_sky(event: PointerEvent) {
@@ -135,8 +165,11 @@ pub fn move_over_sky(event: PointerEvent) {
 
   if @fingers.count() > 1 { return }
 
-  @world.take_aim(place_of(event))
-  if @is_touching_dust { @world.touch_dust(place_of(event)) }
+  if @sky_press == event.id {
+    @world.take_aim(place_of(event))
+    if @is_touching_dust { @world.touch_dust(place_of(event)) }
+  }
+
   @sweep = Sweep { from: @sweep?.from else place_of(event), to: place_of(event) }
 }
 
@@ -155,7 +188,6 @@ fn place_in_close_up(event: PointerEvent) -> Vec2 {
 }
 
 pub fn press_close_up(event: PointerEvent) {
-  lift_brush(event)
   if event.button == main_button { @strokes[event.id] = place_in_close_up(event) }
   move_over_close_up(event)
 }
