@@ -147,3 +147,47 @@ test "two outbursts a day apart can each be touched" {
   grain = Grain.of(puffs[each(807, 816)], 30, world.now())
   expect grain_touched(grain.at, 0.08, puffs, world.now()) == grain
 }
+
+// The opening comet's stop for this day, in a window of 1920 by 1080.
+fn large_sky_on(day: Int) -> World {
+  var world = World.new()
+  world.resize(vec2(1920, 1080))
+  world.go_to(day)
+  world
+}
+
+fn run_past_and_go_back(edit world: World, day: Int) {
+  run_to_day(edit world, day + 2)
+  world.go_to(day)
+}
+
+fn days_ago_at(edit world: World, pointer: Vec2) -> Int? {
+  world.touch_dust(pointer)
+  world.day() - try world.highlighted_day()
+}
+
+test "a touch finds an old outburst's stripe, whose grains are far apart" {
+  var world = large_sky_on(40)
+  world.prime_outburst()
+  run_past_and_go_back(edit world, 180)
+  for pointer in [vec2(1023, 88), vec2(1024, 89), vec2(956, 14)] {
+    expect days_ago_at(edit world, pointer) == 139
+  }
+
+  expect days_ago_at(edit world, vec2(1060, 89)) == 132
+  expect days_ago_at(edit world, vec2(990, 100)) == 151
+}
+
+test "a touch finds an outburst's stripe that a close pass of the star has stretched" {
+  var world = large_sky_on(134)
+  expect world.is_on_comet(vec2(1099, 514))
+  world.catch_comet(vec2(1099, 514))
+  world.take_aim(vec2(1099, 584))
+  world.let_go()
+  run_past_and_go_back(edit world, 170)
+  world.prime_outburst()
+  run_past_and_go_back(edit world, 260)
+  for pointer in [vec2(511, 596), vec2(441, 671), vec2(418, 702), vec2(361, 794), vec2(317, 894)] {
+    expect days_ago_at(edit world, pointer) == 89
+  }
+}
