@@ -1,4 +1,4 @@
-import shading { direction, vec2 }
+import shading { Quad, direction, vec2 }
 import ./physics/orbit { Orbit }
 import ./physics/time { days_in, ticks_per_day }
 import ./rules/patch { Plume }
@@ -189,5 +189,55 @@ test "a touch finds an outburst's stripe that a close pass of the star has stret
   run_past_and_go_back(edit world, 260)
   for pointer in [vec2(511, 596), vec2(441, 671), vec2(418, 702), vec2(361, 794), vec2(317, 894)] {
     expect days_ago_at(edit world, pointer) == 89
+  }
+}
+
+// A place in a grain's smudge. `offset` has a length of 1 at its edge, as in draw/glow.
+fn place_in(smudge: Quad, offset: Vec2) -> Vec2 {
+  smudge.center + smudge.across * offset.x + smudge.down * offset.y
+}
+
+// The plain way: every grain that can be seen, of each outburst that has one drawn over this place.
+fn stripes_over(at: Vec2, puffs: [Puff], now: Instant) -> List<Grain> {
+  puffs.filter(puff => puff.source.is_outburst).flat_map(puff => {
+    grains = visible_grains([puff], now)
+    is_drawn_there = grains.any(grain => {
+      smudge = smudge_of(puff, grain)
+      from_center = at - smudge.center
+      vec2(from_center.cross(smudge.down), from_center.cross(smudge.across)).length()
+        < smudge.across.cross(smudge.down).abs()
+    })
+
+    grains.filter(_ => is_drawn_there)
+  })
+}
+
+test "a touch finds an outburst wherever it's drawn, on any orbit, at any age and at any zoom" (
+  far: u8,
+  legs: [Leg; 3],
+  picks: [u8; 3],
+  age: u16,
+  reach: u8,
+  bearing: u8,
+) {
+  var puffs = puffs_of(vec2(0.3 + F32(far) / 102, 0), legs)
+  for pick in picks { puffs[pick % puffs.size].source.is_outburst = true }
+  now = Instant { tick: puffs.size * 12 + Int(age) * 37 % 1000, ahead: 0.5 }
+  within = 0.04 + F32(reach) / 1000
+  for puff in puffs.filter(one => one.source.is_outburst) {
+    for grain in visible_grains([puff], now) {
+      for out in [0.3, 0.9, 1.5] {
+        at = place_in(smudge_of(puff, grain), direction(F32(bearing) + F32(grain.grade)) * F32(out))
+        (stripes, found) = (stripes_over(at, puffs, now), grain_touched(at, within, puffs, now))
+        if out < 1 { expect stripes.has(grain) }
+        if stripes.map(other => (other.at - at).length()).min() is some(least) {
+          expect found is some(touched)
+            and stripes.has(touched)
+            and (touched.at - at).length() == least
+        } else {
+          expect found == grain_near(at, within, puffs, now)
+        }
+      }
+    }
   }
 }
