@@ -64,28 +64,41 @@ spec fn is_in_fan(grain: Grain, puffs: [Puff], now: Instant) -> Bool {
 spec fn is_within(grain: Grain, at: Vec2, reach: F32) -> Bool { (grain.at - at).length() < reach }
 
 // An outburst's stripe has no more grains than any other tick's, but it outshines the days of dust
-// that lie under it. So a touch on that stripe finds it, even if a fainter grain is nearer.
+// that lie under it. So a touch on that stripe finds it, even if a fainter grain is nearer, and
+// however far apart its own grains have spread.
 pub fn grain_touched(at: Vec2, reach: F32, puffs: [Puff], now: Instant) -> Grain? {
-  claim if result is some(grain) { is_in_fan(grain, puffs, now) and is_within(grain, at, reach) }
+  claim if result is some(grain) {
+    is_in_fan(grain, puffs, now)
+      and (is_within(grain, at, reach)
+        or any puff in puffs { is_from(grain, puff, now) and is_stripe_over(puff, at, now) })
+  }
 
   // It makes no difference to someone who has had no outburst.
   claim if puffs.all(puff => not puff.source.is_outburst) {
     identical(result, grain_near(at, reach, puffs, now))
   }
 
-  outburst_at(at, reach, puffs, now) else grain_near(at, reach, puffs, now)
+  stripes = puffs.filter(puff => is_stripe_over(puff, at, now))
+  if stripes.is_empty() { return grain_near(at, reach, puffs, now) }
+
+  prove stripes[0].source.is_outburst
+  grain_near(at, F32.infinity(), stripes, now)
 }
 
-// The nearest grain of any outburst, if it's drawn over this place.
-fn outburst_at(at: Vec2, reach: F32, puffs: [Puff], now: Instant) -> Grain? {
-  outbursts = puffs.filter(puff => puff.source.is_outburst)
-  grain = try grain_near(at, reach, outbursts, now)
-  own_puff = outbursts.first_where(puff => puff.released_at == grain.released_at)
-    else panic("a grain bears its puff's time")
-  (smudge, offset) = (smudge_of(own_puff, grain), at - grain.at)
-  along = offset.dot(smudge.across) / smudge.across.length_squared()
-  aside = offset.dot(smudge.down) / smudge.down.length_squared()
-  if along * along + aside * aside < 1 { grain } else { none }
+// Whether it's an outburst's puff, and any of its grains is drawn over this place.
+fn is_stripe_over(puff: Puff, at: Vec2, now: Instant) -> Bool {
+  if not puff.source.is_outburst or puff.plume.dust == 0 { return false }
+
+  for grade in 0..grade_count {
+    grain = Grain.of(puff, grade, now)
+    if not grain.can_be_seen() { continue }
+    (smudge, offset) = (smudge_of(puff, grain), at - grain.at)
+    along = offset.dot(smudge.across) / smudge.across.length_squared()
+    aside = offset.dot(smudge.down) / smudge.down.length_squared()
+    if along * along + aside * aside < 1 { return true }
+  }
+
+  false
 }
 
 // A first look at one puff in this many finds a near grain early, so the sieve stops more of the
