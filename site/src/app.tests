@@ -802,17 +802,49 @@ fn expect_to_fit_phones(tab: BrowserTab) {
   for (width, height) in [
     (360, 720), (740, 360), (660, 800), (601, 800), (568, 320), (360, 480), (1240, 700),
   ] {
+    expect_to_fit(tab, width, height)
+  }
+}
+
+fn expect_to_fit(tab: BrowserTab, width: Int, height: Int) {
+  tab.resize(width, height)
+  expect not tab.overflows_horizontally(css(".timeline"))
+  expect not tab.overflows_horizontally(css(".telescope .panel"))
+  (button, spin) = (tab.bounding_box("Outburst"), tab.bounding_box(css(".spin input")))
+  expect button.height >= 24.0 and spin.width >= 60.0 and not button.overlaps(spin)
+  boxes = tab.bounding_boxes(css("header, .close-up, .panel"))
+  for k, box in boxes {
+    expect 0.0 <= box.x and box.x + box.width <= F64(width)
+    expect 0.0 <= box.y and box.y + box.height <= F64(height)
+    expect not boxes[..k].any(other => other.overlaps(box))
+  }
+}
+
+// Day 100, with "Now" and "Watch it leave" both showing.
+fn open_full_timeline(has_touch_screen: Bool) -> BrowserTab {
+  tab = open_blank_tab()
+  if has_touch_screen { tab.add_touch_screen() }
+  tab.resize(960, 600)
+  tab.visit("/")
+  tab.type("Timeline", "100")
+  finger_on_sky(tab, vec2(420, 255))
+  tab.finger_up()
+  expect tab.is_visible("Now") and tab.is_visible("Watch it leave")
+  tab
+}
+
+test "on small phones the controls are whole and uncovered, and Spin's fast end can be tapped" {
+  set_time_limit(5m)
+  tab = open_full_timeline(has_touch_screen: each(true, false))
+  phones = [(320, 568), (601, 360), (640, 360), (667, 375), (896, 414), (915, 412), (926, 428)]
+  for (width, height) in phones { expect_to_fit(tab, width, height) }
+  for (width, height) in phones {
     tab.resize(width, height)
-    expect not tab.overflows_horizontally(css(".timeline"))
-    expect not tab.overflows_horizontally(css(".telescope .panel"))
-    (button, spin) = (tab.bounding_box("Outburst"), tab.bounding_box(css(".spin input")))
-    expect button.height >= 24.0 and spin.width >= 60.0 and not button.overlaps(spin)
-    boxes = tab.bounding_boxes(css("header, .close-up, .panel"))
-    for k, box in boxes {
-      expect 0.0 <= box.x and box.x + box.width <= F64(width)
-      expect 0.0 <= box.y and box.y + box.height <= F64(height)
-      expect not boxes[..k].any(other => other.overlaps(box))
-    }
+    tab.type("Spin", "5")
+    slider = tab.bounding_box(css(".spin input"))
+    tab.finger_down(css(".spin input"), slider.width - 3.0, slider.height / 2.0)
+    tab.finger_up()
+    expect tab.value("Spin") == "15"
   }
 }
 
