@@ -1,8 +1,9 @@
 // These tests open the page on a GPU, and look at what it draws. To know where to look, they keep a
 // World of their own, which begins as the page's does.
 import math { tau }
+import random
 import shading { Vec2, direction }
-import test_tabs { BrowserTab, TestColor, css, open_blank_tab, open_tab, wait }
+import test_tabs { BoundingBox, BrowserTab, TestColor, css, open_blank_tab, open_tab, wait }
 import ./flight { frost_line }
 import ./physics/dust
 import ./physics/time { days_in }
@@ -845,6 +846,44 @@ test "on small phones the controls are whole and uncovered, and Spin's fast end 
     tab.finger_down(css(".spin input"), slider.width - 3.0, slider.height / 2.0)
     tab.finger_up()
     expect tab.value("Spin") == "15"
+  }
+}
+
+// Windows within README.md's limits. Most are near them, and the first few are on them.
+fn drawn_windows(count: Int) -> List<(Int, Int)> {
+  var rng = random.new(1)
+  var windows: List<(Int, Int)> = [(320, 553), (568, 320), (320, 1400), (2000, 320), (568, 553)]
+  for k in windows.size..count {
+    (width, height) = windows[k % 2]
+    spread = [60, 250, 1000][rng.below(3)]
+    windows.push((width + rng.below(spread), height + rng.below(spread)))
+  }
+
+  windows
+}
+
+fn holds(outer: BoundingBox, inner: BoundingBox) -> Bool {
+  outer.x <= inner.x
+    and inner.x + inner.width <= outer.x + outer.width
+    and outer.y <= inner.y
+    and inner.y + inner.height <= outer.y + outer.height
+}
+
+test "in any window within the limits, every control, figure and caption is whole and uncovered" {
+  set_time_limit(10m)
+  tab = open_full_timeline(has_touch_screen: each(true, false))
+
+  // With no highlight, the caption is the longest of all.
+  if each(false, true) { tab.type("Timeline", "0") }
+  for (width, height) in drawn_windows(100) {
+    expect_to_fit(tab, width, height)
+    expect not tab.overflows_horizontally(css("header, .panel, .panel button, .mass div"))
+    panels = tab.bounding_boxes(css(".panel"))
+    parts = tab.bounding_boxes(css(".panel button, .panel input, .mass div, .readout"))
+    for k, part in parts {
+      expect panels.any(panel => holds(panel, part))
+      expect not parts[..k].any(other => other.overlaps(part))
+    }
   }
 }
 
