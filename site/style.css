@@ -1,17 +1,28 @@
 @import "stet/look";
 @palette { color: #6fb1ff }
 
-:root { --font-size: 14px; --font-heading: "Iowan Old Style", Palatino, Georgia, serif; --edge: 1.25rem }
+:root { --font-size: 14px; --font-heading: "Iowan Old Style", Palatino, Georgia, serif; --edge: 1.25rem; --close-up: min(16rem, 34vh) }
 html, body { height: 100%; overflow: hidden; background: #06070f }
 
-/* The sky fills the window, and everything else floats over it. */
-.sky { position: fixed; inset: 0; width: 100%; height: 100%; touch-action: none }
+/* The sky fills the window, and everything else floats over it, each in a cell of its own. */
+main {
+  position: fixed;
+  inset: 0;
+  display: grid;
+  grid-template:
+    "header    header"
+    "telescope ."       1fr
+    "telescope toolbar" / auto minmax(0, 1fr);
+  column-gap: 0.75rem;
+  padding: var(--edge);
+  background: none;
+}
+.sky { position: fixed; inset: 0; z-index: -1; width: 100%; height: 100%; touch-action: none }
 .sky.can-catch { cursor: grab }
-.no-gpu { position: fixed; top: 40%; width: 100%; text-align: center; pointer-events: none }
+.no-gpu { position: fixed; inset: 40% 0 auto; text-align: center; pointer-events: none }
 
 header {
-  position: fixed;
-  inset: var(--edge) var(--edge) auto;
+  grid-area: header;
   text-shadow: 0 0 0.15rem #000, 0 0 0.5rem #000, 0 0 1rem #000;
   pointer-events: none;
   user-select: none;
@@ -43,18 +54,18 @@ h1 { margin: 0; font-size: 1.7rem; font-weight: normal; letter-spacing: 0.01em }
 
 /* The sky can still be touched in the gaps around the close-up. */
 .telescope {
-  position: fixed;
-  left: var(--edge);
-  bottom: var(--edge);
+  grid-area: telescope;
+  align-self: end;
   display: grid;
   gap: 0.75rem;
   width: 16rem;
+  min-width: min-content;
   pointer-events: none;
 }
 .close-up {
   justify-self: center;
-  width: min(16rem, 34vh);
-  height: min(16rem, 34vh);
+  width: var(--close-up);
+  height: var(--close-up);
   border-radius: 50%;
   box-shadow: 0 0 0 1px #8fb4ff50, 0 0 2rem #000;
   cursor: crosshair;
@@ -77,13 +88,17 @@ h1 { margin: 0; font-size: 1.7rem; font-weight: normal; letter-spacing: 0.01em }
 .mass dt { font-weight: normal; color: var(--muted-foreground) }
 .mass dd { margin: 0; font-variant-numeric: tabular-nums }
 
-.toolbar { position: fixed; right: var(--edge); bottom: var(--edge); display: flex; gap: 0.5rem; pointer-events: none }
+.toolbar { grid-area: toolbar; display: grid; grid-template-columns: 1fr auto; place-items: end; gap: 0.5rem; pointer-events: none }
 .panel.buttons { display: flex; align-items: center; gap: 0.2rem; padding: 0.45rem }
 
+/* Where the row is too tight for them, these labels take two lines. */
+.toolbar .segmented { flex: auto }
+.toolbar .segmented button { line-height: 1; white-space: normal }
+
 /* Buttons come and go as the slider moves, so its size and place mustn't depend on them. */
-.panel.timeline { position: absolute; right: 0; bottom: calc(100% + 0.5rem); gap: 0; width: min(24rem, 100vw - 19rem); padding-block: 0.35rem }
+.panel.timeline { grid-column: 1 / -1; gap: 0; width: min(24rem, 100%); padding-block: 0.35rem }
 .timeline .above { display: flex; align-items: center; gap: 0.35rem; height: 1.9rem }
-.timeline .readout { margin-right: auto; line-height: 1.1; font-variant-numeric: tabular-nums }
+.timeline .readout { margin-right: auto; line-height: 0.95rem; font-variant-numeric: tabular-nums }
 .timeline button { flex: none; min-height: 0; height: 100%; padding: 0 0.5rem; font-size: 0.8rem }
 .timeline input { width: 100%; margin: 0; touch-action: none }
 
@@ -94,42 +109,51 @@ h1 { margin: 0; font-size: 1.7rem; font-weight: normal; letter-spacing: 0.01em }
 .guide dd { margin: 0.2rem 0 0; color: #bcc6de }
 
 @media (min-width: 1240px) and (min-height: 501px) {
-  .toolbar { left: 18rem; align-items: end }
-  .panel.timeline { position: static; width: calc(100vw - 54rem); margin-right: auto }
+  .toolbar { grid-template-columns: 1fr auto auto }
+  .panel.timeline { grid-column: auto; justify-self: start; width: min(100vw - 54rem, 100%) }
 }
 
 @media (max-width: 880px) {
-  .toolbar { flex-direction: column; align-items: end }
+  .toolbar { grid-template-columns: 1fr }
 }
 
-/* On a phone, the close-up goes beside its controls. */
+/* On a phone everything is smaller. While it's on its side, the telescope has the whole height. */
 @media (max-width: 600px), (max-height: 500px) {
-  :root { --font-size: 13px; --edge: 0.5rem }
-  h1 { font-size: 1.25rem }
-  .caption { font-size: 0.9rem }
-  .telescope { grid-template-columns: auto 1fr; align-items: end; gap: 0.5rem; width: min(100% - 1rem, 25rem) }
-  .close-up { width: 8.5rem; height: 8.5rem }
+  :root { --font-size: 13px; --edge: 0.5rem; --close-up: 8.5rem }
+  main {
+    grid-template-areas: "telescope header" "telescope ." "telescope toolbar";
+    column-gap: 0.5rem;
+  }
+  h1 { font-size: 1.05rem }
+  .caption { margin-top: 0.1rem; font-size: 0.8rem; line-height: 1.25 }
+  .telescope { gap: 0.5rem; width: 12.5rem }
   .panel { gap: 0.3rem; padding: 0.45rem }
   .panel .segmented button { gap: 0.25rem; padding-inline: 0.25rem }
   .mass { font-size: 0.72rem }
+  .toolbar { grid-template-columns: 1fr auto; gap: 0.25rem }
+  .panel.timeline { padding-block: 0.2rem }
+  .panel.buttons { gap: 0; padding: 0.15rem }
+  .panel.buttons button { min-width: 0; padding-inline: 0.3rem; font-size: 0.75rem }
+  .panel.buttons button.icon { width: 1.7rem }
 }
 
 @media (max-width: 600px) {
-  .telescope { bottom: 4.2rem }
-  .toolbar { left: var(--edge); flex-direction: row; justify-content: space-between; gap: 0.25rem }
-  .panel.buttons { gap: 0; padding: 0.25rem }
-  .panel.buttons button { min-width: 0; padding-inline: 0.3rem; font-size: 0.75rem }
-  .panel.buttons button.icon { width: 1.7rem }
   .toolbar .swatch { display: none }
 }
 
-@media (max-width: 600px) and (min-height: 501px), (max-width: 519px) {
-  .telescope { bottom: 8.7rem }
-  .panel.timeline { bottom: calc(100% + 0.25rem); width: 100% }
+/* On a phone that's upright, the close-up goes beside its controls. */
+@media (max-width: 600px) and (min-height: 553px), (max-width: 519px) {
+  :root { --close-up: min(8.5rem, 100vw - 13rem) }
+  main { grid-template: "header" "." 1fr "telescope" "toolbar" / minmax(0, 1fr) }
+  h1 { font-size: 1.25rem }
+  .caption { font-size: 0.9rem }
+  .telescope { grid-template-columns: auto 1fr; align-items: end; width: min(100%, 25rem); margin-bottom: 0.25rem }
+  .toolbar { justify-items: start }
+  .panel.timeline { width: 100% }
 }
 
-/* On a phone that's on its side, the timeline goes at the top, or it would hide the comet. */
-@media (max-height: 500px) and (min-width: 520px) {
-  header { right: 19.5rem }
-  .panel.timeline { position: fixed; inset: var(--edge) var(--edge) auto auto; width: 18.5rem }
+/* A touch screen's larger type is too wide for the narrowest phones. */
+@media (max-width: 359px) {
+  .panel { font-size: var(--font-size) }
+  .mass dt { font-size: inherit }
 }
