@@ -1,5 +1,6 @@
 #!/usr/bin/env python3
 """The controls, when the browser's default font size isn't the usual 16."""
+import random
 import sys
 from collections import namedtuple
 
@@ -64,5 +65,18 @@ def the_timeline_holds_its_words_and_a_long_slider_in_large_type(tab):
     expect_to_fit(tab, 1366, 650)
 
 
+def the_controls_fit_any_window_of_1280_by_650_or_more(tab, font_size, has_touch_screen, rng):
+    open_day_100(tab, font_size, has_touch_screen)
+    tab.click(FAN)
+    assert "Watch it leave" in tab.text(".timeline")
+    for spread in [0, 60, 60, 200, 200, 400, 400, 800, 800, 1500]:
+        expect_to_fit(tab, 1280 + rng.randint(0, spread), 650 + rng.randint(0, spread))
+
+
 with open_tab() as tab:
     the_timeline_holds_its_words_and_a_long_slider_in_large_type(tab)
+    draws = random.Random(1)
+    for size in [9, 12, 16, 18, 20, 22, 24]:
+        for is_touched in [False, True]:
+            print(f"font size {size}, touch screen: {is_touched}")
+            the_controls_fit_any_window_of_1280_by_650_or_more(tab, size, is_touched, draws)
