@@ -75,7 +75,7 @@ h1 { margin: 0; font-size: 1.7rem; font-weight: normal; letter-spacing: 0.01em }
 
 /* In a low window the button shares the spin's row, so that the panel hides no more of the sky. */
 .nudges { display: grid; gap: inherit; align-items: center }
-@media (max-height: 699px) {
+@media (max-height: 43.7rem) {
   .nudges { grid-template-columns: auto 1fr }
   .nudges button { min-height: 0; height: 1.9rem; padding: 0 0.4rem; font-size: 0.8rem }
 }
@@ -108,7 +108,8 @@ h1 { margin: 0; font-size: 1.7rem; font-weight: normal; letter-spacing: 0.01em }
 .guide dt .swatch { margin-right: 0.5rem }
 .guide dd { margin: 0.2rem 0 0; color: #bcc6de }
 
-@media (min-width: 1240px) and (min-height: 501px) {
+/* The timeline joins the buttons' row only where there's room, which depends on the font size. */
+@media (min-width: 77.5rem) and (min-height: 501px) {
   .toolbar { grid-template-columns: 1fr auto auto }
   .panel.timeline { grid-column: auto; justify-self: start; width: min(100vw - 54rem, 100%) }
 }
