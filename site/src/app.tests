@@ -4,6 +4,7 @@ import math { tau }
 import random
 import shading { Vec2, direction }
 import test_tabs { BoundingBox, BrowserTab, TestColor, css, open_blank_tab, open_tab, wait }
+import ./camera { Camera }
 import ./flight { frost_line }
 import ./physics/dust
 import ./physics/time { days_in }
@@ -20,13 +21,17 @@ const first_picture: F32 = 0.067
 
 fn open_sky() -> BrowserTab {
   tab = open_blank_tab()
+  open_sky_in(tab, 960, 600)
+  tab
+}
+
+fn open_sky_in(tab: BrowserTab, width: Int, height: Int) {
   tab.add_gpu()
-  tab.resize(960, 600)
+  tab.resize(width, height)
   tab.set_gpu_drawing(false)
   tab.visit("/")
   wait(50ms)
   take_picture(tab)
-  tab
 }
 
 // Drawing in software is slow, so it's only turned on for long enough to get a picture.
@@ -884,6 +889,78 @@ test "in any window within the limits, every control, figure and caption is whol
       expect panels.any(panel => holds(panel, part))
       expect not parts[..k].any(other => other.overlaps(part))
     }
+  }
+}
+
+// A tab's window, and all that lies over its sky.
+data Screen { window: Vec2, covers: List<BoundingBox> }
+
+fn screen_of(tab: BrowserTab) -> Screen {
+  sky = tab.bounding_box(css("canvas.sky"))
+  Screen {
+    window: vec2(F32(sky.width), F32(sky.height)),
+    covers: tab.bounding_boxes(css("header, .close-up, .panel")),
+  }
+}
+
+// Where a place in the sky is, when a twin's camera is put in this window.
+fn Screen.place_of(self, take camera: Camera, at: Vec2) -> Vec2 {
+  camera.window = @window
+  camera.to_window(at)
+}
+
+// Nothing is hidden within 30 pixels, which is as far off as a press can catch the comet.
+fn Screen.is_clear_around(self, place: Vec2) -> Bool {
+  around = BoundingBox { x: F64(place.x) - 30.0, y: F64(place.y) - 30.0, width: 60.0, height: 60.0 }
+  holds(BoundingBox { x: 0.0, y: 0.0, width: F64(@window.x), height: F64(@window.y) }, around)
+    and not @covers.any(cover => cover.overlaps(around))
+}
+
+fn open_on_phone(size: (Int, Int)) -> BrowserTab {
+  tab = open_blank_tab()
+  tab.add_touch_screen()
+  open_sky_in(tab, size.0, size.1)
+  tab
+}
+
+fn color_in_window(tab: BrowserTab, place: Vec2) -> TestColor {
+  tab.color_at(css("canvas.sky"), F64(place.x), F64(place.y))
+}
+
+test "on a phone, each new comet waits in the clear, and a finger can throw it" {
+  set_time_limit(20m)
+  tab = open_on_phone(each((375, 553), (320, 568), (568, 320), (640, 360)))
+  var world = world_after(first_picture)
+  tab.set_frame_rate(10)
+  for _ in 0..10 {
+    tab.tap("New comet")
+    tab.tap(css("canvas.close-up"))
+    wait(5s)
+    world.start_over()
+    for _ in 0..50 { world.advance(0.1) }
+    screen = screen_of(tab)
+    comet = screen.place_of(world.camera, world.comet_at())
+    expect has_paint(tab) and screen.is_clear_around(comet)
+
+    finger_on_sky(tab, comet)
+    tab.finger_move(css("canvas.sky"), F64(comet.x), F64(comet.y) + 80.0)
+    tab.finger_up()
+    expect tab.is_visible("New comet")
+  }
+}
+
+test "a phone on its side opens with the star in sight, and the comet stays in the clear" {
+  set_time_limit(5m)
+  tab = open_on_phone(each((568, 320), (667, 331)))
+  screen = screen_of(tab)
+  var world = world_after(first_picture)
+  star = screen.place_of(world.camera, Vec2.zero())
+  expect screen.is_clear_around(star) and brightness(color_in_window(tab, star)) > 740
+  head = color_in_window(tab, screen.place_of(world.camera, world.comet_at()))
+  expect head.g > 120 and head.g >= head.r
+  for _ in 0..600 {
+    expect screen.is_clear_around(screen.place_of(world.camera, world.comet_at()))
+    world.advance(0.1)
   }
 }
 
