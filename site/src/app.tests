@@ -964,6 +964,69 @@ test "a phone on its side opens with the star in sight, and the comet stays in t
   }
 }
 
+// The camera and the comet at some moment.
+data Shot { camera: Camera, comet: Vec2 }
+
+fn shot_of(world: World) -> Shot { Shot { camera: world.camera, comet: world.comet_at() } }
+
+// Comets as they wait, as they fly after throws of all kinds, and at their stops, at several zooms.
+fn drawn_shots() -> List<Shot> {
+  var world = World.new(), rng = random.new(1), shots = List<Shot>()
+  for _ in 0..12 {
+    world.zoom_by(F32(0.5 + rng.float() * 1.5))
+    world.start_over()
+    for _ in 0..50 { world.advance(0.1) }
+    for _ in 0..3 {
+      for _ in 0..rng.below(200) {
+        shots.push(shot_of(world))
+        world.advance(0.1)
+      }
+
+      world.catch_comet(Vec2.zero())
+      world.take_aim(direction(F32(rng.float()) * tau) * F32(10 + rng.below(200)))
+      world.let_go()
+    }
+
+    for day in 0..world.last_day() by 20 {
+      world.go_to(day)
+      shots.push(shot_of(world))
+    }
+  }
+
+  shots
+}
+
+test "in any window within the limits, the page opens on the star, and nothing covers the comet" {
+  set_time_limit(10m)
+  tab = open_full_timeline(has_touch_screen: each(true, false))
+  tab.type("Timeline", "0")
+  (opening, shots) = (World.new(), drawn_shots())
+  for (width, height) in drawn_windows(100) {
+    tab.resize(width, height)
+    screen = screen_of(tab)
+    expect screen.is_clear_around(screen.place_of(opening.camera, Vec2.zero()))
+    for shot in shots + [shot_of(opening)] {
+      expect screen.is_clear_around(screen.place_of(shot.camera, shot.comet))
+    }
+  }
+}
+
+// These figures were taken from the program as it was before the camera knew of the controls.
+test "at 960 by 600 and 1920 by 1080, the controls make no difference to how a stop is framed" {
+  tab = open_full_timeline(has_touch_screen: each(true, false))
+  var world = World.new()
+  for (width, height, day, comet, star) in [
+    (960, 600, 100, vec2(528.483, 276.751), vec2(525.263, 431.745)),
+    (1920, 1080, 134, vec2(1098.879, 514.242), vec2(813.017, 685.965)),
+  ] {
+    tab.resize(width, height)
+    world.go_to(day)
+    screen = screen_of(tab)
+    expect (screen.place_of(world.camera, world.comet_at()) - comet).length() < 0.01
+    expect (screen.place_of(world.camera, Vec2.zero()) - star).length() < 0.01
+  }
+}
+
 // The brightest of a row of places in the sky.
 fn brightest_of(tab: BrowserTab, world: World, places: [Vec2]) -> Int {
   places.map(at => brightness(sky_color(tab, world, at))).max() else 0
