@@ -11,14 +11,18 @@ main {
   display: grid;
   grid-template:
     "header    header"
-    "telescope ."       1fr
-    "telescope toolbar" / auto minmax(0, 1fr);
+    "telescope clearing" 1fr
+    "telescope toolbar"  / auto minmax(0, 1fr);
   column-gap: 0.75rem;
   padding: var(--edge);
   background: none;
 }
 .sky { position: fixed; inset: 0; z-index: -1; width: 100%; height: 100%; touch-action: none }
 .sky.can-catch { cursor: grab }
+
+/* The camera keeps the comet in this empty cell. */
+.clearing { grid-area: clearing; pointer-events: none }
+
 .no-gpu { position: fixed; inset: 40% 0 auto; text-align: center; pointer-events: none }
 
 header {
@@ -28,7 +32,7 @@ header {
   user-select: none;
 }
 h1 { margin: 0; font-size: 1.7rem; font-weight: normal; letter-spacing: 0.01em }
-.caption { margin: 0.2rem 0 0; font-size: 1.05rem; color: #e6ecfa }
+.caption { margin: 0.2rem 0 0; font-size: 1.05rem; line-height: 1.5rem; color: #e6ecfa }
 
 .panel {
   display: grid;
@@ -118,15 +122,20 @@ h1 { margin: 0; font-size: 1.7rem; font-weight: normal; letter-spacing: 0.01em }
   .toolbar { grid-template-columns: 1fr }
 }
 
+/* A caption has room for the longest, or the clearing and the sky would jump as it changed. */
+@media (max-width: 50rem) {
+  .caption { min-height: 2lh }
+}
+
 /* On a phone everything is smaller. While it's on its side, the telescope has the whole height. */
 @media (max-width: 600px), (max-height: 500px) {
   :root { --font-size: 13px; --edge: 0.5rem; --close-up: 8.5rem }
   main {
-    grid-template-areas: "telescope header" "telescope ." "telescope toolbar";
+    grid-template-areas: "telescope header" "telescope clearing" "telescope toolbar";
     column-gap: 0.5rem;
   }
   h1 { font-size: 1.05rem }
-  .caption { margin-top: 0.1rem; font-size: 0.8rem; line-height: 1.25 }
+  .caption { min-height: 2lh; margin-top: 0.1rem; font-size: 0.8rem; line-height: 1rem }
   .telescope { gap: 0.5rem; width: 12.5rem }
   .panel { gap: 0.3rem; padding: 0.45rem }
   .panel .segmented button { gap: 0.25rem; padding-inline: 0.25rem }
@@ -145,9 +154,9 @@ h1 { margin: 0; font-size: 1.7rem; font-weight: normal; letter-spacing: 0.01em }
 /* On a phone that's upright, the close-up goes beside its controls. */
 @media (max-width: 600px) and (min-height: 553px), (max-width: 519px) {
   :root { --close-up: min(8.5rem, 100vw - 13rem) }
-  main { grid-template: "header" "." 1fr "telescope" "toolbar" / minmax(0, 1fr) }
+  main { grid-template: "header" "clearing" 1fr "telescope" "toolbar" / minmax(0, 1fr) }
   h1 { font-size: 1.25rem }
-  .caption { font-size: 0.9rem }
+  .caption { min-height: 3lh; font-size: 0.9rem; line-height: 1.125rem }
   .telescope { grid-template-columns: auto 1fr; align-items: end; width: min(100%, 25rem); margin-bottom: 0.25rem }
   .toolbar { justify-items: start }
   .panel.timeline { width: 100% }

@@ -48,8 +48,12 @@ def readout_lines(tab):
 
 def expect_to_fit(tab, width, height):
     tab.resize(width, height)
-    cells, panels = boxes(tab, "header, .close-up, .panel"), boxes(tab, ".panel")
+    cells, panels = boxes(tab, "header, .close-up, .panel, .clearing"), boxes(tab, ".panel")
     assert all(Box(0, 0, width, height).holds(cell) for cell in cells) and are_apart(cells), (width, height, cells)
+
+    # That's more room than on the phones where app.tests follows the comet.
+    [clearing] = boxes(tab, ".clearing")
+    assert clearing.right - clearing.left >= 400 and clearing.bottom - clearing.top >= 200, (width, height, clearing)
 
     parts = boxes(tab, ".panel button, .panel input, .mass div, .readout")
     assert all(any(panel.holds(part) for panel in panels) for part in parts) and are_apart(parts), (width, height, parts)

@@ -2,8 +2,10 @@
 import browser
 import gpu
 import graphics
+import page
 import shading { vec2 }
 import widgets/tooltips
+import ./camera { Clearing }
 import ./captions { caption }
 import ./draw/close_up
 import ./draw/sky
@@ -39,7 +41,7 @@ task play {
   loop {
     now = await Window.next_frame()
     seconds = F32(min(now - last_frame, longest_frame_ms) / 1000.0)
-    session.advance(seconds, vec2(F32(canvas.client_width), F32(canvas.client_height)))
+    session.advance(seconds, vec2(F32(canvas.client_width), F32(canvas.client_height)), clearing())
     last_frame = now
 
     graphics.resize_to_display(canvas)
@@ -47,6 +49,11 @@ task play {
     graphics.resize_to_display(porthole)
     close_up.draw(porthole, session.world, session.brush_at)
   }
+}
+
+fn clearing() -> Clearing? {
+  box = try page.rect(".clearing")
+  Clearing { top_left: vec2(F32(box.x), F32(box.y)), size: vec2(F32(box.width), F32(box.height)) }
 }
 
 view Page() {
@@ -68,6 +75,7 @@ view Page() {
       <h1>"Two Tails of a Comet"</h1>
       <p class="caption">{caption(session.world)}</p>
     </header>
+    <div class="clearing"></div>
     <Telescope on.ready={@close_up_canvas = value}/>
     <Toolbar/>
     <tooltips.Tooltips/>

@@ -4,7 +4,7 @@ import math { tau }
 import random
 import shading { Vec2, direction }
 import test_tabs { BoundingBox, BrowserTab, TestColor, css, open_blank_tab, open_tab, wait }
-import ./camera { Camera }
+import ./camera { Camera, Clearing }
 import ./flight { frost_line }
 import ./physics/dust
 import ./physics/time { days_in }
@@ -893,12 +893,16 @@ test "in any window within the limits, every control, figure and caption is whol
 }
 
 // A tab's window, and all that lies over its sky.
-data Screen { window: Vec2, covers: List<BoundingBox> }
+data Screen { window: Vec2, clearing: Clearing, covers: List<BoundingBox> }
 
 fn screen_of(tab: BrowserTab) -> Screen {
-  sky = tab.bounding_box(css("canvas.sky"))
+  (sky, cell) = (tab.bounding_box(css("canvas.sky")), tab.bounding_box(css(".clearing")))
   Screen {
     window: vec2(F32(sky.width), F32(sky.height)),
+    clearing: Clearing {
+      top_left: vec2(F32(cell.x), F32(cell.y)),
+      size: vec2(F32(cell.width), F32(cell.height)),
+    },
     covers: tab.bounding_boxes(css("header, .close-up, .panel")),
   }
 }
@@ -906,6 +910,7 @@ fn screen_of(tab: BrowserTab) -> Screen {
 // Where a place in the sky is, when a twin's camera is put in this window.
 fn Screen.place_of(self, take camera: Camera, at: Vec2) -> Vec2 {
   camera.window = @window
+  camera.clearing = @clearing
   camera.to_window(at)
 }
 
@@ -1009,6 +1014,22 @@ test "in any window within the limits, the page opens on the star, and nothing c
       expect screen.is_clear_around(screen.place_of(shot.camera, shot.comet))
     }
   }
+}
+
+test "the clearing stays put as the caption and the buttons change, so the sky doesn't jump" {
+  set_time_limit(10m)
+  tab = open_full_timeline(has_touch_screen: each(true, false))
+  tab.type("Timeline", "0")
+  expect caption_of(tab) == past_caption
+  windows = drawn_windows(100)
+  before = windows.map(size => clearing_at(tab, size))
+  tab.click("New comet")
+  for k, size in windows { expect clearing_at(tab, size) == before[k] }
+}
+
+fn clearing_at(tab: BrowserTab, size: (Int, Int)) -> BoundingBox {
+  tab.resize(size.0, size.1)
+  tab.bounding_box(css(".clearing"))
 }
 
 // These figures were taken from the program as it was before the camera knew of the controls.

@@ -2,6 +2,7 @@
 import browser
 import shading { Vec2, vec2 }
 import extra/gestures
+import ./camera { Clearing }
 import ./highlight { Highlight, Kinship }
 import ./rules/nucleus { Brush }
 import ./world { World, close_up_reach }
@@ -41,8 +42,8 @@ var unsettled_touch: Touch? = none
 
 fn place_of(event: PointerEvent) -> Vec2 { vec2(F32(event.x), F32(event.y)) }
 
-pub fn advance(seconds: F32, window: Vec2) {
-  @world.resize(window)
+pub fn advance(seconds: F32, window_size: Vec2, clearing: Clearing?) {
+  @world.resize(window_size, clearing)
   if @sweep is some(seen) {
     if @world.aim is none and not @is_paused { @world.stir(seen.from, seen.to, seconds) }
     @sweep = Sweep { from: seen.to, to: seen.to }

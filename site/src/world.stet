@@ -3,7 +3,7 @@
 import shading { Vec2, exp, mix, saturate }
 import ./aim { Aim, catch_radius }
 import ./arrivals
-import ./camera { Camera }
+import ./camera { Camera, Clearing }
 import ./changes { Changes }
 import ./flight { Flight, is_only_primed, unturned }
 import ./highlight { Highlight, Kinship, grain_touched }
@@ -306,7 +306,10 @@ fn World.run_head_start(edit self) {
 
 // ## Looking
 
-pub fn World.resize(edit self, window: Vec2) { @camera.window = window }
+pub fn World.resize(edit self, window: Vec2, clearing: Clearing? = none) {
+  @camera.window = window
+  @camera.clearing = clearing
+}
 
 pub fn World.zoom_by(edit self, factor: F32) { @camera.zoom_by(factor) }
 
