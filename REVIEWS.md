@@ -1,5 +1,7 @@
 # Reviews
 
+All seven bugs below have been fixed, and the owner has settled all seven questions as built. README.md says what holds today.
+
 ## 2027-01-08, after the "Outburst" button
 Three bugs, none of which loses anything. SPEC.md's rules for mass, eruptions and release times held wherever I tried them.
 
