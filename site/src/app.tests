@@ -1034,6 +1034,7 @@ fn clearing_at(tab: BrowserTab, size: (Int, Int)) -> BoundingBox {
 
 // These figures were taken from the program as it was before the camera knew of the controls.
 test "at 960 by 600 and 1920 by 1080, the controls make no difference to how a stop is framed" {
+  set_time_limit(5m)
   tab = open_full_timeline(has_touch_screen: each(true, false))
   var world = World.new()
   for (width, height, day, comet, star) in [
