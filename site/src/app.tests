@@ -1178,3 +1178,143 @@ test "a browser with no GPU is told what's missing" {
   wait(100ms)
   expect tab.is_visible("This page needs a browser that has WebGPU.")
 }
+
+// With no GPU the clock doesn't run. These places are in this window, on day 100.
+fn open_day_100() -> BrowserTab {
+  tab = open_tab("/")
+  tab.resize(960, 600)
+  tab.type("Timeline", "100")
+  tab
+}
+
+const comet_on_day_100 = vec2(528, 277)
+const fan_on_day_100 = vec2(420, 255)
+
+fn point_in_window(tab: BrowserTab, place: Vec2) {
+  tab.point_at(css("canvas.sky"), F64(place.x), F64(place.y))
+}
+
+// Presses at one place in the window, goes to the other in a single move, and lets go.
+fn drag_in_window(tab: BrowserTab, from: Vec2, to: Vec2) {
+  point_in_window(tab, from)
+  tab.pointer_down()
+  point_in_window(tab, to)
+  tab.pointer_up()
+}
+
+fn click_in_window(tab: BrowserTab, place: Vec2) {
+  point_in_window(tab, place)
+  tab.pointer_down()
+  tab.pointer_up()
+}
+
+test "it takes a press within 30 pixels of the comet, and a drag of 8, to throw it" {
+  set_time_limit(5m)
+  tab = open_day_100()
+  (press_y, drag, days) = each((306, 7, "0 to 135"), (306, 9, "0 to 100"), (308, 9, "0 to 135"))
+  press = vec2(528, F32(press_y))
+  point_in_window(tab, press)
+  tab.pointer_down()
+  expect caption_of(tab).starts_with("Drag the way") == (press_y == 306)
+  point_in_window(tab, press + vec2(F32(drag), 0))
+  tab.pointer_up()
+  expect ends(tab) == days
+}
+
+// The middle of the star's white disk, which has to lie over this place in the window.
+fn star_near(tab: BrowserTab, place: Vec2) -> Vec2 {
+  expect brightness(color_in_window(tab, place)) > 740
+  var center = place
+  for axis in [vec2(1, 0), vec2(0, 1)] {
+    white = List
+      .filled_by(41, k => F32(k - 20))
+      .filter(step => brightness(color_in_window(tab, place + axis * step)) > 740)
+    center += axis * (white.sum() / F32(white.size))
+  }
+
+  center
+}
+
+test "the wheel shrinks the sky to half its size and no further, and the highlight stays" {
+  set_time_limit(5m)
+  tab = open_sky()
+  tab.type("Timeline", "100")
+  click_in_window(tab, fan_on_day_100)
+  take_picture(tab)
+  touched = caption_of(tab)
+  expect touched.starts_with("This dust all left 55 days ago.")
+  expect (star_near(tab, vec2(525, 432)) - vec2(525, 432)).length() < 1.5
+
+  for _ in 0..30 { tab.scroll_by(css("canvas.sky"), 0.0, 200.0) }
+  take_picture(tab)
+  expect (star_near(tab, vec2(527, 354)) - vec2(527, 354)).length() < 1.5
+  expect caption_of(tab) == touched
+}
+
+test "the day after it left, dust is said to have left 1 day ago" {
+  tab = open_day_100()
+  click_in_window(tab, fan_on_day_100)
+  tab.click("Watch it leave")
+  expect readout(tab).starts_with("Day 45 · ")
+  tab.press_in("Timeline", "right")
+  expect caption_of(tab).starts_with("This dust all left 1 day ago.")
+}
+
+test "a right click on the close-up paints nothing, and a left click paints" {
+  tab = open_day_100()
+  tab.right_click(css("canvas.close-up"))
+  expect caption_of(tab) == past_caption and ends(tab) == "0 to 135"
+  tab.click(css("canvas.close-up"))
+  expect caption_of(tab) != past_caption and ends(tab) == "0 to 100"
+}
+
+test "a touch that's interrupted while it aims throws nothing" {
+  tab = open_day_100()
+  finger_on_sky(tab, comet_on_day_100)
+  tab.finger_move(css("canvas.sky"), 600.0, 200.0)
+  expect caption_of(tab).starts_with("Drag the way")
+  tab.cancel_touch()
+  expect caption_of(tab) == past_caption and ends(tab) == "0 to 135"
+}
+
+type Sweeping = not_at_all | while_paused | while_running
+
+// A row of the sky across the blue tail, half a second after a pause and any sweep have ended.
+fn tail_after(sweeping: Sweeping) -> List<TestColor> {
+  tab = open_sky()
+  tab.click("Pause")
+  if sweeping == :while_running { tab.click("Pause") }
+  for place in [vec2(620, 120), vec2(720, 330)] {
+    if sweeping != :not_at_all { point_in_window(tab, place) }
+    wait(50ms)
+  }
+
+  if sweeping != :while_running { tab.click("Pause") }
+  wait(500ms)
+  take_picture(tab)
+  row = List.filled_by(20, k => color_in_window(tab, vec2(740, 180) + vec2(2, 4) * F32(k)))
+  tab.close()
+  row
+}
+
+test "a sweep while the page is paused stirs nothing, even once it's unpaused" {
+  set_time_limit(10m)
+  calm = tail_after(:not_at_all)
+  expect tail_after(:while_paused) == calm
+
+  // While it's running, the same sweep takes the tail from one end of the row to the other.
+  kinked = tail_after(:while_running)
+  expect is_blue(calm[5]) and not is_blue(calm[15])
+  expect is_blue(kinked[15]) and not is_blue(kinked[5])
+}
+
+test "a minute in a hidden tab moves the clock on by no more than a day" {
+  set_time_limit(5m)
+  tab = open_sky()
+  expect readout(tab).starts_with("Day 135 · ")
+  tab.hide()
+  wait(1m)
+  tab.show()
+  wait(50ms)
+  expect readout(tab).starts_with("Day 136 · ")
+}

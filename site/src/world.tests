@@ -648,6 +648,24 @@ test "scraping in the past makes it the present, and what had been shed by then 
   expect world.flight.comet.trail.total == shed.total
 }
 
+test "a change in the past discards what was done in the very next tick" {
+  var world = World.new()
+  world.go_to(100)
+  world.set_spin(0.8)
+  run_one_tick(edit world)
+  world.set_spin(1.2)
+  run_to_day(edit world, 135)
+  world.go_to(101)
+  expect world.flight.spin == 1.2
+  world.go_to(100)
+  expect world.flight.spin == 0.8
+
+  world.set_spin(0.3)
+  run_to_day(edit world, 135)
+  world.go_to(101)
+  expect world.flight.spin == 0.3
+}
+
 test "trying something else doesn't bring back the days that have been forgotten" {
   set_time_limit(2m)
   var world = World.new()
