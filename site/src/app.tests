@@ -71,7 +71,7 @@ test "the sky has its stars, a comet with a green head, and the comet's orbit" {
   head = sky_color(tab, world, world.comet_at() * 0.975)
   expect head.g > 120 and head.g > head.r
 
-  orbit = world.flight.orbit else panic("the first comet is in orbit")
+  orbit = world.scene.flight.orbit else panic("the first comet is in orbit")
   on_path = orbit.after(orbit.period * 0.8).at
   expect brightness(sky_color(tab, world, on_path))
     > brightness(sky_color(tab, world, on_path * 1.05)) + 40
@@ -84,7 +84,7 @@ fn dust_of(world: World, puff: Puff) -> Vec2 {
 
 // The puffs of one turn of the comet, which have had ten seconds to spread out.
 fn one_turn(world: World) -> List<Puff> {
-  puffs = world.flight.comet.trail.puffs
+  puffs = world.scene.flight.comet.trail.puffs
   puffs[puffs.size - 720..puffs.size - 600]
 }
 
@@ -158,7 +158,7 @@ fn close_up_color(tab: BrowserTab, at: Vec2) -> TestColor {
 
 // Where a place on the comet has turned to.
 fn turned(world: World, on_comet: Vec2) -> Vec2 {
-  on_comet.rotate(world.flight.facing(world.ahead)) * world.flight.size()
+  on_comet.rotate(world.scene.flight.facing(world.ahead)) * world.scene.flight.size()
 }
 
 test "the close-up shows ice, dust and rock, by day and by night, and jets on the day side" {
@@ -174,7 +174,7 @@ test "the close-up shows ice, dust and rock, by day and by night, and jets on th
   night = close_up_color(tab, turned(world, vec2(-0.2, 0)) - sunward * 0.15)
   expect (night.r - night.b).abs() < 15 and brightness(day) > brightness(night) + 60 > 120
 
-  flight = world.flight
+  flight = world.scene.flight
   busiest = flight.activity.find(flight.activity.max() else 0) else panic("there are no patches")
   site = flight.sites[busiest]
   jet = close_up_color(tab, turned(world, site.at + site.normal.xy().normalize_or_zero() * 0.35))
@@ -332,7 +332,7 @@ test "a touch on the fan lights up one day's dust, or one size, and a touch else
   set_time_limit(5m)
   (tab, world) = (open_sky(), world_after(first_picture))
   tab.click("Pause")
-  puffs = world.flight.comet.trail.puffs
+  puffs = world.scene.flight.comet.trail.puffs
   touched = puffs.first_where(puff => puff.released_at == 500) else panic("it's still in the sky")
   older = puffs.first_where(puff => puff.released_at == 350) else panic("it's still in the sky")
   same_moment = dust.Grain.of(touched, 14, world.now()).at
@@ -533,7 +533,7 @@ test "the slider follows a drag, and keeps its size and place as it does" {
 
 // Touches this day's stripe near its tip, since a press near its root would catch the comet.
 fn touch_dust_of(tab: BrowserTab, world: World, day: Int) {
-  puffs = world.flight.comet.trail.puffs.filter(puff => puff.released_at / 8 == day)
+  puffs = world.scene.flight.comet.trail.puffs.filter(puff => puff.released_at / 8 == day)
   puff = puffs.max_by(one => one.plume.dust) else panic("that day's puffs are in the sky")
   point_at_sky(tab, world, dust.Grain.of(puff, 40, world.now()).at)
   tab.pointer_down()
@@ -549,14 +549,14 @@ test "the close-up marks the patches that shed the highlighted dust, by day and 
   tab.type("Timeline", "100")
   world.go_to(100)
   touch_dust_of(tab, world, 60)
-  shed = List.filled_by(120, id => world.flight.tally.dust_shed(60, id))
+  shed = List.filled_by(120, id => world.scene.flight.tally.dust_shed(60, id))
 
   // A turn takes 15 days, so these patches face the star on the first day and away on the second.
   for day in [60, 67] {
     tab.type("Timeline", "{day}")
     world.go_to(day)
     take_picture(tab)
-    seen = world.flight.sites.map(site => close_up_color(tab, turned(world, site.at)))
+    seen = world.scene.flight.sites.map(site => close_up_color(tab, turned(world, site.at)))
     expect seen.map(color => is_marked(color)) == shed.map(dust => dust > 0)
 
     marked = List.filled_by(120, id => (shed[id], seen[id].r)).filter(pair => pair.0 > 0).sorted()
@@ -565,7 +565,9 @@ test "the close-up marks the patches that shed the highlighted dust, by day and 
 
   tab.click("Same size")
   take_picture(tab)
-  expect not world.flight.sites.any(site => is_marked(close_up_color(tab, turned(world, site.at))))
+  expect not world.scene.flight.sites.any(
+    site => is_marked(close_up_color(tab, turned(world, site.at)))
+  )
 }
 
 // Case 5.
@@ -705,7 +707,7 @@ test "Outburst leaves a bright stripe, which can be touched and watched as it le
   take_picture(tab)
 
   // It outshines the fan on both sides of it, at the same distance from the comet.
-  stripe = dust_of(world, world.flight.comet.trail.puffs[807])
+  stripe = dust_of(world, world.scene.flight.comet.trail.puffs[807])
   beside = [-0.6, -0.45, -0.3, 0.3, 0.45, 0.6].map(
     turn => world.comet_at() + (stripe - world.comet_at()).rotate(direction(F32(turn)))
   )

@@ -21,21 +21,21 @@ fn mentions_gas(line: Str) -> Bool { line.contains("tail") }
 pub fn caption(world: World) -> Text {
   // It never sends anyone to a tail that isn't in the sky.
   claim if world.highlight is none and mentions_dust(result) {
-    any puff in world.flight.comet.trail.puffs { puff.plume.dust > 0 }
+    any puff in world.scene.flight.comet.trail.puffs { puff.plume.dust > 0 }
   }
 
   claim if world.highlight is none and mentions_gas(result) {
-    any wisp in world.gas.wisps { wisp.gas >= 1 }
+    any wisp in world.scene.gas.wisps { wisp.gas >= 1 }
   }
 
-  has_ice = world.flight.comet.nucleus.surface_ice() > 0
+  has_ice = world.scene.flight.comet.nucleus.surface_ice() > 0
   if world.aim is not none { return "Drag the way that you want it to go, and let go." }
   if world.highlight is some(chosen) { return describe(chosen, world.day()) }
   if world.is_in_past() {
     return "This is the past. Painting, throwing, an outburst or changing the spin will replace what came after."
   }
 
-  if world.flight.orbit is none {
+  if world.scene.flight.orbit is none {
     return if has_ice {
       "Now drag from the ring to throw it."
     } else {
@@ -43,15 +43,15 @@ pub fn caption(world: World) -> Text {
     }
   }
 
-  if world.flight.stays_frozen() {
+  if world.scene.flight.stays_frozen() {
     return "This orbit never crosses the frost line, so nothing will thaw. Try a throw nearer the star."
   }
 
-  if has_ice and world.flight.is_too_cold() {
+  if has_ice and world.scene.flight.is_too_cold() {
     return "These patches are too cold to erupt. Try a throw nearer the star."
   }
 
-  if world.flight.comet.nucleus.is_dug_out() {
+  if world.scene.flight.comet.nucleus.is_dug_out() {
     return "The core is down to bare rock, so these patches are its last."
   }
 
@@ -66,12 +66,12 @@ pub fn caption(world: World) -> Text {
 // The hints take turns. One about a tail that isn't there gives its turn to one that needs none.
 fn hint(world: World) -> Hint {
   claim if mentions_dust(result.line) { world.has_fan() }
-  claim if mentions_gas(result.line) { world.gas.can_be_seen() }
+  claim if mentions_gas(result.line) { world.scene.gas.can_be_seen() }
 
   due = Hint.all[(world.seconds_watched / seconds_per_hint).to_int_clamped(0) % Hint.all.size]
   match due {
     :touch | :spin if not world.has_fan() => :paint
-    :sweep if not world.gas.can_be_seen() => :throw
+    :sweep if not world.scene.gas.can_be_seen() => :throw
     else => due
   }
 }

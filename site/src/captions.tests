@@ -18,7 +18,7 @@ test "a highlight's age goes up by one as each day begins" {
   chosen = copy world.highlight else panic("there's dust there")
   for _ in 0..20 {
     world.advance(1.0 / 60.0)
-    days = world.flight.comet.trail.now / 8 - chosen.day
+    days = world.scene.flight.comet.trail.now / 8 - chosen.day
     expect caption(world).starts_with("This dust all left {days} days ago.")
   }
 }
@@ -49,7 +49,7 @@ test "a comet of pure ice gets no hint about the fan, and none about its gas unt
     world.advance(0.1)
     expect not mentions_dust(caption(world))
     if mentions_gas(caption(world)) {
-      expect world.flight.comet.trail.total.gas > 0
+      expect world.scene.flight.comet.trail.total.gas > 0
       has_hinted_at_gas = true
     }
   }
@@ -87,7 +87,7 @@ test "the hints about a tail go on while it can be seen, and stop when it has fa
     repainted.paint(vec2(0, 0), :ice)
     lines = captions_in_turn(repainted)
 
-    grain = grain_near(world.comet_at(), 99, world.flight.comet.trail.puffs, world.now())
+    grain = grain_near(world.comet_at(), 99, world.scene.flight.comet.trail.puffs, world.now())
     expect lines.any(line => mentions_dust(line)) == (grain is not none)
     if tenths <= 30 { expect lines.any(line => mentions_gas(line)) }
     if tenths >= 50 { expect not lines.any(line => mentions_gas(line)) }
@@ -96,7 +96,7 @@ test "the hints about a tail go on while it can be seen, and stop when it has fa
     world.advance(0.1)
   }
 
-  expect world.flight.comet.trail.puffs.all(puff => puff.plume.dust == 0)
+  expect world.scene.flight.comet.trail.puffs.all(puff => puff.plume.dust == 0)
 }
 
 const never_crosses =
@@ -118,14 +118,14 @@ test "an orbit that stays outside the frost line is said to, until a throw that 
   var world = World.new()
   world.start_over()
   world.paint(vec2(-0.75, 0), :dust)
-  painted = world.flight.comet.nucleus.patches.map(patch => patch.mass())
+  painted = world.scene.flight.comet.nucleus.patches.map(patch => patch.mass())
   throw_by(edit world, vec2(0, 1.05))
   for _ in 0..3000 {
     expect caption(world) == never_crosses
     world.advance(0.1)
   }
 
-  expect world.flight.comet.nucleus.patches.map(patch => patch.mass()) == painted
+  expect world.scene.flight.comet.nucleus.patches.map(patch => patch.mass()) == painted
   throw_by(edit world, vec2(0, 0.6))
   expect caption(world) == hurries_on
 }
@@ -147,14 +147,14 @@ test "after 90 quiet days inside the frost line the patches are too cold, until 
     world.advance(1.0 / 200.0)
   }
 
-  expect world.flight.comet.trail.total.mass() == 0 and caption(world) == too_cold
+  expect world.scene.flight.comet.trail.total.mass() == 0 and caption(world) == too_cold
   throw_by(edit world, vec2(-0.5, 0.5))
   expect caption(world) != too_cold
 }
 
 // A plain search for the nearest that the orbit comes to the star.
 fn nearest_approach(world: World) -> F32 {
-  orbit = world.flight.orbit else panic("it has been thrown")
+  orbit = world.scene.flight.orbit else panic("it has been thrown")
   distances = List.filled_by(2000, k => orbit.after(orbit.period * F32(k) / 2000).at.length())
   distances.min() else panic("there are 2,000 of them")
 }
@@ -193,13 +193,15 @@ test "the caption says that the patches are too cold just when a diary of every 
   var diary = ""
   quiet_spell = "q".repeat(90 * 8)
   while world.now().tick < 7000 {
-    (then, shed) = (world.now().tick, world.flight.comet.trail.total.mass())
-    had_ice = world.flight.comet.nucleus.surface_ice() > 0
+    (then, shed) = (world.now().tick, world.scene.flight.comet.trail.total.mass())
+    had_ice = world.scene.flight.comet.nucleus.surface_ice() > 0
     world.advance(1.0 / 200.0)
     if world.now().tick == then { continue }
 
-    diary.add(if had_ice and world.flight.body().at.length() <= frost_line { "q" } else { "-" })
-    if world.flight.comet.trail.total.mass() > shed { diary.clear() }
+    diary.add(
+      if had_ice and world.scene.flight.body().at.length() <= frost_line { "q" } else { "-" }
+    )
+    if world.scene.flight.comet.trail.total.mass() > shed { diary.clear() }
     expect (caption(world) == too_cold) == diary.contains(quiet_spell)
   }
 }
@@ -215,18 +217,18 @@ test "a cold comet that's scraped bare asks for ice, and one that erupts is no l
   paint_all_over(edit world, :ice)
   world.set_spin(0.1)
   for _ in 0..600 {
-    expect (caption(world) == too_cold) == (world.flight.comet.trail.total.gas == 0)
-    if world.flight.comet.trail.total.gas > 0 { break }
+    expect (caption(world) == too_cold) == (world.scene.flight.comet.trail.total.gas == 0)
+    if world.scene.flight.comet.trail.total.gas > 0 { break }
     world.advance(1.0 / 60.0)
   }
 
-  expect world.flight.comet.trail.total.gas > 0
+  expect world.scene.flight.comet.trail.total.gas > 0
 }
 
 test "the cold captions come before the one for a dug-out core, and after aiming and a highlight" {
   set_time_limit(3m)
   var world = World.new()
-  while not world.flight.comet.nucleus.is_dug_out() {
+  while not world.scene.flight.comet.nucleus.is_dug_out() {
     world.advance(1)
     paint_all_over(edit world, :dust)
   }
@@ -239,7 +241,7 @@ test "the cold captions come before the one for a dug-out core, and after aiming
   while caption(world) != cold_caption and world.has_fan() { world.advance(0.1) }
   expect caption(world) == cold_caption
 
-  grain = grain_near(world.comet_at(), 99, world.flight.comet.trail.puffs, world.now())
+  grain = grain_near(world.comet_at(), 99, world.scene.flight.comet.trail.puffs, world.now())
   world.touch_dust(world.camera.to_window(grain?.at else panic("the fan hasn't faded yet")))
   expect caption(world).starts_with("This dust all left")
   world.catch_comet(world.camera.to_window(world.comet_at()))
@@ -255,7 +257,7 @@ test "only the captions for aiming and for a highlight come before the one for t
   expect caption(world).starts_with("This is the past.")
 
   world.go_to(world.last_day() - 1)
-  grain = grain_near(world.comet_at(), 99, world.flight.comet.trail.puffs, world.now())
+  grain = grain_near(world.comet_at(), 99, world.scene.flight.comet.trail.puffs, world.now())
   world.touch_dust(world.camera.to_window(grain?.at else panic("it has a fan by now")))
   expect caption(world).starts_with("This dust all left")
   world.catch_comet(world.camera.to_window(world.comet_at()))

@@ -1,10 +1,9 @@
 // What a skywatcher changed between one tick and the next, kept so that it can be replayed. Only
 // the outcome is kept, so it stays small however long they work on a comet that's paused.
-import ./flight { Flight }
 import ./physics/orbit { Orbit }
-import ./physics/wind { Stroke, Wind }
+import ./physics/wind { Stroke }
 import ./rules/nucleus { Brush }
-import ./weathering { Weathering }
+import ./scene { Scene }
 
 // `paint` has the last brush that changed each patch, by its id.
 pub data Changes {
@@ -16,14 +15,14 @@ pub data Changes {
   primes_outburst: Bool = false,
 }
 
-pub fn Changes.redo(self, edit flight: Flight, edit wind: Wind, edit weathering: Weathering) {
+pub fn Changes.redo(self, edit scene: Scene) {
   // The patches are all scraped first, so that the core can spare the paint in any order.
-  for id, _ in @paint { flight.paint_patch(id, :rock) }
-  for id, brush in @paint { flight.paint_patch(id, brush) }
+  for id, _ in @paint { scene.flight.paint_patch(id, :rock) }
+  for id, brush in @paint { scene.flight.paint_patch(id, brush) }
 
-  if @spin is some(spin) { flight.spin = spin }
-  if @thrown is some(orbit) { flight.set_off_on(orbit) }
-  if @sweep is some(stroke) { wind.restore(stroke) }
-  if @holds_off_cracks { weathering.hold_off() }
-  if @primes_outburst { flight.prime() }
+  if @spin is some(spin) { scene.flight.spin = spin }
+  if @thrown is some(orbit) { scene.flight.set_off_on(orbit) }
+  if @sweep is some(stroke) { scene.wind.restore(stroke) }
+  if @holds_off_cracks { scene.weathering.hold_off() }
+  if @primes_outburst { scene.flight.prime() }
 }

@@ -7,7 +7,7 @@ import ./world { World, dabbed, run_to_day }
 
 test "touching a grain finds that grain's own day and size, all over the fan" {
   world = World.new()
-  puffs = world.flight.comet.trail.puffs
+  puffs = world.scene.flight.comet.trail.puffs
   for ticks_ago in [300, 500, 800] {
     for grade in [12, 24, 36] {
       touched = Grain.of(puffs[puffs.size - ticks_ago], grade, world.now())
@@ -33,7 +33,7 @@ fn visible_grains(puffs: [Puff], now: Instant) -> List<Grain> {
 test "touching a grain finds that grain in an old fan, whose stripes have crossed" {
   set_time_limit(2m)
   world = sky_after(20)
-  (puffs, now) = (world.flight.comet.trail.puffs, world.now())
+  (puffs, now) = (world.scene.flight.comet.trail.puffs, world.now())
 
   // A search that only looked round its first guess took this one for a grain 13 days older.
   mistaken = Grain.of(puffs[1619 - puffs[0].released_at], 35, now)
@@ -94,13 +94,13 @@ test "a touch finds the nearest grain of all, however the comet was thrown" (
 
 test "there's no grain in the empty sky, or when nothing has been shed" {
   world = World.new()
-  expect grain_near(vec2(1.5, 1), 0.05, world.flight.comet.trail.puffs, world.now()) is none
+  expect grain_near(vec2(1.5, 1), 0.05, world.scene.flight.comet.trail.puffs, world.now()) is none
   expect grain_near(world.comet_at(), 0.05, [], world.now()) is none
 }
 
 test "a moment is every size from one day, and a size is one grain from every tick" {
   world = World.new()
-  puffs = world.flight.comet.trail.puffs
+  puffs = world.scene.flight.comet.trail.puffs
   grains =
     puffs.flat_map(puff => List.filled_by(grade_count, grade => Grain.of(puff, grade, world.now())))
   touched = Grain.of(puffs[500], 20, world.now())
@@ -120,7 +120,7 @@ test "a touch anywhere on an outburst's stripe finds it, and one beside it finds
   var world = dabbed(:dust)
   world.prime_outburst()
   run_to_day(edit world, each(120, 141, 200))
-  (puffs, now) = (world.flight.comet.trail.puffs, world.now())
+  (puffs, now) = (world.scene.flight.comet.trail.puffs, world.now())
   burst = puffs.first_where(puff => puff.released_at == 808) else panic("it's still in the sky")
   for grade in 4..40 {
     // The touch falls between two of its grains.
@@ -143,7 +143,7 @@ test "two outbursts a day apart can each be touched" {
   run_to_day(edit world, 102)
   world.prime_outburst()
   run_to_day(edit world, 141)
-  puffs = world.flight.comet.trail.puffs
+  puffs = world.scene.flight.comet.trail.puffs
   grain = Grain.of(puffs[each(807, 816)], 30, world.now())
   expect grain_touched(grain.at, 0.08, puffs, world.now()) == grain
 }

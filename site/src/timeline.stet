@@ -1,11 +1,8 @@
 // The record of one comet's last 1,000 days. A tick always turns out the same way, so it's enough
 // to keep a whole scene now and then, and the skywatcher's changes, and to work the rest out again.
 import ./changes { Changes }
-import ./flight { Flight }
-import ./physics/gas { GasTail }
 import ./physics/time { day_of, ticks_per_day }
-import ./physics/wind { Wind }
-import ./weathering { Weathering }
+import ./scene { Scene }
 
 const days_kept = 1000
 
@@ -13,11 +10,6 @@ const days_kept = 1000
 // the wind was full of gusts.
 const scene_gap = 4 * ticks_per_day
 const most_scenes = (days_kept * ticks_per_day).ceil_div(scene_gap) + 1
-
-// All that there is in the sky at one moment, and all that settles what happens next.
-pub data Scene { flight: Flight, gas: GasTail, wind: Wind, weathering: Weathering }
-
-pub fn Scene.tick(self) -> Int { @flight.comet.trail.now }
 
 // `scenes` runs from the oldest to the newest. Each is as it was just before the next tick.
 // `changes` has what was done after each tick, if anything was.
@@ -35,13 +27,13 @@ pub fn wants_scene(tick: Int) -> Bool { tick % scene_gap == 0 }
 pub fn Timeline.keep(edit self, take scene: Scene) {
   if @scenes.size == most_scenes { _ = @scenes.remove(0) }
   @scenes.push(Frozen.of(scene))
-  oldest = @scenes[0].value.tick()
+  oldest = @scenes[0].value.now()
   @changes.retain((tick, _) => tick > oldest)
 }
 
 // This tick becomes the present, with all that had been done in it.
 pub fn Timeline.discard_after(edit self, present: Int) {
-  @scenes.retain(scene => scene.value.tick() < present)
+  @scenes.retain(scene => scene.value.now() < present)
   @changes.retain((tick, _) => tick <= present)
 }
 
@@ -59,9 +51,9 @@ pub fn Timeline.reach(edit self, tick: Int) {
 
 // The scene to start from, to work out this tick of the past.
 pub fn Timeline.scene_before(self, tick: Int) -> Scene {
-  claim result.tick() <= tick
+  claim result.now() <= tick
 
-  found = @scenes.last_where(scene => scene.value.tick() <= tick)
+  found = @scenes.last_where(scene => scene.value.now() <= tick)
     else panic("a scene is kept from before the first day's end")
   found.value
 }

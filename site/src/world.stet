@@ -8,14 +8,12 @@ import ./changes { Changes }
 import ./flight { Flight, is_only_primed, unturned }
 import ./highlight { Highlight, Kinship, grain_touched }
 import ./physics/dust { Grain }
-import ./physics/gas { GasTail }
 import ./physics/time { Instant, day_of, last_tick_of, ticks_per_day, ticks_per_second }
-import ./physics/wind { Wind }
 import ./rules/comet { is_same_moment }
 import ./rules/nucleus { Brush }
 import ./rules/trail { Trail }
-import ./timeline { Scene, Timeline, wants_scene }
-import ./weathering { Weathering }
+import ./scene { Scene }
+import ./timeline { Timeline, wants_scene }
 
 // A comet that arrives by itself has been flying for this long, so it has tails from the start.
 const head_start = 18 * ticks_per_second
@@ -36,13 +34,11 @@ pub const brush_radius: F32 = 0.16
 // The latest moment reached, which is put aside while an earlier one is shown.
 data Present { scene: Scene, ahead: F32 }
 
-// The flight, the gas, the wind and the weathering are those of the moment shown. `ahead` is how
-// far the clock has run past the last tick, as a fraction of one, and `pace` is how fast it runs.
-// `curtain` goes from 0 to 1 as the picture fades out on a spent comet.
+// `scene` is the moment shown. `ahead` is how far the clock has run past its tick, as a fraction of
+// one, and `pace` is how fast it runs. `curtain` goes from 0 to 1 as the picture fades out on a
+// spent comet.
 pub type World {
-  pub readonly flight: Flight,
-  pub readonly gas: GasTail = GasTail.new(),
-  pub readonly wind: Wind = Wind.new(),
+  pub readonly scene: Scene,
   pub readonly camera: Camera = Camera.new(),
   pub readonly aim: Aim? = none,
   pub readonly kinship: Kinship = :moment,
@@ -50,7 +46,6 @@ pub type World {
   pub readonly ahead: F32 = 0,
   pub readonly curtain: F32 = 0,
   pub readonly seconds_watched: F32 = 0,
-  weathering: Weathering = Weathering.new(),
   timeline: Timeline = Timeline.new(),
   present: Present? = none,
   pace: F32 = 1,
@@ -60,17 +55,17 @@ pub type World {
   claim if @highlight is some(chosen) { chosen.kinship == @kinship }
   // Whatever a skywatcher does, the present's puffs stay as they were until a new comet comes, or
   // until a moment of the past becomes the present with just the puffs that it had.
-  claim every method except [show] {
+  claim every method {
     @comets_seen > old @comets_seen
       or (@comets_seen == old @comets_seen
         and (@latest_trail().carries_on_from((old self).latest_trail())
           or (old @is_in_past()
             and not @is_in_past()
-            and identical(@flight.comet.trail, old @flight.comet.trail))))
+            and identical(@scene.flight.comet.trail, old @scene.flight.comet.trail))))
   }
   // Nothing is shed or warmed but by the clock, or by going to another moment.
   claim every pub method except [advance, start_over, go_to] {
-    is_same_moment(old @flight.comet, @flight.comet)
+    is_same_moment(old @scene.flight.comet, @scene.flight.comet)
   }
   // Looking back changes nothing. The timeline and the present stay for as long as it's the past,
   // and nothing but time changes the moment shown.
@@ -78,7 +73,7 @@ pub type World {
     if @is_in_past() { keeps_history(old self, self) }
   }
   claim every pub method except [advance, go_to] {
-    if @is_in_past() { identical(@scene(), old @scene()) }
+    if @is_in_past() { identical(@scene, old @scene) }
   }
   // Only these can end a look at the past.
   claim every pub method except [
@@ -96,7 +91,7 @@ pub type World {
   claim if @present is not none { @curtain == 0 }
 
 // The present, whether it's being shown or has been put aside.
-spec fn World.latest(self) -> Present { @present else Present { scene: @scene(), ahead: @ahead } }
+spec fn World.latest(self) -> Present { @present else Present { scene: @scene, ahead: @ahead } }
 
 spec fn World.latest_trail(self) -> Trail { @latest().scene.flight.comet.trail }
 
@@ -108,23 +103,23 @@ spec fn keeps_history(before: World, after: World) -> Bool {
 }
 
 pub fn World.new() -> World {
-  var world = World { flight: arrivals.opening() }
+  var world = World { scene: Scene { flight: arrivals.opening() } }
   world.run_head_start()
   world
 }
 
-pub fn World.comet_at(self) -> Vec2 { @flight.body(@ahead).at }
+pub fn World.comet_at(self) -> Vec2 { @scene.flight.body(@ahead).at }
 
-pub fn World.now(self) -> Instant { Instant { tick: @flight.comet.trail.now, ahead: @ahead } }
+pub fn World.now(self) -> Instant { Instant { tick: @scene.now(), ahead: @ahead } }
 
 // The time in seconds since this comet arrived.
 pub fn World.time(self) -> F32 { @now().ticks_since(0) / F32(ticks_per_second) }
 
-pub fn World.is_frozen(self) -> Bool { @flight.is_frozen(ahead: @ahead) }
+pub fn World.is_frozen(self) -> Bool { @scene.flight.is_frozen(ahead: @ahead) }
 
 // Whether any dust can be seen. The last to fade is the coarsest grain of the newest puff.
 pub fn World.has_fan(self) -> Bool {
-  newest = @flight.comet.trail.puffs.last_where(puff => puff.plume.dust > 0) else return false
+  newest = @scene.flight.comet.trail.puffs.last_where(puff => puff.plume.dust > 0) else return false
   Grain.of(newest, 0, @now()).can_be_seen()
 }
 
@@ -134,7 +129,7 @@ pub fn World.has_fan(self) -> Bool {
 pub fn World.advance(edit self, seconds: F32, pace: F32 = 1) {
   // While it's paused or held, the comet and its tails stay just as they are.
   claim if pace == 0 or old @aim is not none {
-    identical(@flight, old @flight) and identical(@gas, old @gas)
+    identical(@scene.flight, old @scene.flight) and identical(@scene.gas, old @scene.gas)
   }
 
   if @aim is not none { return }
@@ -146,7 +141,7 @@ pub fn World.advance(edit self, seconds: F32, pace: F32 = 1) {
 
   @seconds_watched += seconds
   @drop_lost_highlight()
-  @camera.follow(@comet_at(), @flight.orbit is none, seconds)
+  @camera.follow(@comet_at(), @scene.flight.orbit is none, seconds)
 }
 
 fn World.run_clock(edit self, seconds: F32, pace: F32) {
@@ -169,16 +164,9 @@ fn World.run_clock(edit self, seconds: F32, pace: F32) {
 
 // The present moves on.
 fn World.tick(edit self) {
-  if wants_scene(@now().tick) { @timeline.keep(@scene()) }
-  @move_sky()
+  if wants_scene(@now().tick) { @timeline.keep(copy @scene) }
+  @scene.tick()
   @timeline.reach(@now().tick)
-}
-
-fn World.move_sky(edit self) {
-  @flight.tick()
-  @weathering.tick(edit @flight)
-  @wind.tick()
-  if @flight.comet.trail.puffs.last() is some(newest) { @gas.tick(newest, @wind) }
 }
 
 // ## Looking back
@@ -191,7 +179,7 @@ pub fn World.day(self) -> Int { day_of(@now().tick) }
 // The timeline has a stop for each day from the first to the last.
 pub fn World.first_day(self) -> Int { @timeline.first_day }
 
-pub fn World.last_day(self) -> Int { day_of(@present?.scene.tick() else @now().tick) }
+pub fn World.last_day(self) -> Int { day_of(@present?.scene.now() else @now().tick) }
 
 // Shows a day's stop, which is the end of that day, or the present if it's the last.
 pub fn World.go_to(edit self, day: Int) {
@@ -202,7 +190,7 @@ pub fn World.go_to(edit self, day: Int) {
 
   // A highlight lasts just while any of its dust is in the sky shown.
   claim @highlight
-    == if old @highlight is some(chosen) and chosen.is_in_sky(@flight.comet.trail.puffs) {
+    == if old @highlight is some(chosen) and chosen.is_in_sky(@scene.flight.comet.trail.puffs) {
       old @highlight
     } else {
       none
@@ -211,26 +199,24 @@ pub fn World.go_to(edit self, day: Int) {
   if day == @last_day() { @return_to_present() } else { @wind_back_to(last_tick_of(day)) }
   @aim = none
   @drop_lost_highlight()
-  @camera.jump_to(@comet_at(), is_waiting: @flight.orbit is none)
+  @camera.jump_to(@comet_at(), is_waiting: @scene.flight.orbit is none)
 }
 
 fn World.wind_back_to(edit self, tick: Int) {
   claim @is_in_past() and @now().tick == tick
 
-  if @present is none { @present = Present { scene: @scene(), ahead: @ahead } }
+  if @present is none { @present = Present { scene: @scene, ahead: @ahead } }
   @ahead = 0
   @curtain = 0
-  @show(@timeline.scene_before(tick))
+  @scene = @timeline.scene_before(tick)
   while @now().tick < tick { @relive_tick() }
 }
 
 fn World.relive_tick(edit self) {
   claim @now().tick == old @now().tick + 1
 
-  @move_sky()
-  if @timeline.changes_after(@now().tick) is some(done) {
-    done.redo(edit @flight, edit @wind, edit @weathering)
-  }
+  @scene.tick()
+  if @timeline.changes_after(@now().tick) is some(done) { done.redo(edit @scene) }
 }
 
 fn World.replay_tick(edit self) {
@@ -238,7 +224,7 @@ fn World.replay_tick(edit self) {
   claim if old @is_in_past() { identical(@latest().scene, (old self).latest().scene) }
 
   @relive_tick()
-  if @present?.scene.tick() != @now().tick { return }
+  if @present?.scene.now() != @now().tick { return }
 
   // The clock may have run on past the present's fraction of a tick, and isn't pulled back.
   run_on = @ahead
@@ -248,24 +234,15 @@ fn World.replay_tick(edit self) {
 
 fn World.return_to_present(edit self) {
   Present { scene, ahead } = @present.take() else return
+  @scene = scene
   @ahead = ahead
-  @show(scene)
-}
-
-fn World.scene(self) -> Scene {
-  Scene { flight: @flight, gas: @gas, wind: @wind, weathering: @weathering }
-}
-
-fn World.show(edit self, take scene: Scene) {
-  Scene { flight, gas, wind, weathering } = take scene
-  (@flight, @gas, @wind, @weathering) = (flight, gas, wind, weathering)
 }
 
 // ## Comets that come and go
 
 // Replaces the comet with a bare one, which waits to be painted and thrown.
 pub fn World.start_over(edit self) {
-  claim not @flight.is_primed
+  claim not @scene.flight.is_primed
 
   @welcome(arrivals.bare(@comets_seen + 1))
 }
@@ -273,7 +250,7 @@ pub fn World.start_over(edit self) {
 fn World.replace_spent_comet(edit self, seconds: F32) {
   proved require not @is_in_past()
 
-  if not @weathering.is_spent(@flight) { return @lift_curtain(seconds) }
+  if not @scene.weathering.is_spent(@scene.flight) { return @lift_curtain(seconds) }
 
   @curtain = saturate(@curtain + seconds / fade_seconds)
   if @curtain < 1 { return }
@@ -288,11 +265,10 @@ fn World.lift_curtain(edit self, seconds: F32) {
   @curtain = saturate(@curtain - seconds / fade_seconds)
 }
 
+// The wind belongs to the star, so its gusts blow on.
 fn World.welcome(edit self, take flight: Flight) {
   @comets_seen += 1
-  @flight = flight
-  @gas = GasTail.new()
-  @weathering = Weathering.new()
+  @scene = Scene { flight, wind: @scene.wind }
   @timeline = Timeline.new()
   @present = none
   @aim = none
@@ -316,13 +292,14 @@ pub fn World.zoom_by(edit self, factor: F32) { @camera.zoom_by(factor) }
 // Highlights the dust under the pointer, or nothing if there's none.
 pub fn World.touch_dust(edit self, pointer: Vec2) {
   claim if @highlight is some(chosen) {
-    chosen.is_in_sky(@flight.comet.trail.puffs) and any puff in @flight.comet.trail.puffs {
-      puff.plume.dust > 0 and day_of(puff.released_at) == chosen.day
-    }
+    chosen.is_in_sky(@scene.flight.comet.trail.puffs)
+      and any puff in @scene.flight.comet.trail.puffs {
+        puff.plume.dust > 0 and day_of(puff.released_at) == chosen.day
+      }
   }
 
   reach = max(touch_radius * @camera.pixel(), 0.04)
-  touched = grain_touched(@camera.to_sky(pointer), reach, @flight.comet.trail.puffs, @now())
+  touched = grain_touched(@camera.to_sky(pointer), reach, @scene.flight.comet.trail.puffs, @now())
   @highlight = touched.map(grain => Highlight.of(grain, @kinship))
 }
 
@@ -333,7 +310,7 @@ pub fn World.highlighted_day(self) -> Int? {
 }
 
 pub fn World.drop_lost_highlight(edit self) {
-  if @highlight?.is_in_sky(@flight.comet.trail.puffs) == false { @highlight = none }
+  if @highlight?.is_in_sky(@scene.flight.comet.trail.puffs) == false { @highlight = none }
 }
 
 // Takes back a touch. The highlight that comes back is of the kind that's chosen now.
@@ -362,8 +339,8 @@ fn World.note(edit self, add: fn(edit Changes)) {
 pub fn World.stir(edit self, from: Vec2, to: Vec2, seconds: F32) {
   if @is_in_past() { return }
 
-  @wind.sweep(@camera.to_sky(from), @camera.to_sky(to), seconds)
-  sweep = copy @wind.stroke
+  @scene.wind.sweep(@camera.to_sky(from), @camera.to_sky(to), seconds)
+  sweep = copy @scene.wind.stroke
   @note((edit changes) => changes.sweep = sweep)
 }
 
@@ -374,11 +351,12 @@ pub fn World.paint(edit self, at: Vec2, brush: Brush) { @stroke(at, at, brush) }
 pub fn World.stroke(edit self, from: Vec2, to: Vec2, brush: Brush) {
   // It discards what came after just if it changes a patch.
   claim @is_in_past()
-    == (old @is_in_past() and @flight.comet.nucleus.patches == old @flight.comet.nucleus.patches)
+    == (old @is_in_past()
+      and @scene.flight.comet.nucleus.patches == old @scene.flight.comet.nucleus.patches)
 
-  (facing, size) = (@flight.facing(@ahead), @flight.size())
+  (facing, size) = (@scene.flight.facing(@ahead), @scene.flight.size())
   (start, end) = (unturned(from, facing) / size, unturned(to, facing) / size)
-  changed = @flight.stroke(start, end, brush, brush_radius / size)
+  changed = @scene.flight.stroke(start, end, brush, brush_radius / size)
   if changed.is_empty() and @is_in_past() { return }
 
   for id in changed { @note((edit changes) => changes.paint[id] = brush) }
@@ -386,26 +364,27 @@ pub fn World.stroke(edit self, from: Vec2, to: Vec2, brush: Brush) {
 }
 
 fn World.hold_off_cracks(edit self) {
-  @weathering.hold_off()
+  @scene.weathering.hold_off()
   @note((edit changes) => changes.holds_off_cracks = true)
 }
 
 pub fn World.set_spin(edit self, turns_per_second: F32) {
-  claim @is_in_past() == (old @is_in_past() and turns_per_second == old @flight.spin)
+  claim @is_in_past() == (old @is_in_past() and turns_per_second == old @scene.flight.spin)
 
-  if turns_per_second == @flight.spin { return }
+  if turns_per_second == @scene.flight.spin { return }
 
-  @flight.spin = turns_per_second
+  @scene.flight.spin = turns_per_second
   @note((edit changes) => changes.spin = turns_per_second)
 }
 
 // The outburst comes in the clock's next tick.
 pub fn World.prime_outburst(edit self) {
   // It doesn't move the clock, change the orbit or the spin, or put off the cracks.
-  claim is_only_primed(old @flight, @flight) and identical(@weathering, old @weathering)
+  claim is_only_primed(old @scene.flight, @scene.flight)
+    and identical(@scene.weathering, old @scene.weathering)
   claim not @is_in_past()
 
-  @flight.prime()
+  @scene.flight.prime()
   @note((edit changes) => changes.primes_outburst = true)
 }
 
@@ -417,7 +396,7 @@ pub fn World.is_on_comet(self, pointer: Vec2) -> Bool {
 
 // Time stops from now until the comet is let go.
 pub fn World.catch_comet(edit self, pointer: Vec2) {
-  @aim = Aim { comet: @flight.body().at, grip: pointer, pointer }
+  @aim = Aim { comet: @scene.flight.body().at, grip: pointer, pointer }
 }
 
 pub fn World.take_aim(edit self, pointer: Vec2) {
@@ -435,8 +414,8 @@ pub fn World.cancel_throw(edit self) { @aim = none }
 pub fn World.throw_anywhere(edit self) { @throw(arrivals.good_throw(@comet_at(), @comets_seen)) }
 
 fn World.throw(edit self, velocity: Vec2) {
-  @flight.throw(velocity)
-  orbit = copy @flight.orbit
+  @scene.flight.throw(velocity)
+  orbit = copy @scene.flight.orbit
   @note((edit changes) => changes.thrown = orbit)
   @hold_off_cracks()
 }

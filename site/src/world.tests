@@ -1,5 +1,6 @@
 import shading { vec2 }
 import ./flight { frost_line }
+import ./physics/gas { GasTail }
 import ./physics/time { ticks_per_day }
 import ./rules/nucleus { starting_mass }
 
@@ -10,41 +11,43 @@ fn run_for(edit world: World, seconds: Int, pace: F32 = 1) {
 test "paint lands under the brush, however the comet has turned" {
   var world = World.new()
   world.advance(0.37)
-  in_view = world.flight.sites[0].at.rotate(world.flight.facing(world.ahead)) * world.flight.size()
-  before = copy world.flight.comet.nucleus.patches
+  in_view = world.scene.flight.sites[0].at.rotate(world.scene.flight.facing(world.ahead))
+    * world.scene.flight.size()
+  before = copy world.scene.flight.comet.nucleus.patches
   world.paint(in_view, :ice)
 
-  after = world.flight.comet.nucleus.patches
+  after = world.scene.flight.comet.nucleus.patches
   expect before[0].ice == 0 and after[0].ice > 0
-  for id, site in world.flight.sites {
-    if (site.at - world.flight.sites[0].at).length() > 0.17 { expect after[id] == before[id] }
+  for id, site in world.scene.flight.sites {
+    if (site.at - world.scene.flight.sites[0].at).length() > 0.17 { expect after[id] == before[id] }
   }
 }
 
 test "paint lands under the brush on a comet that has shrunk" {
   set_time_limit(2m)
   var world = World.new()
-  while world.flight.comet.nucleus.mass() > starting_mass / 2 {
-    world.flight.paint(Vec2.zero(), :ice, radius: 2)
+  while world.scene.flight.comet.nucleus.mass() > starting_mass / 2 {
+    world.scene.flight.paint(Vec2.zero(), :ice, radius: 2)
     run_for(edit world, 1)
   }
 
   // Half the mass is four fifths of the width, so the brush covers more of it.
-  size = world.flight.size()
+  size = world.scene.flight.size()
   expect size.is_near(0.79, 0.01)
   in_view = vec2(0.5, 0)
   world.paint(in_view, :rock)
-  for id in 0..world.flight.sites.size {
-    is_bare = world.flight.comet.nucleus.patches[id].mass() == 0
+  for id in 0..world.scene.flight.sites.size {
+    is_bare = world.scene.flight.comet.nucleus.patches[id].mass() == 0
     expect is_bare == ((seen_at(world, id) - in_view).length() < brush_radius)
   }
 
-  expect world.flight.comet.nucleus.patches.any(patch => patch.mass() == 0)
+  expect world.scene.flight.comet.nucleus.patches.any(patch => patch.mass() == 0)
 }
 
 // Where a patch is in the close-up.
 fn seen_at(world: World, id: Int) -> Vec2 {
-  world.flight.sites[id].at.rotate(world.flight.facing(world.ahead)) * world.flight.size()
+  world.scene.flight.sites[id].at.rotate(world.scene.flight.facing(world.ahead))
+    * world.scene.flight.size()
 }
 
 test "a stroke paints the patches within reach of its line, and scraping it leaves the comet bare" (
@@ -52,14 +55,14 @@ test "a stroke paints the patches within reach of its line, and scraping it leav
   to: (i8, i8),
   turn: u8,
 ) {
-  var world = World { flight: arrivals.bare(1) }
+  var world = World { scene: Scene { flight: arrivals.bare(1) } }
   world.advance(F32(turn) / 128)
   (start, end) = (vec2(F32(from.0), F32(from.1)) / 90, vec2(F32(to.0), F32(to.1)) / 90)
   world.stroke(start, end, :ice)
 
-  places = List.filled_by(world.flight.sites.size, id => seen_at(world, id))
+  places = List.filled_by(world.scene.flight.sites.size, id => seen_at(world, id))
   line = List.filled_by(801, k => start.mix(end, F32(k) / 800))
-  for id, patch in world.flight.comet.nucleus.patches {
+  for id, patch in world.scene.flight.comet.nucleus.patches {
     place = places[id]
     if line.any(at => (at - place).length() < brush_radius - 0.0001) { expect patch.ice > 0 }
     if patch.ice > 0 and line.all(at => (at - place).length() > brush_radius + 0.0001) {
@@ -71,19 +74,19 @@ test "a stroke paints the patches within reach of its line, and scraping it leav
   }
 
   world.stroke(start, end, :rock)
-  expect world.flight.comet.nucleus.core == starting_mass
+  expect world.scene.flight.comet.nucleus.core == starting_mass
 }
 
 test "a press on the tip of the first new comet's head paints, and one in the haze above doesn't" {
   var world = World.new()
   world.start_over()
   world.paint(vec2(0, -1.3), :ice)
-  expect world.flight.comet.nucleus.surface_ice() == 0
+  expect world.scene.flight.comet.nucleus.surface_ice() == 0
 
   tip = vec2(1.005, -0.1)
-  expect world.flight.shape.ground_at(tip).bulk > 0
+  expect world.scene.flight.shape.ground_at(tip).bulk > 0
   world.paint(tip, :ice)
-  expect world.flight.comet.nucleus.surface_ice() > 0
+  expect world.scene.flight.comet.nucleus.surface_ice() > 0
 }
 
 // Runs the clock until the comet has spent this long inside the frost line.
@@ -98,11 +101,11 @@ fn run_in_the_warm(edit world: World, seconds: Int) {
 test "a comet doesn't crack for a minute after it's painted, or after it's thrown" {
   var world = World.new()
   if each(true, false) { world.paint(vec2(0, 0), :rock) } else { world.throw(vec2(0.01, -0.01)) }
-  world.flight.paint(Vec2.zero(), :rock, radius: 2)
+  world.scene.flight.paint(Vec2.zero(), :rock, radius: 2)
   run_in_the_warm(edit world, 59)
-  expect world.flight.comet.nucleus.surface_ice() == 0
+  expect world.scene.flight.comet.nucleus.surface_ice() == 0
   run_in_the_warm(edit world, 2)
-  expect world.flight.comet.nucleus.surface_ice() > 0
+  expect world.scene.flight.comet.nucleus.surface_ice() > 0
 }
 
 test "a dab of dust gains nothing until it has run out, though cracks open elsewhere" {
@@ -111,33 +114,33 @@ test "a dab of dust gains nothing until it has run out, though cracks open elsew
   world.start_over()
   world.paint(vec2(-0.75, 0), :dust)
   world.throw_anywhere()
-  var is_in_dab = world.flight.comet.nucleus.patches.map(patch => patch.mass() > 0)
-  core = copy world.flight.comet.nucleus.core
+  var is_in_dab = world.scene.flight.comet.nucleus.patches.map(patch => patch.mass() > 0)
+  core = copy world.scene.flight.comet.nucleus.core
   expect is_in_dab.has(true)
 
   // These frames are short enough to see every tick, even while the clock hurries.
   for _ in 0..5 * 60 * 200 {
-    (before, then) = (copy world.flight.comet.nucleus.patches, world.now().tick)
+    (before, then) = (copy world.scene.flight.comet.nucleus.patches, world.now().tick)
     world.advance(1.0 / 200.0)
     if world.now().tick == then { continue }
 
-    for id, patch in world.flight.comet.nucleus.patches {
-      if world.flight.activity[id] == F32(before[id].mass()) { is_in_dab[id] = false }
+    for id, patch in world.scene.flight.comet.nucleus.patches {
+      if world.scene.flight.activity[id] == F32(before[id].mass()) { is_in_dab[id] = false }
       if is_in_dab[id] {
         expect patch.ice <= before[id].ice and patch.dust <= before[id].dust
       }
     }
   }
 
-  expect world.flight.comet.nucleus.core < core
+  expect world.scene.flight.comet.nucleus.core < core
 }
 
 test "the comet turns at the rate that's set" {
   var world = World.new()
   world.set_spin(0.25)
-  before = world.flight.facing(world.ahead)
+  before = world.scene.flight.facing(world.ahead)
   run_for(edit world, 1)
-  expect (world.flight.facing(world.ahead) - before.perpendicular()).length() < 0.01
+  expect (world.scene.flight.facing(world.ahead) - before.perpendicular()).length() < 0.01
 }
 
 test "the clock runs at the pace that's asked for" {
@@ -166,9 +169,9 @@ test "a gust blows over" {
   var world = World.new()
   world.stir(vec2(100, 100), vec2(300, 100), seconds: 0.1)
   world.tick()
-  expect not world.wind.gusts.is_empty()
+  expect not world.scene.wind.gusts.is_empty()
   run_for(edit world, 3)
-  expect world.wind.gusts.is_empty()
+  expect world.scene.wind.gusts.is_empty()
 }
 
 // How far the tail is bent by half a second's sweep across it, on a screen with this frame rate.
@@ -183,7 +186,7 @@ fn kink_at(frame_rate: Int) -> F32 {
   }
 
   run_for(edit world, 1)
-  world.gas.wisps.map(wisp => wisp.offset.y.abs()).max() else panic("the comet has a tail")
+  world.scene.gas.wisps.map(wisp => wisp.offset.y.abs()).max() else panic("the comet has a tail")
 }
 
 test "a sweep kinks the tail about as much on a fast screen as on an ordinary one" {
@@ -208,37 +211,37 @@ test "time stops while a throw is aimed, and the comet then takes the orbit that
 
   shown = copy world.aim?.orbit()
   world.let_go()
-  expect world.flight.orbit == shown and (world.comet_at() - caught_at).length() < 0.0001
+  expect world.scene.flight.orbit == shown and (world.comet_at() - caught_at).length() < 0.0001
   run_for(edit world, 1)
   expect (world.comet_at() - caught_at).normalize_or_zero().dot(vec2(-0.51, -0.86)) > 0.9
 }
 
 test "a tap on the comet leaves its orbit alone" {
   var world = World.new()
-  before = copy world.flight.orbit
+  before = copy world.scene.flight.orbit
   drag_comet(edit world, vec2(2, 1))
   world.let_go()
-  expect world.flight.orbit == before and world.aim is none
+  expect world.scene.flight.orbit == before and world.aim is none
 }
 
 test "a throw that's canceled leaves the orbit alone" {
   var world = World.new()
-  before = copy world.flight.orbit
+  before = copy world.scene.flight.orbit
   drag_comet(edit world, vec2(-60, -100))
   world.cancel_throw()
   world.let_go()
-  expect world.flight.orbit == before and world.aim is none
+  expect world.scene.flight.orbit == before and world.aim is none
 }
 
 test "a new comet has none of the last one's tails, highlight or aim" {
   var world = World.new()
   world.touch_dust(world.camera.to_window(vec2(-0.3, -1.2)))
   drag_comet(edit world, vec2(-60, -100))
-  expect world.highlight is not none and world.gas.coma > 0
+  expect world.highlight is not none and world.scene.gas.coma > 0
 
   world.start_over()
   expect world.highlight is none and world.aim is none
-  expect world.gas == GasTail.new() and world.flight.comet.trail.puffs.is_empty()
+  expect world.scene.gas == GasTail.new() and world.scene.flight.comet.trail.puffs.is_empty()
 }
 
 test "a new comet keeps its paint while it waits, and grows both tails once it's thrown" {
@@ -246,18 +249,19 @@ test "a new comet keeps its paint while it waits, and grows both tails once it's
   world.start_over()
   world.paint(vec2(-0.7, 0), :dust)
   run_for(edit world, 5)
-  expect world.flight.comet.trail.total.mass() == 0
+  expect world.scene.flight.comet.trail.total.mass() == 0
 
   world.throw_anywhere()
   run_for(edit world, 8)
-  expect world.flight.comet.trail.total.gas > 0 and world.flight.comet.trail.total.dust > 0
+  expect world.scene.flight.comet.trail.total.gas > 0
+    and world.scene.flight.comet.trail.total.dust > 0
 }
 
 test "a touch highlights the grain that's drawn under it, between ticks and at any zoom" {
   var world = World.new()
   world.zoom_by(each(0.5, 4))
   world.advance(0.015)
-  puffs = world.flight.comet.trail.puffs
+  puffs = world.scene.flight.comet.trail.puffs
   for k in 200..900 by 37 {
     grain = Grain.of(puffs[k], 10 + k % 30, world.now())
     world.touch_dust(world.camera.to_window(grain.at))
@@ -293,8 +297,8 @@ fn burn_out_until(edit world: World, is_done: fn(World) -> Bool) {
     if is_done(world) { return }
 
     // A comet that's all ice, and is kept so, is soon dug out.
-    if not world.flight.comet.nucleus.is_dug_out() {
-      world.flight.paint(Vec2.zero(), :ice, radius: 2)
+    if not world.scene.flight.comet.nucleus.is_dug_out() {
+      world.scene.flight.paint(Vec2.zero(), :ice, radius: 2)
     }
 
     run_for(edit world, 1)
@@ -307,7 +311,7 @@ test "a spent comet fades out, and a new one fades in with tails of its own" {
   burn_out_until(edit world, seen => seen.comets_seen > 0)
   expect world.comets_seen == 1 and world.curtain > 0.4
   run_for(edit world, 3)
-  shares = world.flight.comet.shares()
+  shares = world.scene.flight.comet.shares()
   expect world.curtain == 0 and shares.comet > 900 and shares.gas > 0 and shares.dust > 0
 }
 
@@ -351,7 +355,7 @@ fn carry_out(edit world: World, deed: Deed) {
     :sweep(x, y) => world.stir(head, head + vec2(F32(x), F32(y)) * 4, seconds: 0)
     :zoom(factor) => world.zoom_by(F32(factor) / 50)
     :start_over => world.start_over()
-    :throw_anywhere => if world.flight.orbit is none { world.throw_anywhere() }
+    :throw_anywhere => if world.scene.flight.orbit is none { world.throw_anywhere() }
     :outburst => world.prime_outburst()
   }
 }
@@ -365,8 +369,8 @@ test "whatever a skywatcher does, the comet and both of its tails stay in the sk
     expect 0.298 < world.comet_at().length() < 2.802
 
     // A NaN would fail these too.
-    expect world.gas.wisps.all(wisp => wisp.at().length() < 7 and wisp.gas >= 0)
-    puffs = world.flight.comet.trail.puffs
+    expect world.scene.gas.wisps.all(wisp => wisp.at().length() < 7 and wisp.gas >= 0)
+    puffs = world.scene.flight.comet.trail.puffs
     for k in 0..puffs.size by 50 {
       expect Grain.of(puffs[k], k % 48, world.now()).at.length() < 11
     }
@@ -386,7 +390,7 @@ test "someone who never goes back sees the same comet as before there was a time
     world.advance(0.05)
   }
 
-  comet = world.flight.comet
+  comet = world.scene.flight.comet
   expect world.now().tick == 7080 and comet.nucleus.core == 153_785_970
   expect comet.trail.total.gas == 35_664_012 and comet.trail.total.dust == 32_784_748
 }
@@ -404,12 +408,12 @@ fn run_to_tick(edit world: World, tick: Int) {
 pub fn run_to_day(edit world: World, day: Int) { run_to_tick(edit world, day * 8) }
 
 test "each stop of the opening comet's first 135 days shows the end of that day, as it was" {
-  var world = World.new(), first_time = World { flight: arrivals.opening() }
+  var world = World.new(), first_time = World { scene: Scene { flight: arrivals.opening() } }
   expect (world.first_day(), world.last_day()) == (0, 135) and not world.is_in_past()
   for day in 0..135 {
     run_to_tick(edit first_time, day * 8 + 7)
     world.go_to(day)
-    expect world.is_in_past() and world.day() == day and world.scene() == first_time.scene()
+    expect world.is_in_past() and world.day() == day and world.scene == first_time.scene
   }
 }
 
@@ -420,19 +424,19 @@ test "the last stop is the present as it was left, even between two ticks" {
   world.go_to(each(0, 100, 136))
   world.advance(each(0, 0.025))
   world.go_to(world.last_day())
-  expect left.ahead > 0.1 and world.now() == left.now() and world.scene() == left.scene()
+  expect left.ahead > 0.1 and world.now() == left.now() and world.scene == left.scene
   expect not world.is_in_past()
 }
 
 test "a replay runs on into the present without a break, at any pace" {
-  var world = World.new(), first_time = World { flight: arrivals.opening() }
+  var world = World.new(), first_time = World { scene: Scene { flight: arrivals.opening() } }
   pace: F32 = each(1, 3)
   world.go_to(100)
   for _ in 0..807 { first_time.tick() }
   for _ in 0..60 {
     world.advance(0.1, pace)
     first_time.advance(0.1, pace)
-    expect world.now() == first_time.now() and world.scene() == first_time.scene()
+    expect world.now() == first_time.now() and world.scene == first_time.scene
     expect world.is_in_past() == (world.now().tick < 1080)
   }
 
@@ -458,19 +462,19 @@ test "going to another moment drops a throw that's being aimed" {
   drag_comet(edit world, vec2(-60, -100))
   world.go_to(50)
   world.let_go()
-  expect world.flight.orbit == arrivals.opening().orbit and world.last_day() == 135
+  expect world.scene.flight.orbit == arrivals.opening().orbit and world.last_day() == 135
 }
 
 test "the timeline holds the last 1,000 days, wherever the present falls between kept scenes" {
   set_time_limit(3m)
-  var world = World.new(), lagging = World { flight: arrivals.opening() }
+  var world = World.new(), lagging = World { scene: Scene { flight: arrivals.opening() } }
   run_to_day(edit world, 995)
   for day in 995..1045 {
     run_to_tick(edit world, day * 8 + day % 8)
     expect (world.first_day(), world.last_day()) == (max(day - 1000, 0), day)
     world.go_to(world.first_day())
     run_to_tick(edit lagging, world.first_day() * 8 + 7)
-    expect world.scene() == lagging.scene()
+    expect world.scene == lagging.scene
     world.go_to(day)
   }
 }
@@ -489,7 +493,7 @@ test "going back during a fade brings the comet back, and it's only replaced in 
 
   // The comet is already spent in the last days of this replay.
   world.go_to(last_day - 3)
-  expect world.weathering.is_spent(world.flight)
+  expect world.scene.weathering.is_spent(world.scene.flight)
   run_to_day(edit world, last_day - 1)
   expect world.curtain == 0
 
@@ -499,7 +503,8 @@ test "going back during a fade brings the comet back, and it's only replaced in 
   while world.comets_seen == 0 { world.advance(0.1) }
   expect (world.first_day(), world.last_day()) == (0, 135)
   world.go_to(0)
-  expect world.flight.shape == arrivals.stray(10).shape and world.flight.comet.shares().comet > 995
+  expect world.scene.flight.shape == arrivals.stray(10).shape
+    and world.scene.flight.comet.shares().comet > 995
 }
 
 test "a new comet starts a new timeline, even in the past" {
@@ -509,11 +514,11 @@ test "a new comet starts a new timeline, even in the past" {
   expect (world.first_day(), world.last_day()) == (0, 0) and not world.is_in_past()
   run_to_day(edit world, 60)
   world.go_to(50)
-  expect world.flight.orbit is none and world.flight.comet.trail.total.mass() == 0
+  expect world.scene.flight.orbit is none and world.scene.flight.comet.trail.total.mass() == 0
 }
 
 fn biggest_kink(world: World) -> F32 {
-  world.gas.wisps.map(wisp => wisp.offset.y.abs()).max() else 0
+  world.scene.gas.wisps.map(wisp => wisp.offset.y.abs()).max() else 0
 }
 
 fn sweep_the_tail(edit world: World) {
@@ -538,21 +543,21 @@ test "a replay has each sweep, stroke, change of spin and throw at its own momen
       else => {}
     }
 
-    diary[world.now().tick] = world.scene()
+    diary[world.now().tick] = world.scene
     run_one_tick(edit world)
   }
 
-  left = world.scene()
+  left = world.scene
   world.go_to(201)
   expect biggest_kink(world) > 0.03 and left.flight.spin == 1.2
-  expect world.flight.spin == 0.5 and world.flight.orbit == arrivals.opening().orbit
+  expect world.scene.flight.spin == 0.5 and world.scene.flight.orbit == arrivals.opening().orbit
   while world.is_in_past() {
     sweep_the_tail(edit world)
-    expect world.scene() == diary[world.now().tick]
+    expect world.scene == diary[world.now().tick]
     run_one_tick(edit world)
   }
 
-  expect world.scene() == left
+  expect world.scene == left
   run_for(edit world, 1)
   expect world.day() > 400 and world.last_day() == world.day()
 }
@@ -560,7 +565,7 @@ test "a replay has each sweep, stroke, change of spin and throw at its own momen
 test "paint that's moved about while the core is dug out is replayed as it ended up" {
   set_time_limit(3m)
   var world = World.new()
-  burn_out_until(edit world, seen => seen.flight.comet.nucleus.is_dug_out())
+  burn_out_until(edit world, seen => seen.scene.flight.comet.nucleus.is_dug_out())
   run_to_tick(edit world, (world.day() + 11) * 8 + 7)
 
   // All of it is scraped, which pays for fresh ice from the top down, until the core runs dry.
@@ -570,13 +575,13 @@ test "paint that's moved about while the core is dug out is replayed as it ended
     }
   }
 
-  solid = copy world.flight.comet.nucleus
+  solid = copy world.scene.flight.comet.nucleus
   expect solid.is_dug_out() and solid.patches.any(patch => patch.mass() == 0)
 
-  (day, painted) = (world.day(), world.scene())
+  (day, painted) = (world.day(), world.scene)
   run_for(edit world, 1)
   world.go_to(day)
-  expect world.scene() == painted
+  expect world.scene == painted
 }
 
 test "a press that changed no patch still holds off the cracks when it's replayed" {
@@ -584,16 +589,16 @@ test "a press that changed no patch still holds off the cracks when it's replaye
   run_to_tick(edit world, 1101)
   world.paint(vec2(0, -1.3), :ice)
   run_to_tick(edit world, 1111)
-  held_off = world.scene()
+  held_off = world.scene
   run_for(edit world, 1)
   world.go_to(138)
-  expect world.scene() == held_off and world.weathering != World.new().weathering
+  expect world.scene == held_off and world.scene.weathering != World.new().scene.weathering
 }
 
 // ## Trying something else
 
 fn touch_dust_of(edit world: World, day: Int) {
-  puffs = world.flight.comet.trail.puffs.filter(puff => puff.released_at / 8 == day)
+  puffs = world.scene.flight.comet.trail.puffs.filter(puff => puff.released_at / 8 == day)
   puff = puffs.max_by(one => one.plume.dust) else panic("that day's puffs are in the sky")
   world.touch_dust(world.camera.to_window(Grain.of(puff, 20, world.now()).at))
   expect world.highlight?.day == day
@@ -603,9 +608,9 @@ fn touch_dust_of(edit world: World, day: Int) {
 test "touching, zooming, a canceled throw and a press that changes no patch discard nothing" {
   var world = World.new()
   run_to_day(edit world, 400)
-  (left, timeline) = (world.scene(), copy world.timeline)
+  (left, timeline) = (world.scene, copy world.timeline)
   world.go_to(100)
-  shown = world.scene()
+  shown = world.scene
 
   touch_dust_of(edit world, 60)
   world.choose_kinship(:size)
@@ -617,35 +622,37 @@ test "touching, zooming, a canceled throw and a press that changes no patch disc
   world.paint(vec2(0, -1.3), :ice)
   world.paint(seen_at(world, 0), :rock)  // The middle is bare already.
   world.set_spin(0.5)
-  expect world.scene() == shown and world.last_day() == 400 and world.timeline == timeline
+  expect world.scene == shown and world.last_day() == 400 and world.timeline == timeline
 
   world.go_to(400)
-  expect world.scene() == left
+  expect world.scene == left
 }
 
 // Case 4.
 test "scraping in the past makes it the present, and what had been shed by then stays" {
   var world = World.new()
   world.go_to(50)
-  day_50 = world.scene()
+  day_50 = world.scene
   world.go_to(135)
   run_to_day(edit world, 400)
   world.go_to(100)
-  shed = copy world.flight.comet.trail
+  shed = copy world.scene.flight.comet.trail
 
   for y in -6..=6 {
     world.stroke(vec2(-1.3, F32(y) * 0.2), vec2(1.3, F32(y) * 0.2), :rock)
   }
 
-  expect not world.is_in_past() and world.last_day() == 100 and world.flight.comet.trail == shed
+  expect not world.is_in_past()
+    and world.last_day() == 100
+    and world.scene.flight.comet.trail == shed
 
   run_to_day(edit world, 135)
-  trail = copy world.flight.comet.trail
+  trail = copy world.scene.flight.comet.trail
   expect trail.total == shed.total and trail.puffs[..807] == shed.puffs
   world.go_to(50)
-  expect world.scene() == day_50
+  expect world.scene == day_50
   world.go_to(120)
-  expect world.flight.comet.trail.total == shed.total
+  expect world.scene.flight.comet.trail.total == shed.total
 }
 
 test "a change in the past discards what was done in the very next tick" {
@@ -656,14 +663,14 @@ test "a change in the past discards what was done in the very next tick" {
   world.set_spin(1.2)
   run_to_day(edit world, 135)
   world.go_to(101)
-  expect world.flight.spin == 1.2
+  expect world.scene.flight.spin == 1.2
   world.go_to(100)
-  expect world.flight.spin == 0.8
+  expect world.scene.flight.spin == 0.8
 
   world.set_spin(0.3)
   run_to_day(edit world, 135)
   world.go_to(101)
-  expect world.flight.spin == 0.3
+  expect world.scene.flight.spin == 0.3
 }
 
 test "trying something else doesn't bring back the days that have been forgotten" {
@@ -674,11 +681,11 @@ test "trying something else doesn't bring back the days that have been forgotten
   world.set_spin(1)
   expect (world.first_day(), world.last_day()) == (300, 300)
 
-  changed = world.scene()
+  changed = world.scene
   run_to_day(edit world, 1300)
   expect world.first_day() == 300
   world.go_to(300)
-  expect world.scene() == changed
+  expect world.scene == changed
 }
 
 type Move =
@@ -698,17 +705,17 @@ type Moves = List<Move> where it.size <= 24
 // The plain model is a diary with a whole scene for every tick, which is cut short by a change.
 test "every moment shown is the one in a diary of every tick, whatever is done" (moves: Moves) {
   set_time_limit(3m)
-  var world = World { flight: arrivals.opening() }, tick = 0
-  var diary: List<Scene> = [world.scene()]
+  var world = World { scene: Scene { flight: arrivals.opening() } }, tick = 0
+  var diary: List<Scene> = [world.scene]
   for move in [Move.play(100)] + moves + [:go_to(0), :play(255), :play(255)] {
-    (before, last_day, is_past) = (world.scene(), (diary.size - 1) / 8, tick < diary.size - 1)
+    (before, last_day, is_past) = (world.scene, (diary.size - 1) / 8, tick < diary.size - 1)
     var is_change = not is_past
     match move {
       :play(ticks) => for _ in 0..ticks {
         run_one_tick(edit world)
         tick += 1
-        if tick == diary.size { diary.push(world.scene()) }
-        expect world.scene() == diary[tick]
+        if tick == diary.size { diary.push(world.scene) }
+        expect world.scene == diary[tick]
       }
       :go_to(count) | :step_back(count) => {
         day = if move is :go_to(_) {
@@ -722,11 +729,11 @@ test "every moment shown is the one in a diary of every tick, whatever is done" 
       }
       :stroke(x, y, brush) => {
         world.stroke(vec2(F32(x), F32(y)) / 90, vec2(F32(y), F32(x)) / 90, brush)
-        if world.flight.comet.nucleus != before.flight.comet.nucleus { is_change = true }
+        if world.scene.flight.comet.nucleus != before.flight.comet.nucleus { is_change = true }
       }
       :spin(notch) => {
         world.set_spin(F32(notch % 15 + 1) / 10)
-        if world.flight.spin != before.flight.spin { is_change = true }
+        if world.scene.flight.spin != before.flight.spin { is_change = true }
       }
       :drag(x, y) => {
         drag_comet(edit world, vec2(F32(x), F32(y)) * 2)
@@ -753,17 +760,17 @@ test "every moment shown is the one in a diary of every tick, whatever is done" 
 
     if is_change and move is not (:play(_) | :go_to(_) | :step_back(_)) {
       diary.truncate(tick)
-      diary.push(world.scene())
+      diary.push(world.scene)
     }
 
-    expect world.scene() == diary[tick] and world.now().tick == tick
+    expect world.scene == diary[tick] and world.now().tick == tick
     expect world.is_in_past() == (tick < diary.size - 1)
     expect (world.first_day(), world.last_day()) == (0, (diary.size - 1) / 8)
   }
 
   for day in 0..world.last_day() {
     world.go_to(day)
-    expect world.scene() == diary[day * 8 + 7]
+    expect world.scene == diary[day * 8 + 7]
   }
 }
 
@@ -788,31 +795,31 @@ pub fn dabbed(brush: Brush) -> World {
 
 // What the five patches of a dab of dust hold, as shares of what was painted: ice and then dust.
 fn shares_left(world: World) -> List<F64> {
-  dab = world.flight.comet.nucleus.patches.filter(patch => patch.mass() > 0)
+  dab = world.scene.flight.comet.nucleus.patches.filter(patch => patch.mass() > 0)
   expect dab.size == 5
   dab.map(patch => F64(patch.ice) / 200_000.0) + dab.map(patch => F64(patch.dust) / 800_000.0)
 }
 
 // The ticks whose puffs have far more in them than the comet could shed by itself.
 fn outburst_ticks(world: World) -> List<Int> {
-  world.flight.comet.trail.puffs
+  world.scene.flight.comet.trail.puffs
     .filter(puff => puff.plume.mass() > 100_000)
     .map(puff => puff.released_at)
 }
 
 test "three presses wait for the clock, and then blow away a tenth once" {
   var world = dabbed(:dust)
-  before = copy world.flight.comet
+  before = copy world.scene.flight.comet
   for _ in 0..3 {
     world.prime_outburst()
     run_for(edit world, 1, pace: 0)
   }
 
-  expect world.flight.is_primed and world.flight.comet == before
+  expect world.scene.flight.is_primed and world.scene.flight.comet == before
 
   run_one_tick(edit world)
   left = shares_left(world)
-  expect left.all(share => 0.899 < share < 0.9) and not world.flight.is_primed
+  expect left.all(share => 0.899 < share < 0.9) and not world.scene.flight.is_primed
   run_one_tick(edit world)
   for k, share in shares_left(world) { expect left[k] * 0.999 < share < left[k] }
 
@@ -833,18 +840,22 @@ test "a second press, a day later or at once, blows away a tenth of what's left"
 
 test "an outburst of ice makes a knot that travels down the gas tail, and no stripe" {
   var world = dabbed(:ice), reached: F32 = 0
-  dust = copy world.flight.comet.trail.total.dust
+  dust = copy world.scene.flight.comet.trail.total.dust
   world.prime_outburst()
   for day in [105, 108, 111, 114, 117] {
     run_to_day(edit world, day)
-    [knot] = world.gas.wisps.filter(wisp => wisp.knot > 0) else { panic("there's just one knot") }
-    expect world.gas.wisps.all(wisp => knot.knot_density() > wisp.density() * 3)
+    [knot] = world.scene.gas.wisps.filter(wisp => wisp.knot > 0) else {
+      panic("there's just one knot")
+    }
+
+    expect world.scene.gas.wisps.all(wisp => knot.knot_density() > wisp.density() * 3)
     expect knot.offset.x > reached
     reached = knot.offset.x
   }
 
   expect reached > 0.5
-  expect world.flight.comet.trail.total.dust == dust and world.flight.comet.shares().dust == 8
+  expect world.scene.flight.comet.trail.total.dust == dust
+    and world.scene.flight.comet.shares().dust == 8
 }
 
 test "a press in the past makes it the present, and the outburst comes when the clock moves" {
@@ -861,9 +872,9 @@ test "a replay has the outburst once, and a press where it's waiting is a change
   var world = dabbed(:dust)
   world.prime_outburst()
   run_to_day(edit world, 110)
-  first_time = world.scene()
+  first_time = world.scene
   world.go_to(100)
-  expect world.flight.is_primed
+  expect world.scene.flight.is_primed
   if each(false, true) {
     world.prime_outburst()
     expect world.last_day() == 100
@@ -872,7 +883,7 @@ test "a replay has the outburst once, and a press where it's waiting is a change
   run_to_day(edit world, 109)
   expect outburst_ticks(world) == [808]
   run_to_day(edit world, 110)
-  expect world.scene() == first_time
+  expect world.scene == first_time
 }
 
 test "a waiting outburst stays with the present, and is discarded with it" {
@@ -881,7 +892,7 @@ test "a waiting outburst stays with the present, and is discarded with it" {
   world.go_to(90)
   is_discarded = each(false, true)
   if is_discarded { world.set_spin(1) }
-  expect not world.flight.is_primed
+  expect not world.scene.flight.is_primed
   run_to_day(edit world, 110)
   expect outburst_ticks(world) == if is_discarded { List<Int>() } else { [808] }
 }
@@ -891,7 +902,7 @@ test "a new comet drops an outburst that's waiting" {
   world.prime_outburst()
   world.start_over()
   calm.start_over()
-  expect not world.flight.is_primed and world == calm
+  expect not world.scene.flight.is_primed and world == calm
 }
 
 test "an outburst that finds the patches in the dark is spent, and isn't saved for the dawn" {
@@ -901,10 +912,11 @@ test "an outburst that finds the patches in the dark is spent, and isn't saved f
   for tick in [865, 1000] {
     run_to_tick(edit world, tick)
     run_to_tick(edit calm, tick)
-    expect world.flight.comet.nucleus == calm.flight.comet.nucleus and not world.flight.is_primed
-    expect world.flight.comet.trail.puffs.map(puff => puff.plume)
-      == calm.flight.comet.trail.puffs.map(puff => puff.plume)
-    expect Scene { ..world.scene(), flight: calm.flight } == calm.scene()
+    expect world.scene.flight.comet.nucleus == calm.scene.flight.comet.nucleus
+      and not world.scene.flight.is_primed
+    expect world.scene.flight.comet.trail.puffs.map(puff => puff.plume)
+      == calm.scene.flight.comet.trail.puffs.map(puff => puff.plume)
+    expect Scene { ..world.scene, flight: calm.scene.flight } == calm.scene
   }
 }
 
@@ -914,12 +926,14 @@ test "an outburst doesn't change the orbit or the spin, or put off the cracks" {
   run_one_tick(edit world)
   run_one_tick(edit calm)
   expect outburst_ticks(world) == [1081]
-  expect world.flight.body() == calm.flight.body() and world.flight.orbit == calm.flight.orbit
-  expect world.flight.facing() == calm.flight.facing() and world.flight.spin == calm.flight.spin
-  expect world.weathering == calm.weathering
+  expect world.scene.flight.body() == calm.scene.flight.body()
+    and world.scene.flight.orbit == calm.scene.flight.orbit
+  expect world.scene.flight.facing() == calm.scene.flight.facing()
+    and world.scene.flight.spin == calm.scene.flight.spin
+  expect world.scene.weathering == calm.scene.weathering
 
-  core = copy calm.flight.comet.nucleus.core
-  while calm.flight.comet.nucleus.core == core { run_one_tick(edit calm) }
+  core = copy calm.scene.flight.comet.nucleus.core
+  while calm.scene.flight.comet.nucleus.core == core { run_one_tick(edit calm) }
   run_to_tick(edit world, calm.now().tick)
-  expect world.flight.comet.nucleus.core < core
+  expect world.scene.flight.comet.nucleus.core < core
 }

@@ -15,7 +15,7 @@ pub fn draw(canvas: HTMLCanvasElement, world: World, brush_at: Vec2?) {
   var frame = Frame.new(canvas)
   area = Camera2d { top_left: vec2(-1, -1) * close_up_reach, size: vec2(2, 2) * close_up_reach }
   (terrain, seconds) = (Terrain.of(world, area.size.y / F32(frame.height)), world.time())
-  spots = gpu.Buffer.of(Spot.all(world.flight))
+  spots = gpu.Buffer.of(Spot.all(world.scene.flight))
 
   scene = frame.render_to_texture(frame.width, frame.height, transparent, (edit pass) => {
     pass.camera = area

@@ -21,7 +21,7 @@ pub data Speck { smudge: Quad, light: Rgb, luck: F32 }
 
 // Works out every grain on the GPU. It's none if there's no dust in the sky.
 pub fn specks(world: World) -> gpu.Buffer<Speck>? {
-  specks_of(world.flight.comet.trail.puffs, world.now(), world.highlight)
+  specks_of(world.scene.flight.comet.trail.puffs, world.now(), world.highlight)
 }
 
 fn specks_of(in_sky: [Puff], now: Instant, highlight: Highlight?) -> gpu.Buffer<Speck>? {

@@ -52,12 +52,12 @@ test "dust has faded out by the time that its puff leaves the sky" {
 test "each grain is drawn where it has got to since its own puff's tick" {
   var world = World.new()
   world.advance(0.01)
-  dusty = world.flight.comet.trail.puffs.filter(puff => puff.plume.dust > 0)
+  dusty = world.scene.flight.comet.trail.puffs.filter(puff => puff.plume.dust > 0)
   buffer = specks(world) else panic("the first comet has a fan")
   expect world.ahead > 0.5 and buffer.size == dusty.size * grade_count
 
   for k, puff in dusty {
-    days = (F32(world.flight.comet.trail.now - puff.released_at) + world.ahead) / 8
+    days = (F32(world.scene.flight.comet.trail.now - puff.released_at) + world.ahead) / 8
     for grade in 0..grade_count {
       lift = dust.lift_of(F32(grade) + dust.grade_offset(puff))
       expect buffer.items()[k * grade_count + grade].smudge.center == dust.drift(puff, lift, days)

@@ -18,7 +18,7 @@ data Line { from: Vec2, to: Vec2, color: Rgba }
 pub fn draw(edit pass: RenderPass, world: World) {
   pixel = world.camera.pixel()
   var lines = dashed(circle(Vec2.zero(), frost_line, 480), frost_blue)
-  if world.flight.orbit is some(orbit) { lines.append(solid(path_of(orbit), orbit_gray)) }
+  if world.scene.flight.orbit is some(orbit) { lines.append(solid(path_of(orbit), orbit_gray)) }
   if world.aim is some(held) { lines.append(aim_lines(held, pixel)) }
   lines.append(release_ring(world))
   lines.append(catch_ring(world))
@@ -37,7 +37,7 @@ fn release_ring(world: World) -> List<Line> {
   chosen = world.highlight else return []
   if chosen.kinship != :moment { return [] }
 
-  puff = chosen.puff(world.flight.comet.trail.puffs) else return []
+  puff = chosen.puff(world.scene.flight.comet.trail.puffs) else return []
   solid(
     circle(puff.source.comet.at, world.camera.pixel() * 6, 20),
     highlight_color(:moment).opaque(),
@@ -46,7 +46,7 @@ fn release_ring(world: World) -> List<Line> {
 
 // A comet that's waiting or held has a ring round it, which pulses to ask for a throw.
 fn catch_ring(world: World) -> List<Line> {
-  if world.flight.orbit is not none and world.aim is none { return [] }
+  if world.scene.flight.orbit is not none and world.aim is none { return [] }
 
   radius = catch_radius * world.camera.pixel() * (0.65 + sin(world.time() * 3) * 0.08)
   solid(circle(world.comet_at(), radius, 40), aim_white)

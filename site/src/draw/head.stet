@@ -13,7 +13,7 @@ data Head { at: Vec2, vigor: F32, pixel: F32 }
 pub fn draw(edit pass: RenderPass, world: World) {
   head = Head {
     at: world.comet_at(),
-    vigor: sqrt(world.gas.coma / 60_000),
+    vigor: sqrt(world.scene.gas.coma / 60_000),
     pixel: world.camera.pixel(),
   }
 

@@ -36,9 +36,9 @@ pub fn draw(edit pass: RenderPass, world: World) {
 
 fn jets_of(world: World) -> List<Jet> {
   // No jet ever stands on a patch that has no ice.
-  claim every jet in result { world.flight.comet.nucleus.patches[jet.id].ice > 0 }
+  claim every jet in result { world.scene.flight.comet.nucleus.patches[jet.id].ice > 0 }
 
-  (flight, facing) = (world.flight, world.flight.facing(world.ahead))
+  (flight, facing) = (world.scene.flight, world.scene.flight.facing(world.ahead))
   var jets = List<Jet>()
   for id, site in flight.sites {
     invariant every jet in jets { flight.comet.nucleus.patches[jet.id].ice > 0 }

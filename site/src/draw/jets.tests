@@ -3,11 +3,11 @@ import ../rules/patch { Patch, brightest, full_patch }
 test "a jet stands on each patch that's erupting and no other, in the color of what it sheds" {
   var world = World.new(), dusty = 0, icy = 0
   for _ in 0..120 {
-    before = copy world.flight.comet.nucleus.patches
+    before = copy world.scene.flight.comet.nucleus.patches
     world.advance((1.01 - world.ahead) / 60)
     jets = jets_of(world)
 
-    for id, patch in world.flight.comet.nucleus.patches {
+    for id, patch in world.scene.flight.comet.nucleus.patches {
       lost = before[id].mass() - patch.mass()
       jet = jets.first_where(jet => jet.id == id) else {
         expect lost <= 1  // That little is too faint to draw.
@@ -31,7 +31,7 @@ test "a comet that's scraped bare while it's paused has no jets" {
   }
 
   world.advance(0.1, pace: 0)
-  expect world.flight.comet.nucleus.surface_ice() == 0 and jets_of(world).size == 0
+  expect world.scene.flight.comet.nucleus.surface_ice() == 0 and jets_of(world).size == 0
 }
 
 test "an outburst's jets are held back, but are stronger than any other can be" {

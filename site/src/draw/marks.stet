@@ -15,7 +15,7 @@ data Mark { id: Int, at: Vec2, strength: F32 }
 
 // They're drawn over the finished picture, so they look the same by day and by night.
 pub fn draw(edit pass: RenderPass, world: World) {
-  (marks, radius) = (marks_of(world), full_radius * world.flight.size())
+  (marks, radius) = (marks_of(world), full_radius * world.scene.flight.size())
   if marks.is_empty() { return }
 
   pass.draw_quads(
@@ -32,11 +32,11 @@ fn marks_of(world: World) -> List<Mark> {
     (any mark in result { mark.id == id })
       == (world.highlight is some(chosen)
         and chosen.kinship == :moment
-        and world.flight.tally.dust_shed(chosen.day, id) > 0)
+        and world.scene.flight.tally.dust_shed(chosen.day, id) > 0)
   }
 
   day = world.highlighted_day() else return []
-  (flight, facing) = (world.flight, world.flight.facing(world.ahead))
+  (flight, facing) = (world.scene.flight, world.scene.flight.facing(world.ahead))
   shed = List.filled_by(patch_count, id => flight.tally.dust_shed(day, id))
   most = shed.max() else panic("a comet has patches")
   var marks = List<Mark>()

@@ -3,7 +3,7 @@ import ../physics/dust { Grain }
 import ../world { dabbed, run_to_day }
 
 fn touch_dust_of(edit world: World, day: Int) {
-  puffs = world.flight.comet.trail.puffs.filter(puff => puff.released_at / 8 == day)
+  puffs = world.scene.flight.comet.trail.puffs.filter(puff => puff.released_at / 8 == day)
   puff = puffs.max_by(one => one.plume.dust) else panic("that day's puffs are in the sky")
   world.touch_dust(world.camera.to_window(Grain.of(puff, 20, world.now()).at))
   expect world.highlight?.day == day
@@ -14,9 +14,9 @@ fn dust_lost_on(day: Int) -> List<Int> {
   var world = World.new()
   while world.day() <= day { world.advance(0.1) }
   world.go_to(day - 1)
-  before = copy world.flight.comet.nucleus.patches
+  before = copy world.scene.flight.comet.nucleus.patches
   world.go_to(day)
-  after = world.flight.comet.nucleus.patches
+  after = world.scene.flight.comet.nucleus.patches
   List.filled_by(patch_count, id => max(Int(before[id].dust) - after[id].dust, 0))
 }
 
@@ -56,11 +56,11 @@ test "only the dusty dab is marked, even once it's scraped off, and not for the 
   world.start_over()
   world.paint(vec2(-0.75, 0), :dust)
   world.paint(vec2(0.85, -0.1), :ice)
-  painted = copy world.flight.comet.nucleus.patches
+  painted = copy world.scene.flight.comet.nucleus.patches
   world.throw_anywhere()
   for _ in 0..200 { world.advance(0.1) }
 
-  burst = world.flight.comet.trail.puffs
+  burst = world.scene.flight.comet.trail.puffs
     .filter(puff => puff.released_at / 8 < world.day() - 20)
     .max_by(puff => puff.plume.dust)
   touch_dust_of(edit world, (burst?.released_at else panic("it has a fan")) / 8)
@@ -68,7 +68,7 @@ test "only the dusty dab is marked, even once it's scraped off, and not for the 
   expect not marks.is_empty() and marks.all(mark => painted[mark.id].dust > 0)
 
   for mark in marks { world.paint(mark.at, each(:rock, :ice)) }
-  expect marks.all(mark => world.flight.comet.nucleus.patches[mark.id].dust == 0)
+  expect marks.all(mark => world.scene.flight.comet.nucleus.patches[mark.id].dust == 0)
   expect marks_of(world) == marks
   world.choose_kinship(:size)
   expect marks_of(world).is_empty()
@@ -81,7 +81,7 @@ test "dust that left before the timeline's start has its patches marked too" {
   while world.day() < 1300 { world.advance(1.0 / 60.0) }
   expect world.first_day() == 300
   world.go_to(300)
-  expect world.flight.comet.trail.puffs.size == 1440
+  expect world.scene.flight.comet.trail.puffs.size == 1440
   touch_dust_of(edit world, 250)
   expect_marks_for(world, dust_lost_on(250))
 }
@@ -100,7 +100,7 @@ test "the marks turn with the comet" {
 
 test "an outburst's stripe marks just the five patches, and has ten times any later day's dust" {
   var world = dabbed(:dust)
-  painted = copy world.flight.comet.nucleus.patches
+  painted = copy world.scene.flight.comet.nucleus.patches
   world.prime_outburst()
   run_to_day(edit world, 141)
   touch_dust_of(edit world, 101)
@@ -108,6 +108,9 @@ test "an outburst's stripe marks just the five patches, and has ten times any la
   expect marks.size == 5 and marks.all(mark => painted[mark.id].dust > 0)
 
   var by_day = List.filled(142, 0)
-  for puff in world.flight.comet.trail.puffs { by_day[puff.released_at / 8] += puff.plume.dust }
+  for puff in world.scene.flight.comet.trail.puffs {
+    by_day[puff.released_at / 8] += puff.plume.dust
+  }
+
   expect by_day[102..].all(later => by_day[101] > later * 10)
 }

@@ -13,7 +13,7 @@ const mote_color = rgb(0.45, 0.6, 1)
 const reach: F32 = 5
 
 pub fn draw(edit pass: RenderPass, world: World) {
-  (seconds, pixel, gusts) = (world.time(), world.camera.pixel(), world.wind.gusts)
+  (seconds, pixel, gusts) = (world.time(), world.camera.pixel(), world.scene.wind.gusts)
   motes = gpu.Buffer.filled_by(mote_count, k => mote(k, seconds, gusts, pixel))
   glow.draw(edit pass, motes.size, k => motes.items()[k])
 }

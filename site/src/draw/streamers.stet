@@ -14,7 +14,7 @@ data Edge { light: Rgb, side: F32 }
 
 pub fn draw(edit pass: RenderPass, world: World) {
   (comet, camera, pixel) = (world.comet_at(), pass.camera, world.camera.pixel())
-  blown = world.gas.wisps.map(wisp => wisp.blown(world.ahead, comet, world.wind))
+  blown = world.scene.gas.wisps.map(wisp => wisp.blown(world.ahead, comet, world.scene.wind))
   if blown.size < 2 { return }
 
   wisps = gpu.Buffer.of(blown)

@@ -34,9 +34,9 @@ pub data Terrain { shape: Shape, facing: Vec2, size: F32, sunward: Vec2, noon: F
 pub fn Terrain.of(world: World, pixel: F32) -> Terrain {
   comet = world.comet_at()
   Terrain {
-    shape: world.flight.shape,
-    facing: world.flight.facing(world.ahead),
-    size: world.flight.size(),
+    shape: world.scene.flight.shape,
+    facing: world.scene.flight.facing(world.ahead),
+    size: world.scene.flight.size(),
     sunward: comet.normalize_or_zero() * -1,
     noon: 2.2 / sqrt(comet.length()),
     pixel,

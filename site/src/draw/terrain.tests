@@ -5,8 +5,8 @@ import ../world { brush_radius }
 
 // How much the star adds to the picture at a patch.
 fn daylight_on(site: Ground, world: World) -> F32 {
-  (day, spots) = (Terrain.of(world, pixel: 0.01), Spot.all(world.flight))
-  at = site.at.rotate(world.flight.facing(world.ahead)) * world.flight.size()
+  (day, spots) = (Terrain.of(world, pixel: 0.01), Spot.all(world.scene.flight))
+  at = site.at.rotate(world.scene.flight.facing(world.ahead)) * world.scene.flight.size()
   day.color_at(at, spots).g - Terrain { ..day, noon: 0 }.color_at(at, spots).g
 }
 
@@ -18,7 +18,7 @@ test "of the warm and icy patches, those that look lit are those that erupt" {
 
   for _ in 0..120 {
     world.advance((1.0001 - world.ahead) / 60)
-    flight = world.flight
+    flight = world.scene.flight
     for id, site in flight.sites {
       // The outline is ragged, so a patch that's on it may not be drawn.
       if flight.comet.nucleus.patches[id].warmth < thaw_point or site.bulk < 0.04 { continue }
@@ -41,7 +41,7 @@ test "of the warm and icy patches, those that look lit are those that erupt" {
 fn painted_by(world: World, from: Vec2, to: Vec2) -> List<Bool> {
   var painted = copy world
   painted.stroke(from, to, :ice)
-  painted.flight.comet.nucleus.patches.map(patch => patch.ice > 0)
+  painted.scene.flight.comet.nucleus.patches.map(patch => patch.ice > 0)
 }
 
 test "a press wherever rock is drawn paints the nearest patch, and one well clear paints none" {
@@ -51,8 +51,8 @@ test "a press wherever rock is drawn paints the nearest patch, and one well clea
   for _ in 0..comets { world.start_over() }
   world.advance(F32(comets - 1) * 0.3)
 
-  (terrain, spots) = (Terrain.of(world, pixel: 0.01), Spot.all(world.flight))
-  seen = spots.map(spot => spot.at.rotate(world.flight.facing(world.ahead)))
+  (terrain, spots) = (Terrain.of(world, pixel: 0.01), Spot.all(world.scene.flight))
+  seen = spots.map(spot => spot.at.rotate(world.scene.flight.facing(world.ahead)))
   grid = List.filled_by(111 * 111, k => vec2(F32(k % 111 - 55), F32(k / 111 - 55)) * 0.025)
   rock = grid.filter(at => terrain.color_at(at, spots).a > 0)
   expect rock.size > 2000
@@ -71,7 +71,7 @@ test "a press wherever rock is drawn paints the nearest patch, and one well clea
 test "a stroke that grazes the rock paints the nearest patch, though both its ends are well clear" {
   var world = World.new()
   for _ in 0..each(1..=8) { world.start_over() }
-  (terrain, spots) = (Terrain.of(world, pixel: 0.01), Spot.all(world.flight))
+  (terrain, spots) = (Terrain.of(world, pixel: 0.01), Spot.all(world.scene.flight))
   for degrees in 0..360 {
     outward = direction(F32(degrees) * tau / 360)
     var edge = outward * 1.3

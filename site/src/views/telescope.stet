@@ -27,7 +27,10 @@ pub view Telescope(on.ready: HTMLCanvasElement) {
         }
       </div>
       <div class="nudges">
-        <button aria-pressed={session.world.flight.is_primed} on.click={session.prime_outburst()}>
+        <button
+          aria-pressed={session.world.scene.flight.is_primed}
+          on.click={session.prime_outburst()}
+        >
           "Outburst"
         </button>
         <label class="spin">
@@ -36,12 +39,12 @@ pub view Telescope(on.ready: HTMLCanvasElement) {
             type="range"
             min="1"
             max="15"
-            value={(session.world.flight.spin * 10).round().to_int_clamped()}
+            value={(session.world.scene.flight.spin * 10).round().to_int_clamped()}
             on.input={session.set_spin(F32(value) / 10)}
           />
         </label>
       </div>
-      <MassBar shares={session.world.flight.comet.shares()}/>
+      <MassBar shares={session.world.scene.flight.comet.shares()}/>
     </div>
   </section>
 }

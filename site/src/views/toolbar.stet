@@ -50,7 +50,7 @@ pub view Toolbar() {
       >
         <Icon name={icons.info}/>
       </button>
-      if session.world.flight.orbit is none {
+      if session.world.scene.flight.orbit is none {
         <button class="primary" on.click={session.throw_anywhere()}>"Throw it"</button>
       } else {
         <button on.click={session.start_over()}>"New comet"</button>
