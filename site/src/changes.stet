@@ -1,5 +1,5 @@
-// What a skywatcher changed between one tick and the next, kept so that it can be replayed. Only
-// the outcome is kept, so it stays small however long they work on a comet that's paused.
+// What a skywatcher changed while the clock stood at one tick, kept so that it can be replayed.
+// Only the outcome is kept, so it stays small however long they work on a comet that's paused.
 import ./physics/orbit { Orbit }
 import ./physics/wind { Stroke }
 import ./rules/nucleus { Brush }

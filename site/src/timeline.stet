@@ -12,7 +12,7 @@ const scene_gap = 4 * ticks_per_day
 const most_scenes = (days_kept * ticks_per_day).ceil_div(scene_gap) + 1
 
 // `scenes` runs from the oldest to the newest. Each is as it was just before the next tick.
-// `changes` has what was done after each tick, if anything was.
+// `changes` has what was done while the clock stood at each tick, if anything was.
 pub type Timeline {
   pub readonly first_day: Int = 0,
   scenes: List<Frozen<Scene>> = [],
@@ -31,18 +31,18 @@ pub fn Timeline.keep(edit self, take scene: Scene) {
   @changes.retain((tick, _) => tick > oldest)
 }
 
-// This tick becomes the present, with all that had been done in it.
+// Forgets all the later ticks. What was done at this one stays.
 pub fn Timeline.discard_after(edit self, present: Int) {
   @scenes.retain(scene => scene.value.now() < present)
   @changes.retain((tick, _) => tick <= present)
 }
 
-// Adds to what has been done since this tick.
-pub fn Timeline.note(edit self, tick: Int, add: fn(edit Changes)) {
+// Adds to what has been done at this tick.
+pub fn Timeline.record(edit self, tick: Int, add: fn(edit Changes)) {
   add(edit @changes.get_or_insert(tick, Changes {}))
 }
 
-pub fn Timeline.changes_after(self, tick: Int) -> read Changes? { @changes.get(tick) }
+pub fn Timeline.changes_at(self, tick: Int) -> read Changes? { @changes.get(tick) }
 
 // The present has come to this tick.
 pub fn Timeline.reach(edit self, tick: Int) {

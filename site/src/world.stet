@@ -216,7 +216,7 @@ fn World.relive_tick(edit self) {
   claim @now().tick == old @now().tick + 1
 
   @scene.tick()
-  if @timeline.changes_after(@now().tick) is some(done) { done.redo(edit @scene) }
+  if @timeline.changes_at(@now().tick) is some(done) { done.redo(edit @scene) }
 }
 
 fn World.replay_tick(edit self) {
@@ -236,6 +236,15 @@ fn World.return_to_present(edit self) {
   Present { scene, ahead } = @present.take() else return
   @scene = scene
   @ahead = ahead
+}
+
+// ## Changing the past
+
+// Puts what the skywatcher has just done on the timeline. In the past, that makes the moment shown
+// the present, and the later days are gone.
+fn World.record_and_discard_later(edit self, add: fn(edit Changes)) {
+  if @present.take() is not none { @timeline.discard_after(@now().tick) }
+  @timeline.record(@now().tick, add)
 }
 
 // ## Comets that come and go
@@ -329,19 +338,13 @@ pub fn World.choose_kinship(edit self, kinship: Kinship) {
 
 // ## Stirring and painting
 
-// Puts what the skywatcher has just done on the timeline. In the past, it replaces what came after.
-fn World.note(edit self, add: fn(edit Changes)) {
-  if @present.take() is not none { @timeline.discard_after(@now().tick) }
-  @timeline.note(@now().tick, add)
-}
-
 // The pointer has swept between these places in this many seconds.
 pub fn World.stir(edit self, from: Vec2, to: Vec2, seconds: F32) {
   if @is_in_past() { return }
 
   @scene.wind.sweep(@camera.to_sky(from), @camera.to_sky(to), seconds)
   sweep = copy @scene.wind.stroke
-  @note((edit changes) => changes.sweep = sweep)
+  @record_and_discard_later((edit changes) => changes.sweep = sweep)
 }
 
 // Paints under a place in the close-up.
@@ -359,13 +362,16 @@ pub fn World.stroke(edit self, from: Vec2, to: Vec2, brush: Brush) {
   changed = @scene.flight.stroke(start, end, brush, brush_radius / size)
   if changed.is_empty() and @is_in_past() { return }
 
-  for id in changed { @note((edit changes) => changes.paint[id] = brush) }
+  for id in changed {
+    @record_and_discard_later((edit changes) => changes.paint[id] = brush)
+  }
+
   @hold_off_cracks()
 }
 
 fn World.hold_off_cracks(edit self) {
   @scene.weathering.hold_off()
-  @note((edit changes) => changes.holds_off_cracks = true)
+  @record_and_discard_later((edit changes) => changes.holds_off_cracks = true)
 }
 
 pub fn World.set_spin(edit self, turns_per_second: F32) {
@@ -374,7 +380,7 @@ pub fn World.set_spin(edit self, turns_per_second: F32) {
   if turns_per_second == @scene.flight.spin { return }
 
   @scene.flight.spin = turns_per_second
-  @note((edit changes) => changes.spin = turns_per_second)
+  @record_and_discard_later((edit changes) => changes.spin = turns_per_second)
 }
 
 // The outburst comes in the clock's next tick.
@@ -385,7 +391,7 @@ pub fn World.prime_outburst(edit self) {
   claim not @is_in_past()
 
   @scene.flight.prime()
-  @note((edit changes) => changes.primes_outburst = true)
+  @record_and_discard_later((edit changes) => changes.primes_outburst = true)
 }
 
 // ## Throwing
@@ -416,6 +422,6 @@ pub fn World.throw_anywhere(edit self) { @throw(arrivals.good_throw(@comet_at(),
 fn World.throw(edit self, velocity: Vec2) {
   @scene.flight.throw(velocity)
   orbit = copy @scene.flight.orbit
-  @note((edit changes) => changes.thrown = orbit)
+  @record_and_discard_later((edit changes) => changes.thrown = orbit)
   @hold_off_cracks()
 }
