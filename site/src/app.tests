@@ -10,7 +10,8 @@ import ./physics/dust
 import ./physics/time { days_in }
 import ./rules/nucleus { Brush }
 import ./rules/trail { Puff }
-import ./world { World, brush_radius, close_up_reach, dab_place, dabbed, run_to_day }
+import ./testing/worlds { dab_place, dabbed, run_to_day, stripe_of, turned }
+import ./world { World, brush_radius, close_up_reach }
 
 with test_tabs
 
@@ -154,11 +155,6 @@ fn in_close_up(tab: BrowserTab, at: Vec2) -> (F64, F64) {
 fn close_up_color(tab: BrowserTab, at: Vec2) -> TestColor {
   (x, y) = in_close_up(tab, at)
   tab.color_at(css("canvas.close-up"), x, y)
-}
-
-// Where a place on the comet has turned to.
-fn turned(world: World, on_comet: Vec2) -> Vec2 {
-  on_comet.rotate(world.scene.flight.facing(world.ahead)) * world.scene.flight.size()
 }
 
 test "the close-up shows ice, dust and rock, by day and by night, and jets on the day side" {
@@ -441,7 +437,6 @@ fn ends(tab: BrowserTab) -> Text {
 
 const past_caption = "This is the past. Painting, throwing, an outburst or changing the spin will replace what came after."
 
-// Case 1.
 test "the slider pauses, and shows a day with its distance and its figures" {
   tab = open_tab("/")
   expect ends(tab) == "0 to 135" and not is_paused(tab) and not tab.is_visible("Now")
@@ -486,7 +481,6 @@ test "the page draws an earlier day, and replays from there into the present" {
   expect ends(tab) == "0 to {tab.value("Timeline")}" and ends(tab) != "0 to 135"
 }
 
-// Cases 3 and 4, on the page.
 test "a press in the haze discards nothing, and a scrape makes that day the present" {
   tab = open_tab("/")
   tab.click("Pause")
@@ -531,13 +525,9 @@ test "the slider follows a drag, and keeps its size and place as it does" {
   expect readout(tab) == "Day 0 · 1.03 AU"
 }
 
-// Touches this day's stripe near its tip, since a press near its root would catch the comet.
-fn touch_dust_of(tab: BrowserTab, world: World, day: Int) {
-  puffs = world.scene.flight.comet.trail.puffs.filter(puff => puff.released_at / 8 == day)
-  puff = puffs.max_by(one => one.plume.dust) else panic("that day's puffs are in the sky")
-  point_at_sky(tab, world, dust.Grain.of(puff, 40, world.now()).at)
-  tab.pointer_down()
-  tab.pointer_up()
+// Clicks this day's stripe near its tip, since a press near its root would catch the comet.
+fn click_stripe_of(tab: BrowserTab, world: World, day: Int) {
+  click_in_window(tab, stripe_of(world, day, 40))
 }
 
 fn is_marked(color: TestColor) -> Bool { color.r > color.g + 80 and color.b > color.g + 30 }
@@ -548,7 +538,7 @@ test "the close-up marks the patches that shed the highlighted dust, by day and 
   var world = world_after(first_picture)
   tab.type("Timeline", "100")
   world.go_to(100)
-  touch_dust_of(tab, world, 60)
+  click_stripe_of(tab, world, 60)
   shed = List.filled_by(120, id => world.scene.flight.tally.dust_shed(60, id))
 
   // A turn takes 15 days, so these patches face the star on the first day and away on the second.
@@ -570,7 +560,6 @@ test "the close-up marks the patches that shed the highlighted dust, by day and 
   )
 }
 
-// Case 5.
 test "Watch it leave goes to the day of the highlighted dust, and keeps the highlight" {
   set_time_limit(5m)
   tab = open_sky()
@@ -578,7 +567,7 @@ test "Watch it leave goes to the day of the highlighted dust, and keeps the high
   tab.type("Timeline", "100")
   world.go_to(100)
   expect not tab.is_visible("Watch it leave")
-  touch_dust_of(tab, world, 60)
+  click_stripe_of(tab, world, 60)
   expect caption_of(tab).starts_with("This dust all left 40 days ago.")
   tab.click("Same size")
   expect not tab.is_visible("Watch it leave")
@@ -620,7 +609,6 @@ test "the timeline and both its buttons fit a phone that has a touch screen" {
   expect_to_fit_phones(tab)
 }
 
-// Case 7.
 test "Watch it leave is disabled for dust that left before the timeline's start" {
   set_time_limit(20m)
   tab = open_sky()
@@ -640,13 +628,13 @@ test "Watch it leave is disabled for dust that left before the timeline's start"
 
   tab.type("Timeline", "{start}")
   world.go_to(start)
-  touch_dust_of(tab, world, 250)
+  click_stripe_of(tab, world, 250)
   expect caption_of(tab).starts_with("This dust all left {start - 250} days ago.")
   expect tab.is_disabled("Watch it leave")
 
   tab.type("Timeline", "{start + 40}")
   world.go_to(start + 40)
-  touch_dust_of(tab, world, start)
+  click_stripe_of(tab, world, start)
   expect tab.is_enabled("Watch it leave")
   expect_to_fit_phones(tab)
 

@@ -2,6 +2,7 @@ import shading { Vec2, vec2 }
 import ./flight { frost_line }
 import ./highlight { grain_near }
 import ./rules/nucleus { Brush }
+import ./testing/worlds { paint_all_over, short_frame }
 
 test "a highlight is described by its age or its size" {
   expect describe(Highlight { kinship: :moment, day: 100, grade: 9 }, 131)
@@ -68,12 +69,6 @@ fn captions_in_turn(world: World) -> List<Text> {
   lines
 }
 
-fn paint_all_over(edit world: World, brush: Brush) {
-  for x in -6..=6 {
-    for y in -6..=6 { world.paint(vec2(F32(x), F32(y)) * 0.2, brush) }
-  }
-}
-
 test "a comet that has both tails gets every hint in turn" {
   expect Set.of(captions_in_turn(World.new())).size == 5
 }
@@ -133,7 +128,7 @@ test "an orbit that stays outside the frost line is said to, until a throw that 
 // A comet with one dab of dust, which has just been thrown at 1.78 astronomical units out.
 fn thrown_from_the_chill(drag: Vec2) -> World {
   var world = thrown_with_dab(:dust)
-  while world.comet_at().length() > 1.78 { world.advance(1.0 / 200.0) }
+  while world.comet_at().length() > 1.78 { world.advance(short_frame) }
   throw_by(edit world, drag)
   world
 }
@@ -144,7 +139,7 @@ test "after 90 quiet days inside the frost line the patches are too cold, until 
   while world.now().tick < thrown_at + 90 * 8 {
     line = caption(world)
     expect line.starts_with("Paint ice") or line.starts_with("Catch the comet")
-    world.advance(1.0 / 200.0)
+    world.advance(short_frame)
   }
 
   expect world.scene.flight.comet.trail.total.mass() == 0 and caption(world) == too_cold
@@ -184,7 +179,7 @@ test "the caption says that the patches are too cold just when a diary of every 
   set_time_limit(3m)
   var world = thrown_with_dab(each(Brush.dust, Brush.rock))
   distance: F32 = each(1.5, 1.7, 1.78)
-  while world.comet_at().length() > distance { world.advance(1.0 / 200.0) }
+  while world.comet_at().length() > distance { world.advance(short_frame) }
 
   // Some of these orbits dip into the warm, and some leave the frost line before or after 90 days.
   throw_by(edit world, each(vec2(0, 1), vec2(0, 0.8), vec2(0, 1.03), vec2(0.1, 1)))
@@ -195,7 +190,7 @@ test "the caption says that the patches are too cold just when a diary of every 
   while world.now().tick < 7000 {
     (then, shed) = (world.now().tick, world.scene.flight.comet.trail.total.mass())
     had_ice = world.scene.flight.comet.nucleus.surface_ice() > 0
-    world.advance(1.0 / 200.0)
+    world.advance(short_frame)
     if world.now().tick == then { continue }
 
     diary.add(
@@ -236,7 +231,7 @@ test "the cold captions come before the one for a dug-out core, and after aiming
   expect caption(world).starts_with("The core is down to bare rock")
   (distance, cold_caption) = each((1.81, too_cold), (1.85, never_crosses))
   throw_by(edit world, vec2(0, 2))
-  while world.comet_at().length() < F32(distance) { world.advance(1.0 / 200.0) }
+  while world.comet_at().length() < F32(distance) { world.advance(short_frame) }
   throw_by(edit world, vec2(0, 1))
   while caption(world) != cold_caption and world.has_fan() { world.advance(0.1) }
   expect caption(world) == cold_caption

@@ -3,7 +3,8 @@ import ./physics/orbit { Orbit }
 import ./physics/time { days_in, ticks_per_day }
 import ./rules/patch { Plume }
 import ./rules/trail { Source }
-import ./world { World, dabbed, run_to_day }
+import ./testing/worlds { dabbed, run_for, run_to_day }
+import ./world { World }
 
 test "touching a grain finds that grain's own day and size, all over the fan" {
   world = World.new()
@@ -18,7 +19,7 @@ test "touching a grain finds that grain's own day and size, all over the fan" {
 
 fn sky_after(seconds: Int) -> World {
   var world = World.new()
-  for _ in 0..seconds * 10 { world.advance(0.1) }
+  run_for(edit world, seconds)
   world
 }
 

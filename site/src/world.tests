@@ -3,16 +3,15 @@ import ./flight { frost_line }
 import ./physics/gas { GasTail }
 import ./physics/time { ticks_per_day }
 import ./rules/nucleus { starting_mass }
-
-fn run_for(edit world: World, seconds: Int, pace: F32 = 1) {
-  for _ in 0..seconds * 10 { world.advance(0.1, pace) }
+import ./testing/worlds {
+  dabbed, drag_comet, paint_all_over, run_for, run_one_tick, run_to_day, run_to_tick, short_frame,
+  short_frames_per_second, seen_at, touch_dust_of,
 }
 
 test "paint lands under the brush, however the comet has turned" {
   var world = World.new()
   world.advance(0.37)
-  in_view = world.scene.flight.sites[0].at.rotate(world.scene.flight.facing(world.ahead))
-    * world.scene.flight.size()
+  in_view = seen_at(world, 0)
   before = copy world.scene.flight.comet.nucleus.patches
   world.paint(in_view, :ice)
 
@@ -42,12 +41,6 @@ test "paint lands under the brush on a comet that has shrunk" {
   }
 
   expect world.scene.flight.comet.nucleus.patches.any(patch => patch.mass() == 0)
-}
-
-// Where a patch is in the close-up.
-fn seen_at(world: World, id: Int) -> Vec2 {
-  world.scene.flight.sites[id].at.rotate(world.scene.flight.facing(world.ahead))
-    * world.scene.flight.size()
 }
 
 test "a stroke paints the patches within reach of its line, and scraping it leaves the comet bare" (
@@ -118,10 +111,9 @@ test "a dab of dust gains nothing until it has run out, though cracks open elsew
   core = copy world.scene.flight.comet.nucleus.core
   expect is_in_dab.has(true)
 
-  // These frames are short enough to see every tick, even while the clock hurries.
-  for _ in 0..5 * 60 * 200 {
+  for _ in 0..5 * 60 * short_frames_per_second {
     (before, then) = (copy world.scene.flight.comet.nucleus.patches, world.now().tick)
-    world.advance(1.0 / 200.0)
+    world.advance(short_frame)
     if world.now().tick == then { continue }
 
     for id, patch in world.scene.flight.comet.nucleus.patches {
@@ -193,13 +185,6 @@ test "a sweep kinks the tail about as much on a fast screen as on an ordinary on
   ordinary = kink_at(60)
   expect ordinary > 0.3
   expect kink_at(each(120, 144, 240)).is_near(ordinary, ordinary * 0.2)
-}
-
-fn drag_comet(edit world: World, drag: Vec2) {
-  grip = world.camera.to_window(world.comet_at())
-  expect world.is_on_comet(grip) and not world.is_on_comet(grip + 40)
-  world.catch_comet(grip)
-  world.take_aim(grip + drag)
 }
 
 test "time stops while a throw is aimed, and the comet then takes the orbit that was shown" {
@@ -395,18 +380,6 @@ test "someone who never goes back sees the same comet as before there was a time
   expect comet.trail.total.gas == 35_664_012 and comet.trail.total.dust == 32_784_748
 }
 
-// These frames are short enough to see every tick, even while the clock hurries.
-fn run_one_tick(edit world: World) {
-  then = world.now().tick
-  while world.now().tick == then { world.advance(1.0 / 200.0) }
-}
-
-fn run_to_tick(edit world: World, tick: Int) {
-  while world.now().tick < tick { run_one_tick(edit world) }
-}
-
-pub fn run_to_day(edit world: World, day: Int) { run_to_tick(edit world, day * 8) }
-
 test "each stop of the opening comet's first 135 days shows the end of that day, as it was" {
   var world = World.new(), first_time = World { scene: Scene { flight: arrivals.opening() } }
   expect (world.first_day(), world.last_day()) == (0, 135) and not world.is_in_past()
@@ -479,7 +452,6 @@ test "the timeline holds the last 1,000 days, wherever the present falls between
   }
 }
 
-// Case 8.
 test "going back during a fade brings the comet back, and it's only replaced in the present" {
   set_time_limit(3m)
   var world = World.new()
@@ -527,7 +499,6 @@ fn sweep_the_tail(edit world: World) {
   world.stir(middle - outward.perpendicular() * 60, middle + outward.perpendicular() * 60, 0.05)
 }
 
-// Case 2.
 test "a replay has each sweep, stroke, change of spin and throw at its own moment" {
   set_time_limit(2m)
   var world = World.new(), diary = Map<Int, Scene>()
@@ -569,12 +540,8 @@ test "paint that's moved about while the core is dug out is replayed as it ended
   run_to_tick(edit world, (world.day() + 11) * 8 + 7)
 
   // All of it is scraped, which pays for fresh ice from the top down, until the core runs dry.
-  for brush in [Brush.rock, Brush.ice] {
-    for y in -4..=4 {
-      world.stroke(vec2(-1, F32(y) * 0.2), vec2(1, F32(y) * 0.2), brush)
-    }
-  }
-
+  paint_all_over(edit world, :rock)
+  paint_all_over(edit world, :ice)
   solid = copy world.scene.flight.comet.nucleus
   expect solid.is_dug_out() and solid.patches.any(patch => patch.mass() == 0)
 
@@ -597,14 +564,6 @@ test "a press that changed no patch still holds off the cracks when it's replaye
 
 // ## Trying something else
 
-fn touch_dust_of(edit world: World, day: Int) {
-  puffs = world.scene.flight.comet.trail.puffs.filter(puff => puff.released_at / 8 == day)
-  puff = puffs.max_by(one => one.plume.dust) else panic("that day's puffs are in the sky")
-  world.touch_dust(world.camera.to_window(Grain.of(puff, 20, world.now()).at))
-  expect world.highlight?.day == day
-}
-
-// Case 3.
 test "touching, zooming, a canceled throw and a press that changes no patch discard nothing" {
   var world = World.new()
   run_to_day(edit world, 400)
@@ -628,7 +587,6 @@ test "touching, zooming, a canceled throw and a press that changes no patch disc
   expect world.scene == left
 }
 
-// Case 4.
 test "scraping in the past makes it the present, and what had been shed by then stays" {
   var world = World.new()
   world.go_to(50)
@@ -638,10 +596,7 @@ test "scraping in the past makes it the present, and what had been shed by then 
   world.go_to(100)
   shed = copy world.scene.flight.comet.trail
 
-  for y in -6..=6 {
-    world.stroke(vec2(-1.3, F32(y) * 0.2), vec2(1.3, F32(y) * 0.2), :rock)
-  }
-
+  paint_all_over(edit world, :rock)
   expect not world.is_in_past()
     and world.last_day() == 100
     and world.scene.flight.comet.trail == shed
@@ -775,23 +730,6 @@ test "every moment shown is the one in a diary of every tick, whatever is done" 
 }
 
 // ## Outbursts
-
-// Where the dab goes in the close-up: 55% of the way to its rim, straight toward the star.
-pub fn dab_place(world: World) -> Vec2 {
-  world.comet_at().normalize_or_zero() * (close_up_reach * -0.55)
-}
-
-// The opening comet on day 100, scraped bare and given one dab.
-pub fn dabbed(brush: Brush) -> World {
-  var world = World.new()
-  world.go_to(100)
-  for y in -6..=6 {
-    world.stroke(vec2(-1.3, F32(y) * 0.2), vec2(1.3, F32(y) * 0.2), :rock)
-  }
-
-  world.paint(dab_place(world), brush)
-  world
-}
 
 // What the five patches of a dab of dust hold, as shares of what was painted: ice and then dust.
 fn shares_left(world: World) -> List<F64> {

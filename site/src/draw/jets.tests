@@ -1,4 +1,5 @@
 import ../rules/patch { Patch, brightest, full_patch }
+import ../testing/worlds { paint_all_over }
 
 test "a jet stands on each patch that's erupting and no other, in the color of what it sheds" {
   var world = World.new(), dusty = 0, icy = 0
@@ -26,10 +27,7 @@ test "a jet stands on each patch that's erupting and no other, in the color of w
 test "a comet that's scraped bare while it's paused has no jets" {
   var world = World.new()
   expect not jets_of(world).is_empty()
-  for x in -12..=12 {
-    for y in -12..=12 { world.paint(vec2(F32(x), F32(y)) / 10, :rock) }
-  }
-
+  paint_all_over(edit world, :rock)
   world.advance(0.1, pace: 0)
   expect world.scene.flight.comet.nucleus.surface_ice() == 0 and jets_of(world).size == 0
 }

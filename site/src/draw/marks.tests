@@ -1,13 +1,5 @@
 import shading { vec2 }
-import ../physics/dust { Grain }
-import ../world { dabbed, run_to_day }
-
-fn touch_dust_of(edit world: World, day: Int) {
-  puffs = world.scene.flight.comet.trail.puffs.filter(puff => puff.released_at / 8 == day)
-  puff = puffs.max_by(one => one.plume.dust) else panic("that day's puffs are in the sky")
-  world.touch_dust(world.camera.to_window(Grain.of(puff, 20, world.now()).at))
-  expect world.highlight?.day == day
-}
+import ../testing/worlds { dabbed, run_to_day, touch_dust_of }
 
 // The dust that each patch of the opening comet loses in a day, by its patches before and after.
 fn dust_lost_on(day: Int) -> List<Int> {
@@ -33,7 +25,6 @@ fn expect_marks_for(world: World, lost: [Int]) {
   }
 }
 
-// Case 5.
 test "the marks are on the patches that lost dust that day, the more strongly the more they lost" {
   var world = World.new()
   lost = dust_lost_on(60)
@@ -50,7 +41,6 @@ test "the marks are on the patches that lost dust that day, the more strongly th
   expect world.highlight is none and marks_of(world).is_empty()
 }
 
-// Case 6.
 test "only the dusty dab is marked, even once it's scraped off, and not for the same size" {
   var world = World.new()
   world.start_over()
@@ -74,7 +64,6 @@ test "only the dusty dab is marked, even once it's scraped off, and not for the 
   expect marks_of(world).is_empty()
 }
 
-// Case 7.
 test "dust that left before the timeline's start has its patches marked too" {
   set_time_limit(2m)
   var world = World.new()

@@ -1,21 +1,19 @@
 import math { tau }
 import shading { direction }
 import ../rules/patch { thaw_point }
+import ../testing/worlds { paint_all_over, turned }
 import ../world { brush_radius }
 
 // How much the star adds to the picture at a patch.
 fn daylight_on(site: Ground, world: World) -> F32 {
   (day, spots) = (Terrain.of(world, pixel: 0.01), Spot.all(world.scene.flight))
-  at = site.at.rotate(world.scene.flight.facing(world.ahead)) * world.scene.flight.size()
+  at = turned(world, site.at)
   day.color_at(at, spots).g - Terrain { ..day, noon: 0 }.color_at(at, spots).g
 }
 
 test "of the warm and icy patches, those that look lit are those that erupt" {
   var world = World.new(), lit = 0, shaded = 0
-  for x in -5..=5 {
-    for y in -5..=5 { world.paint(vec2(F32(x), F32(y)) * 0.2, :ice) }
-  }
-
+  paint_all_over(edit world, :ice)
   for _ in 0..120 {
     world.advance((1.0001 - world.ahead) / 60)
     flight = world.scene.flight
