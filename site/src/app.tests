@@ -2,59 +2,24 @@
 // World of their own, which begins as the page's does.
 import math { tau }
 import random
-import shading { Vec2, direction }
-import test_tabs { BoundingBox, BrowserTab, TestColor, css, open_blank_tab, open_tab, wait }
+import shading { Vec2, direction, vec2 }
+import test_tabs { BoundingBox, BrowserTab, TestColor, css, open_tab, wait }
 import ./camera { Camera, Clearing }
 import ./flight { frost_line }
-import ./physics/dust
-import ./physics/time { days_in }
+import ./physics/dust { Grain }
 import ./rules/nucleus { Brush }
 import ./rules/trail { Puff }
-import ./testing/worlds { dab_place, dabbed, run_to_day, stripe_of, turned }
+import ./testing/tabs {
+  brightest_of, brightness, caption_of, click_in_window, click_sky, close_up_color, color_in_window,
+  comet_on_day_100, drag_brush, ends, fan_on_day_100, fan_on_day_135, figures, finger_on_sky,
+  first_picture, has_paint, in_close_up, is_blue, is_paused, left_end, middle, open_day_100,
+  open_page, open_sky, past_caption, point_at_close_up, point_at_sky, point_in_window, readout,
+  right_end, sky_color, take_picture, world_after,
+}
+import ./testing/worlds { dab_place, dabbed, downwind, dust_of, run_to_day, stripe_of, turned }
 import ./world { World, brush_radius, close_up_reach }
 
 with test_tabs
-
-const window_size = vec2(960, 600)
-
-// How many seconds the page's world has run when `open_sky` returns.
-const first_picture: F32 = 0.067
-
-fn open_sky() -> BrowserTab {
-  tab = open_blank_tab()
-  open_sky_in(tab, 960, 600)
-  tab
-}
-
-fn open_sky_in(tab: BrowserTab, width: Int, height: Int) {
-  tab.add_gpu()
-  tab.resize(width, height)
-  tab.set_gpu_drawing(false)
-  tab.visit("/")
-  wait(50ms)
-  take_picture(tab)
-}
-
-// Drawing in software is slow, so it's only turned on for long enough to get a picture.
-fn take_picture(tab: BrowserTab) {
-  tab.set_gpu_drawing(true)
-  wait(35ms)
-  tab.set_gpu_drawing(false)
-}
-
-fn world_after(seconds: F32) -> World {
-  var world = World.new()
-  world.resize(window_size)
-  for _ in 0..(seconds * 60).round().to_int_clamped() { world.advance(1.0 / 60.0) }
-  world
-}
-
-fn sky_color(tab: BrowserTab, world: World, at: Vec2) -> TestColor {
-  place = world.camera.to_window(at)
-  tab.color_at(css("canvas.sky"), F64(place.x), F64(place.y))
-}
-
-fn brightness(color: TestColor) -> Int { color.r + color.g + color.b }
 
 test "the sky has its stars, a comet with a green head, and the comet's orbit" {
   set_time_limit(5m)
@@ -76,11 +41,6 @@ test "the sky has its stars, a comet with a green head, and the comet's orbit" {
   on_path = orbit.after(orbit.period * 0.8).at
   expect brightness(sky_color(tab, world, on_path))
     > brightness(sky_color(tab, world, on_path * 1.05)) + 40
-}
-
-// Where the middle of the fan has the dust of this puff.
-fn dust_of(world: World, puff: Puff) -> Vec2 {
-  dust.drift(puff, 0.4, days_in(world.now().ticks_since(puff.released_at)))
 }
 
 // The puffs of one turn of the comet, which have had ten seconds to spread out.
@@ -116,18 +76,6 @@ test "the fan has glints, which are small points that outshine the haze on both 
   expect glints >= 10
 }
 
-fn is_blue(color: TestColor) -> Bool { color.b > 110 and color.b > color.r + 50 }
-
-// A place that's this far from the comet straight away from the star, and then this far sideways.
-fn downwind(world: World, along: F32, aside: F32 = 0) -> Vec2 {
-  world.comet_at() + vec2(along, aside).rotate(world.comet_at().normalize_or_zero())
-}
-
-fn point_at_sky(tab: BrowserTab, world: World, at: Vec2) {
-  place = world.camera.to_window(at)
-  tab.point_at(css("canvas.sky"), F64(place.x), F64(place.y))
-}
-
 test "the gas is a blue tail that points away from the star, and a sweep of the pointer kinks it" {
   set_time_limit(5m)
   (tab, world) = (open_sky(), world_after(first_picture))
@@ -144,17 +92,6 @@ test "the gas is a blue tail that points away from the star, and a sweep of the 
   later = world_after(0.58)
   expect is_blue(sky_color(tab, later, downwind(later, 0.85, aside: 0.2)))
   expect not is_blue(sky_color(tab, later, downwind(later, 0.85, aside: -0.02)))
-}
-
-// A place in the close-up, in pixels from its corner. `at` is measured from the comet's axis.
-fn in_close_up(tab: BrowserTab, at: Vec2) -> (F64, F64) {
-  place = (at / close_up_reach + 1) * F32(tab.bounding_box(css("canvas.close-up")).width / 2.0)
-  (F64(place.x), F64(place.y))
-}
-
-fn close_up_color(tab: BrowserTab, at: Vec2) -> TestColor {
-  (x, y) = in_close_up(tab, at)
-  tab.color_at(css("canvas.close-up"), x, y)
 }
 
 test "the close-up shows ice, dust and rock, by day and by night, and jets on the day side" {
@@ -182,47 +119,25 @@ test "the brush paints the comet under it, and the figures for its mass add up" 
   set_time_limit(5m)
   (tab, world) = (open_sky(), world_after(first_picture))
   expect tab.texts(css(".mass dt")) == ["Comet", "Gas shed", "Dust shed"]
-  expect tab.texts(css(".mass dd")) == ["97.0%", "2.0%", "1.0%"]
+  expect figures(tab) == ["97.0%", "2.0%", "1.0%"]
 
   bare = turned(world, vec2(-0.15, 0.05))
   expect close_up_color(tab, bare).r < close_up_color(tab, bare).b + 25
   tab.type("Spin", "12")
   tab.click("Dust")
-  (x, y) = in_close_up(tab, bare)
-  tab.point_at(css("canvas.close-up"), x, y)
-  tab.pointer_down()
-  tab.pointer_up()
+  drag_brush(tab, [bare])
   take_picture(tab)
   expect close_up_color(tab, bare).r > close_up_color(tab, bare).b + 30
-  expect tab.texts(css(".mass dd"))[0] == "97.0%" and tab.value("Spin") == "12"
+  expect figures(tab)[0] == "97.0%" and tab.value("Spin") == "12"
 }
 
-// With no GPU the clock doesn't run, so the comet doesn't turn. Its caption says if it has paint.
+// With no GPU the clock doesn't run, so the comet doesn't turn.
 fn open_new_comet() -> BrowserTab {
   tab = open_tab("/")
   tab.click("New comet")
   tab.click("Pause")
   tab
 }
-
-fn has_paint(tab: BrowserTab) -> Bool { tab.is_visible("Now drag from the ring to throw it.") }
-
-fn point_at_close_up(tab: BrowserTab, at: Vec2) {
-  (x, y) = in_close_up(tab, at)
-  tab.point_at(css("canvas.close-up"), x, y)
-}
-
-// Presses at the first place, goes to each of the others in a single move, and lets go.
-fn drag_brush(tab: BrowserTab, places: [Vec2]) {
-  point_at_close_up(tab, places[0])
-  tab.pointer_down()
-  for place in places[1..] { point_at_close_up(tab, place) }
-  tab.pointer_up()
-}
-
-const left_end = vec2(-0.75, 0)
-const right_end = vec2(0.85, -0.1)
-const middle = vec2(0.05, -0.05)
 
 // The close-up's brightness at eight places on a circle the size of the brush.
 fn around_brush(tab: BrowserTab, center: Vec2) -> List<Int> {
@@ -302,7 +217,7 @@ test "a new comet waits, shows the orbit that's being aimed, and follows it once
   var world = world_after(first_picture)
   tab.click("New comet")
   world.start_over()
-  expect tab.texts(css(".mass dd")) == ["100.0%", "0.0%", "0.0%"]
+  expect figures(tab) == ["100.0%", "0.0%", "0.0%"]
 
   // The camera needs a few seconds to settle on it.
   tab.set_frame_rate(10)
@@ -321,7 +236,7 @@ test "a new comet waits, shows the orbit that's being aimed, and follows it once
 
   tab.pointer_up()
   expect tab.is_visible("New comet")
-  expect tab.texts(css(".caption")) == ["There's no ice on the surface to erupt. Paint some."]
+  expect caption_of(tab) == "There's no ice on the surface to erupt. Paint some."
 }
 
 test "a touch on the fan lights up one day's dust, or one size, and a touch elsewhere ends it" {
@@ -331,14 +246,12 @@ test "a touch on the fan lights up one day's dust, or one size, and a touch else
   puffs = world.scene.flight.comet.trail.puffs
   touched = puffs.first_where(puff => puff.released_at == 500) else panic("it's still in the sky")
   older = puffs.first_where(puff => puff.released_at == 350) else panic("it's still in the sky")
-  same_moment = dust.Grain.of(touched, 14, world.now()).at
-  same_size = dust.Grain.of(older, 22, world.now()).at
+  same_moment = Grain.of(touched, 14, world.now()).at
+  same_size = Grain.of(older, 22, world.now()).at
 
-  point_at_sky(tab, world, dust.Grain.of(touched, 22, world.now()).at)
-  tab.pointer_down()
-  tab.pointer_up()
+  click_sky(tab, world, Grain.of(touched, 22, world.now()).at)
   take_picture(tab)
-  expect tab.texts(css(".caption"))[0].starts_with("This dust all left 73 days ago.")
+  expect caption_of(tab).starts_with("This dust all left 73 days ago.")
   expect is_pink(sky_color(tab, world, same_moment))
     and not is_pink(sky_color(tab, world, same_size))
 
@@ -347,14 +260,12 @@ test "a touch on the fan lights up one day's dust, or one size, and a touch else
 
   tab.click("Same size")
   take_picture(tab)
-  expect tab.texts(css(".caption"))[0].starts_with("These grains are all about 3.9 microns wide.")
+  expect caption_of(tab).starts_with("These grains are all about 3.9 microns wide.")
   expect is_green(sky_color(tab, world, same_size))
     and not is_green(sky_color(tab, world, same_moment))
 
-  point_at_sky(tab, world, vec2(1.5, 0.2))
-  tab.pointer_down()
-  tab.pointer_up()
-  expect tab.texts(css(".caption")) == ["Touch the golden fan to see how its dust is sorted."]
+  click_sky(tab, world, vec2(1.5, 0.2))
+  expect caption_of(tab) == "Touch the golden fan to see how its dust is sorted."
 }
 
 fn is_pink(color: TestColor) -> Bool { color.r > color.g + 30 and color.b > color.g }
@@ -376,10 +287,6 @@ test "spreading two fingers zooms in about the comet" {
   expect brightness(sky_color(tab, world, Vec2.zero())) > 740
 }
 
-fn finger_on_sky(tab: BrowserTab, at: Vec2, finger: Int = 1) {
-  tab.finger_down(css("canvas.sky"), F64(at.x), F64(at.y), finger: finger)
-}
-
 // Puts two fingers down, the first of them at this place in the window, and spreads them.
 fn pinch_from(tab: BrowserTab, at: Vec2) {
   finger_on_sky(tab, at)
@@ -389,14 +296,12 @@ fn pinch_from(tab: BrowserTab, at: Vec2) {
   tab.finger_up(finger: 1)
 }
 
-const on_the_fan = vec2(560, 200)
-
 test "a highlight is still there after a pinch to look closer" {
   tab = open_tab("/")
-  finger_on_sky(tab, on_the_fan)
+  finger_on_sky(tab, fan_on_day_135)
   tab.finger_up()
   pinch_from(tab, vec2(800, 400))
-  expect tab.texts(css(".caption"))[0].starts_with("This dust all left 48 days ago.")
+  expect caption_of(tab).starts_with("This dust all left 48 days ago.")
 }
 
 test "a pinch changes nothing but the zoom, wherever it starts and whatever was touched before" {
@@ -404,38 +309,23 @@ test "a pinch changes nothing but the zoom, wherever it starts and whatever was 
   (tab, world) = (open_tab("/"), World.new())
   if each(false, true) {
     // The finger slides to other dust, and it's that dust that has to stay lit.
-    finger_on_sky(tab, on_the_fan)
+    finger_on_sky(tab, fan_on_day_135)
     tab.finger_move(css("canvas.sky"), 400.0, 150.0)
     tab.finger_up()
   }
 
   before = tab.screen()
-  pinch_from(tab, each(vec2(800, 400), on_the_fan, world.camera.to_window(world.comet_at())))
+  pinch_from(tab, each(vec2(800, 400), fan_on_day_135, world.camera.to_window(world.comet_at())))
   expect tab.screen() == before
 }
 
 test "a finger that has slid across the fan keeps its highlight when another joins it" {
   tab = open_tab("/")
   finger_on_sky(tab, vec2(400, 150))
-  tab.finger_move(css("canvas.sky"), F64(on_the_fan.x), F64(on_the_fan.y))
+  tab.finger_move(css("canvas.sky"), F64(fan_on_day_135.x), F64(fan_on_day_135.y))
   finger_on_sky(tab, vec2(800, 400), finger: 2)
-  expect tab.texts(css(".caption"))[0].starts_with("This dust all left 48 days ago.")
+  expect caption_of(tab).starts_with("This dust all left 48 days ago.")
 }
-
-fn readout(tab: BrowserTab) -> Text { tab.texts(css(".readout"))[0] }
-
-fn figures(tab: BrowserTab) -> List<Text> { tab.texts(css(".mass dd")) }
-
-fn caption_of(tab: BrowserTab) -> Text { tab.texts(css(".caption"))[0] }
-
-fn is_paused(tab: BrowserTab) -> Bool { tab.attribute("Pause", "aria-pressed") == "true" }
-
-// The days at the two ends of the slider.
-fn ends(tab: BrowserTab) -> Text {
-  "{tab.attribute("Timeline", "min") else "?"} to {tab.attribute("Timeline", "max") else "?"}"
-}
-
-const past_caption = "This is the past. Painting, throwing, an outburst or changing the spin will replace what came after."
 
 test "the slider pauses, and shows a day with its distance and its figures" {
   tab = open_tab("/")
@@ -588,7 +478,7 @@ test "Watch it leave goes to the day of the highlighted dust, and keeps the high
 test "switching to the moment of dust that hasn't left yet ends the highlight at once" {
   tab = open_tab("/")
   tab.click("Same size")
-  finger_on_sky(tab, on_the_fan)
+  finger_on_sky(tab, fan_on_day_135)
   tab.finger_up()
   tab.type("Timeline", "60")
   expect caption_of(tab).starts_with("These grains are all about")
@@ -598,11 +488,8 @@ test "switching to the moment of dust that hasn't left yet ends the highlight at
 
 test "the timeline and both its buttons fit a phone that has a touch screen" {
   set_time_limit(5m)
-  tab = open_blank_tab()
-  tab.add_touch_screen()
-  tab.resize(960, 600)
-  tab.visit("/")
-  finger_on_sky(tab, on_the_fan)
+  tab = open_page(has_touch_screen: true)
+  finger_on_sky(tab, fan_on_day_135)
   tab.finger_up()
   tab.type("Timeline", "130")
   expect tab.is_visible("Now") and tab.is_visible("Watch it leave")
@@ -701,9 +588,7 @@ test "Outburst leaves a bright stripe, which can be touched and watched as it le
   )
   expect brightness(sky_color(tab, world, stripe)) > brightest_of(tab, world, beside) + 80
 
-  point_at_sky(tab, world, stripe)
-  tab.pointer_down()
-  tab.pointer_up()
+  click_sky(tab, world, stripe)
   expect caption_of(tab).starts_with("This dust all left 40 days ago.")
   tab.click("Watch it leave")
   expect readout(tab) == "Day 101 · 0.60 AU"
@@ -777,9 +662,7 @@ test "the controls fit on a phone either way up, and don't overlap" {
 
 test "a throw that stays outside the frost line gets a caption that says so, and fits on a phone" {
   set_time_limit(5m)
-  tab = open_blank_tab()
-  tab.resize(960, 600)
-  tab.visit("/")
+  tab = open_page()
   var world = World.new()
   tab.click("New comet")
   world.start_over()
@@ -790,7 +673,7 @@ test "a throw that stays outside the frost line gets a caption that says so, and
   sideways = comet.normalize_or_zero().perpendicular()
   point_at_sky(tab, world, comet + sideways * (126 * world.camera.pixel()))
   tab.pointer_up()
-  expect tab.texts(css(".caption"))[0].starts_with("This orbit never crosses the frost line")
+  expect caption_of(tab).starts_with("This orbit never crosses the frost line")
   expect_to_fit_phones(tab)
 }
 
@@ -818,12 +701,8 @@ fn expect_to_fit(tab: BrowserTab, width: Int, height: Int) {
 
 // Day 100, with "Now" and "Watch it leave" both showing.
 fn open_full_timeline(has_touch_screen: Bool) -> BrowserTab {
-  tab = open_blank_tab()
-  if has_touch_screen { tab.add_touch_screen() }
-  tab.resize(960, 600)
-  tab.visit("/")
-  tab.type("Timeline", "100")
-  finger_on_sky(tab, vec2(420, 255))
+  tab = open_day_100(has_touch_screen: has_touch_screen)
+  finger_on_sky(tab, fan_on_day_100)
   tab.finger_up()
   expect tab.is_visible("Now") and tab.is_visible("Watch it leave")
   tab
@@ -911,20 +790,9 @@ fn Screen.is_clear_around(self, place: Vec2) -> Bool {
     and not @covers.any(cover => cover.overlaps(around))
 }
 
-fn open_on_phone(size: (Int, Int)) -> BrowserTab {
-  tab = open_blank_tab()
-  tab.add_touch_screen()
-  open_sky_in(tab, size.0, size.1)
-  tab
-}
-
-fn color_in_window(tab: BrowserTab, place: Vec2) -> TestColor {
-  tab.color_at(css("canvas.sky"), F64(place.x), F64(place.y))
-}
-
 test "on a phone, each new comet waits in the clear, and a finger can throw it" {
   set_time_limit(20m)
-  tab = open_on_phone(each((375, 553), (320, 568), (568, 320), (640, 360)))
+  tab = open_sky(size: each((375, 553), (320, 568), (568, 320), (640, 360)), has_touch_screen: true)
   var world = world_after(first_picture)
   tab.set_frame_rate(10)
   for _ in 0..10 {
@@ -946,7 +814,7 @@ test "on a phone, each new comet waits in the clear, and a finger can throw it" 
 
 test "a phone on its side opens with the star in sight, and the comet stays in the clear" {
   set_time_limit(5m)
-  tab = open_on_phone(each((568, 320), (667, 331)))
+  tab = open_sky(size: each((568, 320), (667, 331)), has_touch_screen: true)
   screen = screen_of(tab)
   var world = world_after(first_picture)
   star = screen.place_of(world.camera, Vec2.zero())
@@ -1022,7 +890,7 @@ fn clearing_at(tab: BrowserTab, size: (Int, Int)) -> BoundingBox {
   tab.bounding_box(css(".clearing"))
 }
 
-// These figures were taken from the program as it was before the camera knew of the controls.
+// These are the places that the camera gives when it has no controls to keep clear of.
 test "at 960 by 600 and 1920 by 1080, the controls make no difference to how a stop is framed" {
   set_time_limit(5m)
   tab = open_full_timeline(has_touch_screen: each(true, false))
@@ -1037,11 +905,6 @@ test "at 960 by 600 and 1920 by 1080, the controls make no difference to how a s
     expect (screen.place_of(world.camera, world.comet_at()) - comet).length() < 0.01
     expect (screen.place_of(world.camera, Vec2.zero()) - star).length() < 0.01
   }
-}
-
-// The brightest of a row of places in the sky.
-fn brightest_of(tab: BrowserTab, world: World, places: [Vec2]) -> Int {
-  places.map(at => brightness(sky_color(tab, world, at))).max() else 0
 }
 
 test "the frost line is drawn, and the wind shines where it's stirred" {
@@ -1081,7 +944,7 @@ fn mass_lost_in(tab: BrowserTab, duration: Duration) -> F64 {
 }
 
 fn mass_shown(tab: BrowserTab) -> F64 {
-  tab.texts(css(".mass dd"))[0].replace("%", "").to_float() else panic("it should be a percentage")
+  figures(tab)[0].replace("%", "").to_float() else panic("it should be a percentage")
 }
 
 // The brightness of the star in the sky, and the average over the close-up.
@@ -1167,35 +1030,6 @@ test "a browser with no GPU is told what's missing" {
   tab = open_tab("/")
   wait(100ms)
   expect tab.is_visible("This page needs a browser that has WebGPU.")
-}
-
-// With no GPU the clock doesn't run. These places are in this window, on day 100.
-fn open_day_100() -> BrowserTab {
-  tab = open_tab("/")
-  tab.resize(960, 600)
-  tab.type("Timeline", "100")
-  tab
-}
-
-const comet_on_day_100 = vec2(528, 277)
-const fan_on_day_100 = vec2(420, 255)
-
-fn point_in_window(tab: BrowserTab, place: Vec2) {
-  tab.point_at(css("canvas.sky"), F64(place.x), F64(place.y))
-}
-
-// Presses at one place in the window, goes to the other in a single move, and lets go.
-fn drag_in_window(tab: BrowserTab, from: Vec2, to: Vec2) {
-  point_in_window(tab, from)
-  tab.pointer_down()
-  point_in_window(tab, to)
-  tab.pointer_up()
-}
-
-fn click_in_window(tab: BrowserTab, place: Vec2) {
-  point_in_window(tab, place)
-  tab.pointer_down()
-  tab.pointer_up()
 }
 
 test "it takes a press within 30 pixels of the comet, and a drag of 8, to throw it" {

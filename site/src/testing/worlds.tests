@@ -1,7 +1,9 @@
 // Helpers for any test that drives a World. They only do what a skywatcher could.
 import shading { Vec2, vec2 }
-import ../physics/dust { Grain }
+import ../physics/dust { Grain, drift }
+import ../physics/time { days_in }
 import ../rules/nucleus { Brush }
+import ../rules/trail { Puff }
 import ../world { World, close_up_reach }
 
 // ## Time
@@ -59,6 +61,16 @@ pub fn dabbed(brush: Brush) -> World {
 }
 
 // ## The sky
+
+// Where the middle of the fan has the dust of this puff.
+pub fn dust_of(world: World, puff: Puff) -> Vec2 {
+  drift(puff, 0.4, days_in(world.now().ticks_since(puff.released_at)))
+}
+
+// A place that's this far from the comet straight away from the star, and then this far sideways.
+pub fn downwind(world: World, along: F32, aside: F32 = 0) -> Vec2 {
+  world.comet_at() + vec2(along, aside).rotate(world.comet_at().normalize_or_zero())
+}
 
 // Catches the comet and drags it by this many pixels, without letting go.
 pub fn drag_comet(edit world: World, drag: Vec2) {
