@@ -3,6 +3,7 @@
 import shading { Vec2, vec2 }
 import test_tabs { BrowserTab, TestColor, css, open_blank_tab, wait }
 import ../world { World, close_up_reach }
+import ./worlds { stripe_of }
 
 // ## Opening the page
 
@@ -108,6 +109,30 @@ pub fn brightest_of(tab: BrowserTab, world: World, places: [Vec2]) -> Int {
 
 pub fn is_blue(color: TestColor) -> Bool { color.b > 110 and color.b > color.r + 50 }
 
+// ## Measuring its controls
+
+pub fn expect_to_fit_phones(tab: BrowserTab) {
+  for (width, height) in [
+    (360, 720), (740, 360), (660, 800), (601, 800), (568, 320), (360, 480), (1240, 700),
+  ] {
+    expect_to_fit(tab, width, height)
+  }
+}
+
+pub fn expect_to_fit(tab: BrowserTab, width: Int, height: Int) {
+  tab.resize(width, height)
+  expect not tab.overflows_horizontally(css(".timeline"))
+  expect not tab.overflows_horizontally(css(".telescope .panel"))
+  (button, spin) = (tab.bounding_box("Outburst"), tab.bounding_box(css(".spin input")))
+  expect button.height >= 24.0 and spin.width >= 60.0 and not button.overlaps(spin)
+  boxes = tab.bounding_boxes(css("header, .close-up, .panel"))
+  for k, box in boxes {
+    expect 0.0 <= box.x and box.x + box.width <= F64(width)
+    expect 0.0 <= box.y and box.y + box.height <= F64(height)
+    expect not boxes[..k].any(other => other.overlaps(box))
+  }
+}
+
 // ## Pointing at the sky
 
 pub fn point_in_window(tab: BrowserTab, place: Vec2) {
@@ -126,6 +151,11 @@ pub fn point_at_sky(tab: BrowserTab, world: World, at: Vec2) {
 
 pub fn click_sky(tab: BrowserTab, world: World, at: Vec2) {
   click_in_window(tab, world.camera.to_window(at))
+}
+
+// Clicks this day's stripe near its tip, since a press near its root would catch the comet.
+pub fn click_stripe_of(tab: BrowserTab, world: World, day: Int) {
+  click_in_window(tab, stripe_of(world, day, 40))
 }
 
 pub fn finger_on_sky(tab: BrowserTab, place: Vec2, finger: Int = 1) {
