@@ -67,7 +67,7 @@ view Page() {
       on.pointerdown={session.press_sky(event)}
       on.pointermove={session.move_over_sky(event)}
       on.pointerup={session.lift_from_sky(event)}
-      on.pointercancel={session.cancel_press(event)}
+      on.pointercancel={session.cancel_over_sky(event)}
       on.wheel={session.turn_wheel(event)}
       on.pointerleave={session.leave_sky()}
     ></canvas>

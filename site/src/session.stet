@@ -3,8 +3,9 @@ import browser
 import shading { Vec2, vec2 }
 import extra/gestures
 import ./camera { Clearing }
-import ./highlight { Highlight, Kinship }
+import ./highlight { Kinship }
 import ./rules/nucleus { Brush }
+import ./sky_press { Ending, SkyPress }
 import ./world { World, close_up_reach }
 
 // Time all but stops under the brush, since the comet spins too fast to paint.
@@ -29,16 +30,10 @@ var strokes = Map<Int, Vec2>()
 data Sweep { from: Vec2, to: Vec2 }
 
 var sweep: Sweep? = none
-var is_touching_dust = false
 var fingers = gestures.Pointers.new()
 
-// The id of the pointer whose press is on the sky. No other can aim, throw or slide along the fan.
-var sky_press: Int? = none
-
-// Until a finger has moved or lifted, it may be the first of a pinch, and its touch is then undone.
-data Touch { replaced: Highlight? }
-
-var unsettled_touch: Touch? = none
+// There's only one at a time, and no other pointer can aim, throw or slide along the fan.
+var sky_press: SkyPress? = none
 
 fn place_of(event: PointerEvent) -> Vec2 { vec2(F32(event.x), F32(event.y)) }
 
@@ -85,7 +80,7 @@ pub fn go_to(day: Int) {
 
   // A press was meant for the moment that it began in. Left there, a brush would replace the rest.
   @strokes.clear()
-  end_sky_press()
+  end_sky_press(:abandoned)
 }
 
 pub fn go_to_now() {
@@ -98,17 +93,17 @@ pub fn go_to_now() {
 // A release may never arrive, as when a menu opens. So a press is also over once its pointer hovers
 // or presses again, anywhere on the page. These hear of that before any element's handler does.
 pub fn listen_for_lost_presses() {
-  window.on_pointerdown(event => drop_press(event.pointer_id), capture: true)
+  window.on_pointerdown(event => abandon_press_of(event.pointer_id), capture: true)
   window.on_pointermove(
-    event => if event.buttons == 0 { drop_press(event.pointer_id) },
+    event => if event.buttons == 0 { abandon_press_of(event.pointer_id) },
     capture: true,
   )
 }
 
-fn drop_press(id: Int) {
+fn abandon_press_of(id: Int) {
   _ = @strokes.swap_remove(id)
   @fingers.cancel(PointerEvent { id })
-  if @sky_press == id { end_sky_press() }
+  if @sky_press?.pointer_id == id { end_sky_press(:abandoned) }
 }
 
 // ## The sky
@@ -119,56 +114,40 @@ pub fn press_sky(event: PointerEvent) {
   if event.button != main_button { return }
 
   @fingers.press(event)
-  if @fingers.count() > 1 { return drop_everything() }
+  if @fingers.count() > 1 { return interrupt_sky() }
 
-  @sky_press = event.id
-  if @world.is_on_comet(place_of(event)) {
-    @world.catch_comet(place_of(event))
-  } else {
-    @unsettled_touch = Touch { replaced: @world.highlight }
-    @world.touch_dust(place_of(event))
-    @is_touching_dust = @world.highlight is not none
-  }
+  @sky_press = SkyPress.begin(edit @world, event.id, place_of(event))
 }
 
 pub fn lift_from_sky(event: PointerEvent) {
   @fingers.lift(event)
-  if @sky_press != event.id { return }
-
-  @world.let_go()
-  end_sky_press()
+  if @sky_press?.pointer_id == event.id { end_sky_press(:released) }
 }
 
-// A throw that's still being aimed is canceled, and a highlight stays.
-fn end_sky_press() {
-  @sky_press = none
-  @world.cancel_throw()
-  @unsettled_touch = none
-  @is_touching_dust = false
-}
-
-pub fn cancel_press(event: PointerEvent) {
+pub fn cancel_over_sky(event: PointerEvent) {
   @fingers.cancel(event)
-  drop_everything()
+  interrupt_sky()
 }
 
-fn drop_everything() {
+fn interrupt_sky() {
   @sweep = none
-  if @unsettled_touch is some(touch) { @world.restore_highlight(touch.replaced) }
-  end_sky_press()
+  end_sky_press(:interrupted)
+}
+
+fn end_sky_press(ending: Ending) {
+  if @sky_press.take() is some(press) { press.end(edit @world, ending) }
 }
 
 pub fn move_over_sky(event: PointerEvent) {
   if @fingers.move(event) is some(motion) {
     @world.zoom_by(F32(motion.scale))
-    @unsettled_touch = none
+    if edit @sky_press is some(press) { press.settle() }
   }
 
   if @fingers.count() > 1 { return }
 
-  if @sky_press == event.id {
-    @world.take_aim(place_of(event))
-    if @is_touching_dust { @world.touch_dust(place_of(event)) }
+  if @sky_press is some(press) and press.pointer_id == event.id {
+    press.move_to(edit @world, place_of(event))
   }
 
   @sweep = Sweep { from: @sweep?.from else place_of(event), to: place_of(event) }
