@@ -1,7 +1,7 @@
 // What a skywatcher changed while the clock stood at one tick, kept so that it can be replayed.
 // Only the outcome is kept, so it stays small however long they work on a comet that's paused.
 import ./physics/orbit { Orbit }
-import ./physics/wind { Stroke }
+import ./physics/wind { Sweep }
 import ./rules/nucleus { Brush }
 import ./scene { Scene }
 
@@ -10,7 +10,7 @@ pub data Changes {
   paint: Map<Int, Brush> = Map(),
   spin: F32? = none,
   thrown: Orbit? = none,
-  sweep: Stroke? = none,
+  sweep: Sweep? = none,
   holds_off_cracks: Bool = false,
   primes_outburst: Bool = false,
 }
@@ -22,7 +22,7 @@ pub fn Changes.redo(self, edit scene: Scene) {
 
   if @spin is some(spin) { scene.flight.spin = spin }
   if @thrown is some(orbit) { scene.flight.set_off_on(orbit) }
-  if @sweep is some(stroke) { scene.wind.restore(stroke) }
+  if @sweep is some(sweep) { scene.wind.restore_sweep(sweep) }
   if @holds_off_cracks { scene.weathering.hold_off() }
   if @primes_outburst { scene.flight.prime() }
 }

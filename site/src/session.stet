@@ -23,13 +23,13 @@ pub var is_fast = false
 // Where the pointer is in the close-up, measured from the comet's axis.
 pub var brush_at: Vec2? = none
 
-// Where each pointer that's painting last was, by its id.
+// A stroke is the brush's line. This has where each one has got to, by its pointer's id.
 var strokes = Map<Int, Vec2>()
 
-// How the pointer has moved over the sky since the last frame.
-data Sweep { from: Vec2, to: Vec2 }
+// How the pointer has moved over the sky since the last frame. While time runs, that's a sweep.
+data PointerPath { from: Vec2, to: Vec2 }
 
-var sweep: Sweep? = none
+var path: PointerPath? = none
 var fingers = gestures.Pointers.new()
 
 // There's only one at a time, and no other pointer can aim, throw or slide along the fan.
@@ -39,9 +39,9 @@ fn place_of(event: PointerEvent) -> Vec2 { vec2(F32(event.x), F32(event.y)) }
 
 pub fn advance(seconds: F32, window_size: Vec2, clearing: Clearing?) {
   @world.resize(window_size, clearing)
-  if @sweep is some(seen) {
-    if @world.aim is none and not @is_paused { @world.stir(seen.from, seen.to, seconds) }
-    @sweep = Sweep { from: seen.to, to: seen.to }
+  if @path is some(seen) {
+    if @world.aim is none and not @is_paused { @world.sweep(seen.from, seen.to, seconds) }
+    @path = PointerPath { from: seen.to, to: seen.to }
   }
 
   for _, at in @strokes { @world.paint(at, @brush) }
@@ -108,7 +108,7 @@ fn abandon_press_of(id: Int) {
 
 // ## The sky
 
-pub live can_catch = @sweep is some(seen) and @world.is_on_comet(seen.to)
+pub live can_catch = @path is some(seen) and @world.is_on_comet(seen.to)
 
 pub fn press_sky(event: PointerEvent) {
   if event.button != main_button { return }
@@ -130,7 +130,7 @@ pub fn cancel_over_sky(event: PointerEvent) {
 }
 
 fn interrupt_sky() {
-  @sweep = none
+  @path = none
   end_sky_press(:interrupted)
 }
 
@@ -150,7 +150,7 @@ pub fn move_over_sky(event: PointerEvent) {
     press.move_to(edit @world, place_of(event))
   }
 
-  @sweep = Sweep { from: @sweep?.from else place_of(event), to: place_of(event) }
+  @path = PointerPath { from: @path?.from else place_of(event), to: place_of(event) }
 }
 
 pub fn turn_wheel(event: PointerEvent) {
@@ -159,7 +159,7 @@ pub fn turn_wheel(event: PointerEvent) {
 }
 
 // A pointer that comes back somewhere else hasn't swept through the sky on its way there.
-pub fn leave_sky() { @sweep = none }
+pub fn leave_sky() { @path = none }
 
 // ## The close-up
 

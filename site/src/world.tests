@@ -41,7 +41,7 @@ fn carry_out(edit world: World, deed: Deed) {
     :drag(x, y) => drag_comet(edit world, vec2(F32(x), F32(y)) * 2)
     :let_go => world.let_go()
     :touch(x, y) => world.touch_dust(head + vec2(F32(x), F32(y)))
-    :sweep(x, y) => world.stir(head, head + vec2(F32(x), F32(y)) * 4, seconds: 0)
+    :sweep(x, y) => world.sweep(head, head + vec2(F32(x), F32(y)) * 4, seconds: 0)
     :zoom(factor) => world.zoom_by(F32(factor) / 50)
     :start_over => world.start_over()
     :throw_anywhere => if world.scene.flight.orbit is none { world.throw_anywhere() }
@@ -70,7 +70,7 @@ test "whatever a skywatcher does, the comet and both of its tails stay in the sk
 test "a sweep, a stroke, a spin and a throw lead to the figures on record" {
   var world = World.new()
   for frame in 0..2000 {
-    if frame == 100 { world.stir(vec2(300, 100), vec2(600, 200), 0.1) }
+    if frame == 100 { world.sweep(vec2(300, 100), vec2(600, 200), 0.1) }
     if frame == 300 { world.stroke(vec2(-0.5, 0), vec2(0.5, 0), :dust) }
     if frame == 500 { world.set_spin(1.2) }
     if frame == 700 { world.throw_anywhere() }
@@ -140,7 +140,7 @@ test "every moment shown is the one in a diary of every tick, whatever is done" 
       }
       :sweep(x, y) => {
         head = world.camera.to_window(world.comet_at())
-        world.stir(head, head + vec2(F32(x), F32(y)) * 4, seconds: 0.02)
+        world.sweep(head, head + vec2(F32(x), F32(y)) * 4, seconds: 0.02)
       }
       :start_over => {
         world.start_over()

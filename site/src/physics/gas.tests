@@ -55,7 +55,7 @@ test "a gust kinks the tail its own way, and the kink travels out and is gone" {
   var tail = GasTail.new(), wind = Wind.new()
   blow(edit tail, edit wind, 0, 300)
   struck = copy tail.wisps[150]
-  wind.stir(struck.at(), struck.outward().perpendicular())
+  wind.add_gust(struck.at(), struck.outward().perpendicular())
 
   blow(edit tail, edit wind, 300, 360)
   (kink, depth) = sharpest_bend(tail)

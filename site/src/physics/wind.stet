@@ -10,40 +10,40 @@ const most_gusts = 32
 
 pub data Gust { at: Vec2, velocity: Vec2 }
 
-// How the pointer has moved since the last tick, and where it has got to.
-pub data Stroke { end: Vec2, moved: Vec2, seconds: F32 }
+// How the pointer has swept the sky since the last tick, and where it has got to.
+pub data Sweep { end: Vec2, moved: Vec2, seconds: F32 }
 
-pub type Wind { pub readonly gusts: List<Gust> = [], pub readonly stroke: Stroke? = none }
+pub type Wind { pub readonly gusts: List<Gust> = [], pub readonly sweep: Sweep? = none }
 
 pub fn Wind.new() -> Wind { Wind {} }
 
-pub fn Wind.stir(edit self, at: Vec2, velocity: Vec2) {
+pub fn Wind.add_gust(edit self, at: Vec2, velocity: Vec2) {
   if @gusts.size == most_gusts { _ = @gusts.remove(0) }
   @gusts.push(Gust { at, velocity: limited(velocity) })
 }
 
 // The sweeps are gathered up until the next tick, so that the frame rate makes no difference.
-pub fn Wind.sweep(edit self, from: Vec2, to: Vec2, seconds: F32) {
-  so_far = @stroke else Stroke { end: from, moved: Vec2.zero(), seconds: 0 }
-  @stroke = Stroke { end: to, moved: so_far.moved + (to - from), seconds: so_far.seconds + seconds }
+pub fn Wind.add_sweep(edit self, from: Vec2, to: Vec2, seconds: F32) {
+  so_far = @sweep else Sweep { end: from, moved: Vec2.zero(), seconds: 0 }
+  @sweep = Sweep { end: to, moved: so_far.moved + (to - from), seconds: so_far.seconds + seconds }
 }
 
 // Takes up sweeps that were gathered before, in a replay.
-pub fn Wind.restore(edit self, stroke: Stroke) { @stroke = stroke }
+pub fn Wind.restore_sweep(edit self, sweep: Sweep) { @sweep = sweep }
 
-// Stirs up gusts all along the stroke, so that a quick one doesn't skip over the tail.
-fn Wind.stir_along(edit self, stroke: Stroke) {
-  count = (stroke.moved.length() / gust_radius).ceil().to_int_clamped(0, 8)
-  velocity = stroke.moved * (0.25 / max(stroke.seconds, 0.004))
-  start = stroke.end - stroke.moved
+// Stirs up gusts all along the sweep, so that a quick one doesn't skip over the tail.
+fn Wind.stir_along(edit self, sweep: Sweep) {
+  count = (sweep.moved.length() / gust_radius).ceil().to_int_clamped(0, 8)
+  velocity = sweep.moved * (0.25 / max(sweep.seconds, 0.004))
+  start = sweep.end - sweep.moved
   for k in 0..count {
-    @stir(start.mix(stroke.end, (F32(k) + 0.5) / F32(count)), velocity)
+    @add_gust(start.mix(sweep.end, (F32(k) + 0.5) / F32(count)), velocity)
   }
 }
 
 // A gust is carried off by the wind, and dies away in a second or two.
 pub fn Wind.tick(edit self) {
-  if @stroke.take() is some(stroke) { @stir_along(stroke) }
+  if @sweep.take() is some(sweep) { @stir_along(sweep) }
   for edit gust in @gusts {
     gust.at += (gust.at.normalize_or_zero() * wind_speed + gust.velocity * 0.6)
       / F32(ticks_per_second)

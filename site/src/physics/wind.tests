@@ -3,7 +3,7 @@ import shading { vec2 }
 test "no amount of stirring makes a gust faster than the limit, or piles up gusts without end" {
   var wind = Wind.new()
   for _ in 0..100 {
-    wind.stir_along(Stroke { end: vec2(1, 0.05), moved: vec2(0, 0.1), seconds: 0 })
+    wind.stir_along(Sweep { end: vec2(1, 0.05), moved: vec2(0, 0.1), seconds: 0 })
   }
 
   expect wind.gusts.size == most_gusts
@@ -15,7 +15,7 @@ fn swept(step: Vec2, ticks: Int, frames: Int) -> Wind {
   var wind = Wind.new()
   for frame in 0..ticks * frames {
     from = vec2(1, 0) + step / F32(frames) * F32(frame)
-    wind.sweep(from, from + step / F32(frames), seconds: 1 / F32(ticks_per_second * frames))
+    wind.add_sweep(from, from + step / F32(frames), seconds: 1 / F32(ticks_per_second * frames))
     if (frame + 1) % frames == 0 { wind.tick() }
   }
 

@@ -15,7 +15,7 @@ test "a new comet has none of the last one's tails, highlight or aim" {
 
 test "a gust blows on when a new comet comes" {
   var world = World.new()
-  world.stir(vec2(100, 100), vec2(300, 100), seconds: 0.1)
+  world.sweep(vec2(100, 100), vec2(300, 100), seconds: 0.1)
   world.tick()
   wind = copy world.scene.wind
   world.start_over()

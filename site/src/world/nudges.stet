@@ -2,11 +2,11 @@
 part of world
 
 // The pointer has swept between these places in this many seconds.
-pub fn World.stir(edit self, from: Vec2, to: Vec2, seconds: F32) {
+pub fn World.sweep(edit self, from: Vec2, to: Vec2, seconds: F32) {
   if @is_in_past() { return }
 
-  @scene.wind.sweep(@camera.to_sky(from), @camera.to_sky(to), seconds)
-  sweep = copy @scene.wind.stroke
+  @scene.wind.add_sweep(@camera.to_sky(from), @camera.to_sky(to), seconds)
+  sweep = copy @scene.wind.sweep
   @record_and_discard_later((edit changes) => changes.sweep = sweep)
 }
 

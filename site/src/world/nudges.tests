@@ -5,7 +5,7 @@ import ../testing/worlds { dabbed, run_for, run_one_tick, run_to_day, run_to_tic
 
 test "a gust blows over" {
   var world = World.new()
-  world.stir(vec2(100, 100), vec2(300, 100), seconds: 0.1)
+  world.sweep(vec2(100, 100), vec2(300, 100), seconds: 0.1)
   world.tick()
   expect not world.scene.wind.gusts.is_empty()
   run_for(edit world, 3)
@@ -19,7 +19,7 @@ fn kink_at(frame_rate: Int) -> F32 {
   start = world.camera.to_window(world.comet_at() + outward * 0.5) - outward.perpendicular() * 150
   step = outward.perpendicular() * (900 * seconds)
   for frame in 0..frame_rate / 2 {
-    world.stir(start + step * F32(frame), start + step * F32(frame + 1), seconds)
+    world.sweep(start + step * F32(frame), start + step * F32(frame + 1), seconds)
     world.advance(seconds)
   }
 

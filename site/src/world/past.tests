@@ -124,7 +124,7 @@ fn biggest_kink(world: World) -> F32 {
 fn sweep_the_tail(edit world: World) {
   outward = world.comet_at().normalize_or_zero()
   middle = world.camera.to_window(world.comet_at() + outward * 0.5)
-  world.stir(middle - outward.perpendicular() * 60, middle + outward.perpendicular() * 60, 0.05)
+  world.sweep(middle - outward.perpendicular() * 60, middle + outward.perpendicular() * 60, 0.05)
 }
 
 test "a replay has each sweep, stroke, change of spin and throw at its own moment" {
