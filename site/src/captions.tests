@@ -29,7 +29,7 @@ test "a new comet's captions lead from painting to throwing" {
   expect caption(world) == Hint.touch.line
   world.start_over()
   expect caption(world).starts_with("Paint some ice")
-  world.paint(vec2(0, 0), :ice)
+  world.dab(vec2(0, 0), :ice)
   expect caption(world).starts_with("Now drag")
   world.throw_anywhere()
   expect caption(world).starts_with("Nothing thaws")
@@ -39,7 +39,7 @@ test "a new comet's captions lead from painting to throwing" {
 fn thrown_with_dab(brush: Brush) -> World {
   var world = World.new()
   world.start_over()
-  world.paint(vec2(-0.75, 0), brush)
+  world.dab(vec2(-0.75, 0), brush)
   world.throw_anywhere()
   world
 }
@@ -79,7 +79,7 @@ test "the hints about a tail go on while it can be seen, and stop when it has fa
   for tenths in 0..260 {
     // A copy is given some ice, or the caption would only ask for that.
     var repainted = copy world
-    repainted.paint(vec2(0, 0), :ice)
+    repainted.dab(vec2(0, 0), :ice)
     lines = captions_in_turn(repainted)
 
     grain = grain_near(world.comet_at(), 99, world.scene.flight.comet.trail.puffs, world.now())
@@ -112,7 +112,7 @@ test "an orbit that stays outside the frost line is said to, until a throw that 
   set_time_limit(3m)
   var world = World.new()
   world.start_over()
-  world.paint(vec2(-0.75, 0), :dust)
+  world.dab(vec2(-0.75, 0), :dust)
   painted = world.scene.flight.comet.nucleus.patches.map(patch => patch.mass())
   throw_by(edit world, vec2(0, 1.05))
   for _ in 0..3000 {

@@ -17,8 +17,8 @@ pub data Changes {
 
 pub fn Changes.redo(self, edit scene: Scene) {
   // The patches are all scraped first, so that the core can spare the paint in any order.
-  for id, _ in @paint { scene.flight.paint_patch(id, :rock) }
-  for id, brush in @paint { scene.flight.paint_patch(id, brush) }
+  for id, _ in @paint { scene.flight.paint_patches([id], :rock) }
+  for id, brush in @paint { scene.flight.paint_patches([id], brush) }
 
   if @spin is some(spin) { scene.flight.spin = spin }
   if @thrown is some(orbit) { scene.flight.set_off_on(orbit) }

@@ -1,13 +1,13 @@
 // A comet in flight. This works out where it is and how the light falls on it, and leaves what
 // follows from that to the rules.
 import math { tau }
-import shading { Vec2, direction, fract, saturate, sqrt, vec2 }
+import shading { Vec2, direction, fract, sqrt, vec2 }
 import ./physics/kepler { Body }
 import ./physics/orbit { Orbit }
 import ./physics/shape { Ground, Shape }
 import ./physics/time { day_of, days_in, ticks_per_day, ticks_per_second }
 import ./rules/comet { Comet, is_same_moment }
-import ./rules/nucleus { Brush, PatchId, erupts_by_the_rule, patch_count, starting_mass }
+import ./rules/nucleus { Brush, erupts_by_the_rule, patch_count, starting_mass }
 import ./rules/patch { Light, brightest, earth_light, sheds_its_share, thaw_point }
 import ./rules/tally { Tally }
 import ./rules/trail { Source }
@@ -17,9 +17,6 @@ pub const frost_line: F32 = sqrt(F32(earth_light) / F32(thaw_point))
 
 // Patches are taken to be too cold once they've had this long inside the frost line to erupt.
 const quiet_spell = 90 * ticks_per_day
-
-// A stroke looks for the rock at intervals of this much, which is about a pixel of the close-up.
-const stroke_step: F32 = 0.01
 
 // A comet with no orbit hangs where it is, and waits to be thrown. `spin` is in turns per second.
 // `activity` is how much each patch shed in the last tick, and `quiet_ticks` is how much of a quiet
@@ -106,75 +103,9 @@ pub spec fn is_only_primed(before: Flight, after: Flight) -> Bool {
   identical(after, Flight { ..before, is_primed: true })
 }
 
-pub fn Flight.paint_patch(edit self, id: PatchId, brush: Brush) { @comet.paint(id, brush) }
-
-// Paints the patches that are near a place on the comet.
-pub fn Flight.paint(edit self, at: Vec2, brush: Brush, radius: F32) {
-  for id, site in @sites {
-    if (site.at - at).length() < radius { @comet.paint(id, brush) }
-  }
-}
-
-// Paints those of them that hold nothing.
-pub fn Flight.paint_bare_rock(edit self, at: Vec2, brush: Brush, radius: F32) {
-  for id, site in @sites {
-    is_bare = @comet.nucleus.patches[id].mass() == 0
-    if is_bare and (site.at - at).length() < radius { @comet.paint(id, brush) }
-  }
-}
-
-// Paints along the line between two places on the comet, and returns the patches that have changed.
-// Those nearest to its start come first, in case the core runs out.
-pub fn Flight.stroke(
-  edit self,
-  from: Vec2,
-  to: Vec2,
-  brush: Brush,
-  radius: F32,
-) -> ignorable List<Int> {
-  claim result.is_empty() == (@comet.nucleus.patches == old @comet.nucleus.patches)
-  claim if result.is_empty() { identical(self, old self) }
-
-  var reached = @patches_under(from, to, radius)
-  reached.sort_with((a, b) => (@sites[a].at - from).length() < (@sites[b].at - from).length())
-  before = copy @comet.nucleus.patches
-  for id in reached { @comet.paint(id, brush) }
-  List.filled_by(patch_count, id => Int(id)).filter(id => @comet.nucleus.patches[id] != before[id])
-}
-
-// The patches within this radius of the line. A brush could fall between them, so wherever the line
-// is on the rock, the nearest one counts too.
-fn Flight.patches_under(self, from: Vec2, to: Vec2, radius: F32) -> List<Int> {
-  var reached = List<Int>()
-  for id, site in @sites {
-    if distance_to_line(site.at, from, to) < radius { reached.push(id) }
-  }
-
-  steps = ((to - from).length() / stroke_step).to_int_clamped(0) + 1
-  for step in 0..=steps {
-    at = from.mix(to, F32(step) / F32(steps))
-    if not @shape.covers(at) { continue }
-    nearest = @nearest_patch(at)
-    if not reached.has(nearest) { reached.push(nearest) }
-  }
-
-  reached
-}
-
-fn Flight.nearest_patch(self, at: Vec2) -> Int {
-  var nearest = 0
-  for id, site in @sites {
-    if (site.at - at).length() < (@sites[nearest].at - at).length() { nearest = id }
-  }
-
-  nearest
-}
-
-// The line stops at its two ends, which may be the same place.
-fn distance_to_line(at: Vec2, from: Vec2, to: Vec2) -> F32 {
-  line = to - from
-  along = if from == to { 0 } else { saturate((at - from).dot(line) / line.length_squared()) }
-  (at - from - line * along).length()
+// Paints them in order, which matters if the core runs out.
+pub fn Flight.paint_patches(edit self, ids: [Int], brush: Brush) {
+  for id in ids { @comet.paint(id, brush) }
 }
 
 // The ground faces away from the star, or a lobe hides all of the star from it.

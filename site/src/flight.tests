@@ -1,5 +1,4 @@
-import ./rules/nucleus { rock_mass }
-import ./rules/patch { full_patch }
+import ./paintbrush { paint_spot }
 
 fn fly(edit flight: Flight, ticks: Int) {
   for _ in 0..ticks { flight.tick() }
@@ -7,7 +6,7 @@ fn fly(edit flight: Flight, ticks: Int) {
 
 fn coated(at: Vec2) -> Flight {
   var flight = Flight.new(1, at)
-  flight.paint(Vec2.zero(), :ice, radius: 2)
+  paint_spot(edit flight, Vec2.zero(), :ice, radius: 2)
   flight
 }
 
@@ -101,7 +100,7 @@ test "a patch's activity is what it has just lost, and the jets point to the day
   ticks: u8,
 ) {
   var flight = Flight.new(1, direction(F32(bearing)))
-  flight.paint(Vec2.zero(), :dust, radius: 2)
+  paint_spot(edit flight, Vec2.zero(), :dust, radius: 2)
   fly(edit flight, 10 + Int(ticks))
   before = copy flight.comet.nucleus.patches
   flight.tick()
@@ -116,7 +115,7 @@ test "a patch's activity is what it has just lost, and the jets point to the day
 
 test "one patch erupts once in each turn" {
   var flight = Flight.new(1, vec2(1, 0))
-  flight.paint(vec2(-0.75, 0), :dust, radius: 0.15)
+  paint_spot(edit flight, vec2(-0.75, 0), :dust, radius: 0.15)
   fly(edit flight, 3 * 120)
 
   gas = flight.comet.trail.puffs.map(puff => puff.plume.gas)
@@ -139,31 +138,14 @@ test "a comet waits until it's thrown, and each puff records where it then was" 
   expect flight.comet.trail.puffs.last()?.source.comet == flight.body()
 }
 
-test "a stroke runs dry from its far end when the core can spare no more" {
-  set_time_limit(2m)
-  var flight = Flight.new(1, vec2(0.3, 0))
-  while flight.comet.nucleus.mass() > rock_mass + 10 * full_patch {
-    flight.paint(Vec2.zero(), :ice, radius: 2)
-    fly(edit flight, 20)
-    flight.paint(Vec2.zero(), :rock, radius: 2)
-  }
-
-  start = vec2(each(-0.8, 0.9), 0)
-  flight.stroke(start, start * -1, :ice, radius: 0.16)
-  expect flight.comet.nucleus.is_dug_out() and flight.comet.nucleus.surface_ice() >= 9 * full_patch
-  for id, site in flight.sites {
-    if flight.comet.nucleus.patches[id].ice > 0 { expect site.at.dot(start) > 0 }
-  }
-}
-
 test "the tally has the dust that each patch lost on each day whose puffs are in the sky" {
   var flight = Flight.new(1, vec2(1, 0)), lost = List.filled(200, List.filled(patch_count, 0))
-  flight.paint(vec2(-0.7, 0), :dust, radius: 0.3)
-  flight.paint(vec2(0.7, 0), :ice, radius: 0.3)
+  paint_spot(edit flight, vec2(-0.7, 0), :dust, radius: 0.3)
+  paint_spot(edit flight, vec2(0.7, 0), :ice, radius: 0.3)
   for tick in 1..each(1590, 1591, 1592, 1593) {
     // Dust that's scraped off or painted over hasn't been shed.
-    if tick % 300 == 3 { flight.paint(vec2(-0.9, 0), :rock, radius: 0.3) }
-    if tick % 300 == 150 { flight.paint(vec2(-0.9, 0), :dust, radius: 0.3) }
+    if tick % 300 == 3 { paint_spot(edit flight, vec2(-0.9, 0), :rock, radius: 0.3) }
+    if tick % 300 == 150 { paint_spot(edit flight, vec2(-0.9, 0), :dust, radius: 0.3) }
     before = copy flight.comet.nucleus.patches
     flight.tick()
     for id, patch in flight.comet.nucleus.patches {

@@ -44,7 +44,7 @@ pub fn advance(seconds: F32, window_size: Vec2, clearing: Clearing?) {
     @path = PointerPath { from: seen.to, to: seen.to }
   }
 
-  for _, at in @strokes { @world.paint(at, @brush) }
+  for _, at in @strokes { @world.dab(at, @brush) }
   @world.advance(seconds, pace())
 }
 

@@ -2,6 +2,7 @@
 // ones, until the core is down to rock.
 import shading { random }
 import ./flight { Flight }
+import ./paintbrush { patches_in_spot }
 import ./physics/time { ticks_per_second }
 import ./rules/comet { is_same_moment }
 import ./rules/nucleus { Brush, patch_count }
@@ -63,7 +64,9 @@ pub fn crack(edit flight: Flight, brush: Brush, seed: Int) {
   claim keeps_the_paint(old flight, flight)
 
   id = (F32(patch_count) * (0.6 + random(seed) * 0.4)).to_int_clamped(0, patch_count - 1)
-  flight.paint_bare_rock(copy flight.sites[id].at, brush, radius: 0.23)
+  spot = patches_in_spot(flight, flight.sites[id].at, radius: 0.23)
+  bare = spot.filter(near => flight.comet.nucleus.patches[near].mass() == 0)
+  flight.paint_patches(bare, brush)
 }
 
 pub fn Weathering.is_spent(self, flight: Flight) -> Bool {

@@ -1,6 +1,7 @@
 import shading { vec2 }
 import ./arrivals
 import ./flight { frost_line }
+import ./paintbrush { paint_spot }
 
 fn leave_alone(edit weathering: Weathering, edit flight: Flight, ticks: Int) {
   for _ in 0..ticks {
@@ -56,7 +57,7 @@ test "a comet whose core is dug out isn't spent while it's still thick with ice"
   flight.throw(vec2(0, 0.015))
   while not flight.comet.nucleus.is_dug_out() {
     leave_alone(edit weathering, edit flight, 600)
-    flight.paint(vec2(0, 0), :ice, radius: 2)
+    paint_spot(edit flight, vec2(0, 0), :ice, radius: 2)
   }
 
   leave_alone(edit weathering, edit flight, last_days + 60)
@@ -65,7 +66,7 @@ test "a comet whose core is dug out isn't spent while it's still thick with ice"
 
 test "a comet that's thrown outward keeps its paint as it was until it's back in the warm" {
   var flight = Flight.new(1, vec2(1.88, 0)), weathering = Weathering.new()
-  flight.paint(vec2(-0.75, 0), :dust, radius: 0.16)
+  paint_spot(edit flight, vec2(-0.75, 0), :dust, radius: 0.16)
   flight.throw(vec2(0.0075, 0.0095))
   weathering.hold_off()
   leave_alone(edit weathering, edit flight, grace + 5 * ticks_per_second)

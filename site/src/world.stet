@@ -8,6 +8,7 @@ import ./camera { Camera, Clearing }
 import ./changes { Changes }
 import ./flight { Flight, is_only_primed, unturned }
 import ./highlight { Highlight, Kinship, grain_touched }
+import ./paintbrush { paint_stroke }
 import ./physics/dust { Grain }
 import ./physics/time { Instant, day_of, last_tick_of, ticks_per_day, ticks_per_second }
 import ./rules/comet { is_same_moment }
@@ -68,7 +69,7 @@ pub type World {
     advance,
     go_to,
     start_over,
-    paint,
+    dab,
     stroke,
     set_spin,
     prime_outburst,

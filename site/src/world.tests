@@ -1,5 +1,6 @@
 // The World as a whole, whatever is done to it. Each part's own tests are beside it, in world/.
 import shading { vec2 }
+import ./paintbrush { paint_spot }
 import ./testing/worlds { drag_comet, run_for, run_one_tick }
 
 // Runs the world, a second at a time, until it has come to this. It paints in a way that only this
@@ -10,7 +11,7 @@ fn burn_out_until(edit world: World, is_done: fn(World) -> Bool) {
 
     // A comet that's all ice, and is kept so, is soon dug out.
     if not world.scene.flight.comet.nucleus.is_dug_out() {
-      world.scene.flight.paint(Vec2.zero(), :ice, radius: 2)
+      paint_spot(edit world.scene.flight, Vec2.zero(), :ice, radius: 2)
     }
 
     run_for(edit world, 1)
@@ -36,7 +37,7 @@ fn carry_out(edit world: World, deed: Deed) {
   head = world.camera.to_window(world.comet_at())
   match deed {
     :wait(tenths) => for _ in 0..tenths % 40 { world.advance(0.1, pace: 3) }
-    :paint(x, y, brush) => world.paint(vec2(F32(x), F32(y)) / 100, brush)
+    :paint(x, y, brush) => world.dab(vec2(F32(x), F32(y)) / 100, brush)
     :spin(notch) => world.set_spin(F32(notch % 15 + 1) / 10)
     :drag(x, y) => drag_comet(edit world, vec2(F32(x), F32(y)) * 2)
     :let_go => world.let_go()

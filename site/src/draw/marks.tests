@@ -44,8 +44,8 @@ test "the marks are on the patches that lost dust that day, the more strongly th
 test "only the dusty dab is marked, even once it's scraped off, and not for the same size" {
   var world = World.new()
   world.start_over()
-  world.paint(vec2(-0.75, 0), :dust)
-  world.paint(vec2(0.85, -0.1), :ice)
+  world.dab(vec2(-0.75, 0), :dust)
+  world.dab(vec2(0.85, -0.1), :ice)
   painted = copy world.scene.flight.comet.nucleus.patches
   world.throw_anywhere()
   for _ in 0..200 { world.advance(0.1) }
@@ -57,7 +57,7 @@ test "only the dusty dab is marked, even once it's scraped off, and not for the 
   marks = marks_of(world)
   expect not marks.is_empty() and marks.all(mark => painted[mark.id].dust > 0)
 
-  for mark in marks { world.paint(mark.at, each(:rock, :ice)) }
+  for mark in marks { world.dab(mark.at, each(:rock, :ice)) }
   expect marks.all(mark => world.scene.flight.comet.nucleus.patches[mark.id].dust == 0)
   expect marks_of(world) == marks
   world.choose_kinship(:size)

@@ -56,7 +56,7 @@ pub fn dabbed(brush: Brush) -> World {
   var world = World.new()
   world.go_to(100)
   paint_all_over(edit world, :rock)
-  world.paint(dab_place(world), brush)
+  world.dab(dab_place(world), brush)
   world
 }
 

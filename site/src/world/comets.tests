@@ -25,7 +25,7 @@ test "a gust blows on when a new comet comes" {
 test "a new comet keeps its paint while it waits, and grows both tails once it's thrown" {
   var world = World.new()
   world.start_over()
-  world.paint(vec2(-0.7, 0), :dust)
+  world.dab(vec2(-0.7, 0), :dust)
   run_for(edit world, 5)
   expect world.scene.flight.comet.trail.total.mass() == 0
 

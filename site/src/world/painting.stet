@@ -5,8 +5,8 @@ part of world
 pub const close_up_reach: F32 = 1.45
 pub const brush_radius: F32 = 0.16
 
-// Paints under a place in the close-up.
-pub fn World.paint(edit self, at: Vec2, brush: Brush) { @stroke(at, at, brush) }
+// A dab is a stroke that stays at one place in the close-up.
+pub fn World.dab(edit self, at: Vec2, brush: Brush) { @stroke(at, at, brush) }
 
 // Paints all along the line between two places in the close-up.
 pub fn World.stroke(edit self, from: Vec2, to: Vec2, brush: Brush) {
@@ -17,7 +17,7 @@ pub fn World.stroke(edit self, from: Vec2, to: Vec2, brush: Brush) {
 
   (facing, size) = (@scene.flight.facing(@ahead), @scene.flight.size())
   (start, end) = (unturned(from, facing) / size, unturned(to, facing) / size)
-  changed = @scene.flight.stroke(start, end, brush, brush_radius / size)
+  changed = paint_stroke(edit @scene.flight, start, end, brush, brush_radius / size)
   if changed.is_empty() and @is_in_past() { return }
 
   for id in changed {

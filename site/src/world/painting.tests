@@ -1,5 +1,6 @@
 import shading { vec2 }
 import ../flight { frost_line }
+import ../paintbrush { paint_spot }
 import ../rules/nucleus { starting_mass }
 import ../testing/worlds { run_for, seen_at, short_frame, short_frames_per_second }
 
@@ -8,7 +9,7 @@ test "paint lands under the brush, however the comet has turned" {
   world.advance(0.37)
   in_view = seen_at(world, 0)
   before = copy world.scene.flight.comet.nucleus.patches
-  world.paint(in_view, :ice)
+  world.dab(in_view, :ice)
 
   after = world.scene.flight.comet.nucleus.patches
   expect before[0].ice == 0 and after[0].ice > 0
@@ -21,7 +22,7 @@ test "paint lands under the brush on a comet that has shrunk" {
   set_time_limit(2m)
   var world = World.new()
   while world.scene.flight.comet.nucleus.mass() > starting_mass / 2 {
-    world.scene.flight.paint(Vec2.zero(), :ice, radius: 2)
+    paint_spot(edit world.scene.flight, Vec2.zero(), :ice, radius: 2)
     run_for(edit world, 1)
   }
 
@@ -29,7 +30,7 @@ test "paint lands under the brush on a comet that has shrunk" {
   size = world.scene.flight.size()
   expect size.is_near(0.79, 0.01)
   in_view = vec2(0.5, 0)
-  world.paint(in_view, :rock)
+  world.dab(in_view, :rock)
   for id in 0..world.scene.flight.sites.size {
     is_bare = world.scene.flight.comet.nucleus.patches[id].mass() == 0
     expect is_bare == ((seen_at(world, id) - in_view).length() < brush_radius)
@@ -68,12 +69,12 @@ test "a stroke paints the patches within reach of its line, and scraping it leav
 test "a press on the tip of the first new comet's head paints, and one in the haze above doesn't" {
   var world = World.new()
   world.start_over()
-  world.paint(vec2(0, -1.3), :ice)
+  world.dab(vec2(0, -1.3), :ice)
   expect world.scene.flight.comet.nucleus.surface_ice() == 0
 
   tip = vec2(1.005, -0.1)
   expect world.scene.flight.shape.ground_at(tip).bulk > 0
-  world.paint(tip, :ice)
+  world.dab(tip, :ice)
   expect world.scene.flight.comet.nucleus.surface_ice() > 0
 }
 
@@ -90,8 +91,8 @@ fn run_in_the_warm(edit world: World, seconds: Int) {
 
 test "a comet doesn't crack for a minute after it's painted, or after it's thrown" {
   var world = World.new()
-  if each(true, false) { world.paint(vec2(0, 0), :rock) } else { world.throw(vec2(0.01, -0.01)) }
-  world.scene.flight.paint(Vec2.zero(), :rock, radius: 2)
+  if each(true, false) { world.dab(vec2(0, 0), :rock) } else { world.throw(vec2(0.01, -0.01)) }
+  paint_spot(edit world.scene.flight, Vec2.zero(), :rock, radius: 2)
   run_in_the_warm(edit world, 59)
   expect world.scene.flight.comet.nucleus.surface_ice() == 0
   run_in_the_warm(edit world, 2)
@@ -102,7 +103,7 @@ test "a dab of dust gains nothing until it has run out, though cracks open elsew
   set_time_limit(3m)
   var world = World.new()
   world.start_over()
-  world.paint(vec2(-0.75, 0), :dust)
+  world.dab(vec2(-0.75, 0), :dust)
   world.throw_anywhere()
   var is_in_dab = world.scene.flight.comet.nucleus.patches.map(patch => patch.mass() > 0)
   core = copy world.scene.flight.comet.nucleus.core

@@ -182,7 +182,7 @@ test "paint that's moved about while the core is dug out is replayed as it ended
 test "a press that changed no patch still holds off the cracks when it's replayed" {
   var world = World.new()
   run_to_tick(edit world, 1101)
-  world.paint(vec2(0, -1.3), :ice)
+  world.dab(vec2(0, -1.3), :ice)
   run_to_tick(edit world, 1111)
   held_off = world.scene
   run_for(edit world, 1)
@@ -206,8 +206,8 @@ test "touching, zooming, a canceled throw and a press that changes no patch disc
   world.cancel_throw()
   drag_comet(edit world, vec2(2, 1))
   world.let_go()
-  world.paint(vec2(0, -1.3), :ice)
-  world.paint(seen_at(world, 0), :rock)  // The middle is bare already.
+  world.dab(vec2(0, -1.3), :ice)
+  world.dab(seen_at(world, 0), :rock)  // The middle is bare already.
   world.set_spin(0.5)
   expect world.scene == shown and world.last_day() == 400 and world.timeline == timeline
 
