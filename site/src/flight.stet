@@ -1,9 +1,10 @@
 // A comet in flight. This works out where it is and how the light falls on it, and leaves what
 // follows from that to the rules.
 import math { tau }
-import shading { Vec2, direction, fract, sqrt, vec2 }
+import shading { Vec2, direction, fract, sqrt }
 import ./physics/kepler { Body }
 import ./physics/orbit { Orbit }
+import ./physics/pose { unturned }
 import ./physics/shape { Ground, Shape }
 import ./physics/time { day_of, days_in, ticks_per_day, ticks_per_second }
 import ./rules/comet { Comet, is_same_moment }
@@ -75,9 +76,6 @@ pub fn Flight.facing(self, ahead: F32 = 0) -> Vec2 {
 
 // Its width, as a fraction of what it was at the start.
 pub fn Flight.size(self) -> F32 { (F32(@comet.nucleus.mass()) / F32(starting_mass)).cbrt() }
-
-// The reverse of rotating by `facing`.
-pub fn unturned(in_sky: Vec2, facing: Vec2) -> Vec2 { in_sky.rotate(vec2(facing.x, -facing.y)) }
 
 pub fn Flight.throw(edit self, velocity: Vec2) {
   claim not @is_too_cold()

@@ -1,3 +1,4 @@
+import shading { vec2 }
 import ./paintbrush { paint_spot }
 
 fn fly(edit flight: Flight, ticks: Int) {

@@ -6,10 +6,11 @@ import ./aim { Aim, catch_radius }
 import ./arrivals
 import ./camera { Camera, Clearing }
 import ./changes { Changes }
-import ./flight { Flight, is_only_primed, unturned }
+import ./flight { Flight, is_only_primed }
 import ./highlight { Highlight, Kinship, grain_touched }
 import ./paintbrush { paint_stroke }
 import ./physics/dust { Grain }
+import ./physics/pose { Pose }
 import ./physics/time { Instant, day_of, last_tick_of, ticks_per_day, ticks_per_second }
 import ./rules/comet { is_same_moment }
 import ./rules/nucleus { Brush }
@@ -98,6 +99,10 @@ pub fn World.new() -> World {
 }
 
 pub fn World.comet_at(self) -> Vec2 { @scene.flight.body(@ahead).at }
+
+pub fn World.pose(self) -> Pose {
+  Pose { facing: @scene.flight.facing(@ahead), size: @scene.flight.size() }
+}
 
 pub fn World.now(self) -> Instant { Instant { tick: @scene.now(), ahead: @ahead } }
 

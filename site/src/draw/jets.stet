@@ -38,7 +38,7 @@ fn jets_of(world: World) -> List<Jet> {
   // No jet ever stands on a patch that has no ice.
   claim every jet in result { world.scene.flight.comet.nucleus.patches[jet.id].ice > 0 }
 
-  (flight, facing) = (world.scene.flight, world.scene.flight.facing(world.ahead))
+  (flight, pose) = (world.scene.flight, world.pose())
   var jets = List<Jet>()
   for id, site in flight.sites {
     invariant every jet in jets { flight.comet.nucleus.patches[jet.id].ice > 0 }
@@ -51,8 +51,8 @@ fn jets_of(world: World) -> List<Jet> {
     dustiness = smoothstep(0, 0.7, F32(patch.dust) / F32(patch.mass() + 1))
     jets.push(Jet {
       id,
-      base: site.at.rotate(facing) * flight.size(),
-      span: site.normal.xy().normalize_or_zero().rotate(facing) * (0.6 + strength * 0.7),
+      base: pose.to_close_up(site.at),
+      span: site.normal.xy().normalize_or_zero().rotate(pose.facing) * (0.6 + strength * 0.7),
       light: vapor_color.mix(dust_color, dustiness) * strength,
     })
   }

@@ -36,7 +36,7 @@ fn marks_of(world: World) -> List<Mark> {
   }
 
   day = world.highlighted_day() else return []
-  (flight, facing) = (world.scene.flight, world.scene.flight.facing(world.ahead))
+  (flight, pose) = (world.scene.flight, world.pose())
   shed = List.filled_by(patch_count, id => flight.tally.dust_shed(day, id))
   most = shed.max() else panic("a comet has patches")
   var marks = List<Mark>()
@@ -45,7 +45,7 @@ fn marks_of(world: World) -> List<Mark> {
 
     marks.push(Mark {
       id,
-      at: flight.sites[id].at.rotate(facing) * flight.size(),
+      at: pose.to_close_up(flight.sites[id].at),
       strength: 0.35 + 0.65 * F32(dust) / F32(most),
     })
   }

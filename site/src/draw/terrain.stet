@@ -2,7 +2,8 @@
 import shading {
   Rgb, Rgba, Vec2, Vec3, exp, floor, rgb, saturate, smoothstep, sqrt, transparent, vec2,
 }
-import ../flight { Flight, unturned }
+import ../flight { Flight }
+import ../physics/pose { Pose, unturned }
 import ../physics/shape { Ground, Shape }
 import ../rules/patch { full_patch }
 import ../world { World }
@@ -29,14 +30,13 @@ pub fn Spot.all(flight: Flight) -> List<Spot> {
 }
 
 // Places are in the close-up's units, and `pixel` is the width of one pixel in those.
-pub data Terrain { shape: Shape, facing: Vec2, size: F32, sunward: Vec2, noon: F32, pixel: F32 }
+pub data Terrain { shape: Shape, pose: Pose, sunward: Vec2, noon: F32, pixel: F32 }
 
 pub fn Terrain.of(world: World, pixel: F32) -> Terrain {
   comet = world.comet_at()
   Terrain {
     shape: world.scene.flight.shape,
-    facing: world.scene.flight.facing(world.ahead),
-    size: world.scene.flight.size(),
+    pose: world.pose(),
     sunward: comet.normalize_or_zero() * -1,
     noon: 2.2 / sqrt(comet.length()),
     pixel,
@@ -45,12 +45,12 @@ pub fn Terrain.of(world: World, pixel: F32) -> Terrain {
 
 // It's 0 in the shadow of the nucleus, and 1 outside it.
 pub fn Terrain.daylight_at(self, at: Vec2) -> F32 {
-  in_space = Ground { at: unturned(at, @facing) / @size, bulk: 0, normal: Vec3.zero() }
-  @shape.clearance(in_space, unturned(@sunward, @facing))
+  in_space = Ground { at: @pose.to_comet(at), bulk: 0, normal: Vec3.zero() }
+  @shape.clearance(in_space, unturned(@sunward, @pose.facing))
 }
 
 pub fn Terrain.color_at(self, at: Vec2, spots: [Spot]) -> Rgba {
-  on_comet = unturned(at, @facing) / @size
+  on_comet = @pose.to_comet(at)
   if on_comet.length() > 1.3 { return transparent }
 
   height = relief(on_comet)
@@ -60,7 +60,7 @@ pub fn Terrain.color_at(self, at: Vec2, spots: [Spot]) -> Rgba {
 
   slope = vec2(relief(on_comet + vec2(0.01, 0)) - height, relief(on_comet + vec2(0, 0.01)) - height)
   rough = Ground { ..smooth, normal: (smooth.normal - Vec3.of(slope * 9, 0)).normalize_or_zero() }
-  sunward = unturned(@sunward, @facing)
+  sunward = unturned(@sunward, @pose.facing)
   exposure =
     @shape.exposure(smooth, sunward) * (0.2 + @shape.exposure(rough, sunward).powi(2) * 0.8)
   light = rgb(1, 0.9, 0.76) * (exposure * @noon)

@@ -15,9 +15,9 @@ pub fn World.stroke(edit self, from: Vec2, to: Vec2, brush: Brush) {
     == (old @is_in_past()
       and @scene.flight.comet.nucleus.patches == old @scene.flight.comet.nucleus.patches)
 
-  (facing, size) = (@scene.flight.facing(@ahead), @scene.flight.size())
-  (start, end) = (unturned(from, facing) / size, unturned(to, facing) / size)
-  changed = paint_stroke(edit @scene.flight, start, end, brush, brush_radius / size)
+  pose = @pose()
+  (start, end) = (pose.to_comet(from), pose.to_comet(to))
+  changed = paint_stroke(edit @scene.flight, start, end, brush, brush_radius / pose.size)
   if changed.is_empty() and @is_in_past() { return }
 
   for id in changed {
