@@ -42,6 +42,41 @@ fn holds(outer: BoundingBox, inner: BoundingBox) -> Bool {
     and inner.y + inner.height <= outer.y + outer.height
 }
 
+// ## Layouts
+
+// These are the rows of the table in style.css.
+type Layout = wide | standard | narrow | on_its_side | upright
+
+fn layout_of(tab: BrowserTab) -> Layout {
+  [header, close_up, brushes, timeline, kinship, playback] = tab.bounding_boxes(
+    css("header, .close-up, .panel")
+  ) else {
+    panic("the page has six parts")
+  }
+
+  if header.x > brushes.x { return :on_its_side }
+  if brushes.x > close_up.x { return :upright }
+  if kinship.y + kinship.height <= playback.y { return :narrow }
+  if timeline.y + timeline.height <= kinship.y { :standard } else { :wide }
+}
+
+test "each window gets its layout, right up to that layout's limits" {
+  set_time_limit(5m)
+  tab = open_page()
+  for (layout, windows) in [
+    (Layout.wide, [(1240, 501), (1240, 1400), (2000, 501)]),
+    (:standard, [(1239, 501), (881, 501), (881, 1400)]),
+    (:narrow, [(880, 501), (601, 501), (601, 1400)]),
+    (:on_its_side, [(2000, 500), (600, 552), (520, 320)]),
+    (:upright, [(600, 553), (519, 552), (320, 553)]),
+  ] {
+    for (width, height) in windows {
+      tab.resize(width, height)
+      expect layout_of(tab) == layout
+    }
+  }
+}
+
 // ## The controls fit
 
 test "the controls fit on a phone either way up, and don't overlap" {

@@ -10,7 +10,7 @@ pub view Toolbar() {
 
   <div class="toolbar">
     <TimeSlider/>
-    <div class="panel buttons">
+    <div class="panel buttons kinship">
       <div class="segmented" role="group" aria-label="What a touch on the fan highlights">
         for kinship in Kinship.all {
           <button
@@ -23,7 +23,7 @@ pub view Toolbar() {
         }
       </div>
     </div>
-    <div class="panel buttons">
+    <div class="panel buttons playback">
       <button
         class="ghost icon"
         aria-label="Pause"
