@@ -36,7 +36,7 @@ class Tab:
         while True:
             while b"\0" not in self.unread:
                 more = self.browser.stdout.read1()
-                assert more, "Chromium has stopped"
+                assert more, "Chromium has stopped. If it never started, see sandbox_flags."
                 self.unread += more
             message, self.unread = self.unread.split(b"\0", 1)
             reply = json.loads(message)
@@ -97,6 +97,12 @@ class Tab:
         self.call("Input.dispatchTouchEvent", type="touch" + kind, touchPoints=points)
 
 
+def sandbox_flags():
+    """Chromium keeps its sandbox unless stet has been told to do without it, as it must be for root.
+    `stet test --no-browser-sandbox` sets this variable for its scripts too."""
+    return ["--no-sandbox"] if os.environ.get("STET_NO_BROWSER_SANDBOX") == "1" else []
+
+
 @contextlib.contextmanager
 def open_tab():
     names = [os.environ.get("CHROME"), os.environ.get("CHROME_PATH"), "chromium", "chromium-browser", "google-chrome"]
@@ -109,7 +115,7 @@ def open_tab():
 
         # Chromium reads its orders from descriptor 3, and answers on 4.
         browser = subprocess.Popen(
-            ["sh", "-c", 'exec "$@" 3<&0 4>&1 >/dev/null 2>&1', "sh", program, "--headless", "--no-sandbox",
+            ["sh", "-c", 'exec "$@" 3<&0 4>&1 >/dev/null 2>&1', "sh", program, "--headless", *sandbox_flags(),
              "--disable-gpu", "--disable-background-networking", "--remote-debugging-pipe",
              f"--user-data-dir={profile}"],
             stdin=subprocess.PIPE, stdout=subprocess.PIPE)
