@@ -1,13 +1,9 @@
 // What a press on the sky does: it throws the comet, lights up dust, or is part of a pinch.
 // test/presses.py has those whose release never arrives.
 import shading { Vec2, vec2 }
-import test_tabs { BrowserTab, TestColor, css, open_tab, wait }
+import test_tabs { BrowserTab, css, open_tab, wait }
 import ../physics/dust { Grain }
-import ../testing/tabs {
-  brightness, caption_of, click_in_window, click_sky, color_in_window, comet_on_day_100, ends,
-  fan_on_day_100, fan_on_day_135, figures, finger_on_sky, first_picture, open_day_100, open_sky,
-  past_caption, point_at_sky, point_in_window, sky_color, take_picture, world_after,
-}
+import ../testing/tabs { brightness, caption_of, click_in_window, click_sky, color_in_window, comet_on_day_100, ends, fan_on_day_100, fan_on_day_135, figures, finger_on_sky, first_picture, is_green, is_pink, open_day_100, open_sky, past_caption, point_at_sky, point_in_window, sky_color, take_picture, world_after }
 import ../world { World }
 
 with test_tabs
@@ -65,10 +61,6 @@ test "a touch that's interrupted while it aims throws nothing" {
 }
 
 // ## Touching the fan
-
-fn is_pink(color: TestColor) -> Bool { color.r > color.g + 30 and color.b > color.g }
-
-fn is_green(color: TestColor) -> Bool { color.g > color.r + 30 }
 
 test "a touch on the fan lights up one day's dust, or one size, and a touch elsewhere ends it" {
   set_time_limit(5m)

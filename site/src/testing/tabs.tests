@@ -109,6 +109,10 @@ pub fn brightest_of(tab: BrowserTab, world: World, places: [Vec2]) -> Int {
 
 pub fn is_blue(color: TestColor) -> Bool { color.b > 110 and color.b > color.r + 50 }
 
+pub fn is_pink(color: TestColor) -> Bool { color.r > color.g + 30 and color.b > color.g }
+
+pub fn is_green(color: TestColor) -> Bool { color.g > color.r + 30 }
+
 // ## Measuring its controls
 
 pub fn expect_to_fit_phones(tab: BrowserTab) {
