@@ -3,7 +3,12 @@
 import shading { Vec2, vec2 }
 import test_tabs { BrowserTab, css, open_tab, wait }
 import ../physics/dust { Grain }
-import ../testing/tabs { brightness, caption_of, click_in_window, click_sky, color_in_window, comet_on_day_100, ends, fan_on_day_100, fan_on_day_135, figures, finger_on_sky, first_picture, is_green, is_pink, open_day_100, open_sky, past_caption, point_at_sky, point_in_window, sky_color, take_picture, world_after }
+import ../testing/tabs {
+  brightness, caption_of, click_in_window, click_sky, color_in_window, comet_on_day_100, ends,
+  fan_on_day_100, fan_on_day_135, figures, finger_on_sky, first_picture, is_green, is_pink,
+  open_day_100, open_sky, past_caption, point_at_sky, point_in_window, sky_color, take_picture,
+  world_after,
+}
 import ../world { World }
 
 with test_tabs
